@@ -1,0 +1,27 @@
+# Notes
+
+## Open questions
+1. **What does a conflict of interest do, and how much secrecy may it cost?** Here the judge can't
+   rank that book, and it stays in the contest for the others. So a ballot that ranks the book is
+   plainly not that judge's, and if every other judge ranks it, the one left over is theirs. No way
+   of storing whole rankings avoids that. To make it rarer, every ballot ranks the same number of
+   books, so that none stands out by being short. The reading that leaks nothing is to withdraw the
+   book for everyone, and a panel that wants that leaves it off the shortlist.
+2. **Must the box be secret from the account that runs it?** Here it isn't. The spec asks for a
+   sorted collection and names no key holder, so the file is private but not encrypted. Whoever can
+   read it between two votes, or after only one, can work out a ballot.
+3. **Which tie rule?** The spec only says that it's fixed before voting. The election file has to
+   choose one of two, and give an order of the books that settles whatever is left.
+4. **May voting close while judges are absent?** Here it may, with `--allow-absent`, and there's no
+   quorum. If only one judge voted, the count shows that judge's first choice.
+
+## Rules that must always hold
+1. There are exactly as many ballots as judges marked as having voted, and nobody votes twice.
+2. A vote is saved whole or not at all, whatever interrupts it, and one that was confirmed is kept.
+3. After recovery, the names and contents of the box's files don't depend on the order of voting or
+   on who cast which ranking, and no other version of the box is left to compare with.
+4. No tally appears before voting closes, and no vote is taken after.
+5. A judge's vote never counts for a book with which they declared a conflict.
+6. Each round eliminates a book with the fewest votes, until one has a majority of the ballots that
+   still count.
+7. Ties follow the rule that was fixed before voting, and nothing changes that rule.
