@@ -1,0 +1,59 @@
+// What is fixed before anyone votes: the shortlist, the panel and the rules of the count.
+import unicode
+
+// A position in the shortlist, from 0.
+pub type Book = Size
+
+// A position in the panel, from 0.
+pub type Seat = Size
+
+// Books in order of preference, with the favorite first.
+pub type Ranking = List<Book>
+
+pub data Judge { name: Text, conflicts: List<Book> }
+
+// How to choose among the books that share the fewest votes.
+pub type TieRule =
+  | order      // the one that's latest in the tie order goes out
+  | countback  // earlier rounds decide, from the latest back, and then the tie order
+
+pub data Election {
+  title: Text,
+  books: List<Text>,
+  judges: List<Judge>,
+  // Every ballot ranks exactly this many books. If lengths could differ, a short ballot would point
+  // to the judge with a conflict.
+  places: Size,
+  tie_rule: TieRule,
+  tie_order: List<Book>,
+}
+
+// These messages may end up in a log, so they say nothing of what the ranking holds.
+pub table BadRanking | message: Str {
+  wrong_length       | "the ranking doesn't have one book for each place on the ballot"
+  unknown_book       | "the ranking has something that isn't the number of a book"
+  repeated_book      | "the ranking has the same book twice"
+  conflict           | "the ranking has a book with which this judge declared a conflict"
+}
+
+pub spec fn Election.allows(self, judge: Judge, ranking: [Book]) -> Bool {
+  ranking.size == @places
+    and ranking.all_distinct(book => book)
+    and every book in ranking { book < @books.size and not judge.conflicts.has(book) }
+}
+
+pub fn Election.check_ranking(self, judge: Judge, ranking: [Book]) {
+  claim succeeds == @allows(judge, ranking)
+
+  if ranking.size != @places { fail BadRanking.wrong_length }
+  for place, book in ranking {
+    if book >= @books.size { fail BadRanking.unknown_book }
+    if ranking[..place].has(book) { fail BadRanking.repeated_book }
+    if judge.conflicts.has(book) { fail BadRanking.conflict }
+  }
+}
+
+pub fn Election.find_judge(self, name: Str) -> Seat? {
+  key = unicode.name_key(name)
+  @judges.find_where(judge => unicode.name_key(judge.name) == key)
+}

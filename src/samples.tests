@@ -1,0 +1,18 @@
+// An election that the tests share.
+import ./election { Election, Judge }
+
+// Ann has declared a conflict with Dune, which is book 3.
+pub fn prize() -> Election {
+  Election {
+    title: "The Prize",
+    books: ["Amber", "Birch", "Coast", "Dune"],
+    judges: [
+      Judge { name: "Ann", conflicts: [3] },
+      Judge { name: "Bo", conflicts: [] },
+      Judge { name: "Chloé", conflicts: [] },
+    ],
+    places: 2,
+    tie_rule: :countback,
+    tie_order: [2, 0, 3, 1],
+  }
+}
