@@ -16,3 +16,15 @@ pub fn prize() -> Election {
     tie_order: [2, 0, 3, 1],
   }
 }
+
+// The same election, as its organizer would write it.
+pub const prize_file = """
+  \{
+    "title": "The Prize",
+    "shortlist": ["Amber", "Birch", "Coast", "Dune"],
+    "judges": [\{"name": "Ann", "conflicts": ["Dune"]}, \{"name": "Bo"}, \{"name": "Chloé"}],
+    "places": 2,
+    "tie_rule": "countback",
+    "tie_order": ["Coast", "Amber", "Dune", "Birch"]
+  }
+  """
