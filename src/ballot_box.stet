@@ -1,0 +1,136 @@
+// The box as a value. It knows who has voted and what was voted, but not who voted what, or when.
+import ./election { Election, Ranking, Seat }
+
+pub type BallotBox {
+  pub readonly election: Election,
+  pub readonly has_voted: List<Bool>,  // by seat
+  pub readonly is_closed: Bool,
+  ballots: List<Ranking>,
+}
+  claim @has_voted.size == @election.judges.size
+  // There are as many ballots as judges who have voted.
+  claim @ballots.size == @has_voted.count(voted => voted)
+  // A ballot's position says nothing of when it was cast.
+  claim @ballots.is_sorted()
+  // The rules, including the one for ties, never change, and nor does a closed box.
+  claim every method { @election == old @election }
+  claim every method {
+    if old @is_closed { self == old self }
+  }
+
+pub table Refusal | message: Str {
+  closed          | "voting has closed"
+  still_open      | "there's no count until voting has closed"
+  already_voted   | "this judge has already voted"
+  judges_absent   | "some judges haven't voted; to close without them, add --allow-absent"
+}
+
+pub fn BallotBox.new(take election: Election) -> BallotBox {
+  claim result.election == election and result.ballots.is_empty() and not result.is_closed
+
+  has_voted = List.filled(election.judges.size, false)
+  BallotBox { election, has_voted, is_closed: false, ballots: [] }
+}
+
+pub fn BallotBox.check_may_vote(self, seat: Seat) {
+  require seat < @election.judges.size
+
+  if @is_closed { fail Refusal.closed }
+  if @has_voted[seat] { fail Refusal.already_voted }
+}
+
+pub fn BallotBox.cast(edit self, seat: Seat, ranking: Ranking) {
+  require seat < @election.judges.size
+
+  // A judge votes once, while the box is open, and never for a book that they have a conflict with.
+  claim succeeds
+    == (not old @is_closed
+      and not (old @has_voted)[seat]
+      and @election.allows(@election.judges[seat], ranking))
+  claim if fails { self == old self }
+
+  // Just this judge is marked, and just this ranking is added.
+  claim if succeeds {
+    every other, voted in @has_voted { voted == (other == seat or (old @has_voted)[other]) }
+  }
+
+  claim if succeeds { is_permutation(@ballots, old @ballots + [ranking]) }
+  claim @is_closed == old @is_closed
+
+  @check_may_vote(seat)
+  @election.check_ranking(@election.judges[seat], ranking)
+  @has_voted[seat] = true
+  @ballots.push(ranking)
+  proof rankings_can_be_sorted(@ballots)
+  @ballots.sort()
+}
+
+// Closing a closed box does nothing, so that an interrupted close can be run again.
+pub fn BallotBox.close(edit self, allow_absent: Bool) {
+  claim succeeds == (old @is_closed or allow_absent or every voted in @has_voted { voted })
+  claim @is_closed == succeeds
+  claim @ballots == old @ballots and @has_voted == old @has_voted
+
+  if @is_closed { return }
+  if not allow_absent and @has_voted.has(false) { fail Refusal.judges_absent }
+  @is_closed = true
+}
+
+// This is the only way for another module to see a ballot.
+pub fn BallotBox.ballots_to_count(self) -> List<Ranking> {
+  claim succeeds == @is_closed
+  claim if succeeds { result == @ballots }
+
+  if not @is_closed { fail Refusal.still_open }
+  @ballots
+}
+
+// Boxes in which the same judges have cast the same rankings are equal, whatever the order of
+// voting was and whoever cast which.
+pub proof fn history_leaves_no_trace(one: BallotBox, other: BallotBox) {
+  require one.election == other.election and one.is_closed == other.is_closed
+  require one.has_voted == other.has_voted and is_permutation(one.ballots, other.ballots)
+  claim one == other
+
+  sorted_all_through(one.ballots)
+  permutation_sorted(one.ballots, other.ballots, (a, b) => a < b)
+}
+
+proof fn rankings_are_ordered(a: Ranking, b: Ranking, c: Ranking) {
+  claim not (a < b and b < a)
+  claim if a < c { a < b or b < c }
+}
+
+proof fn rankings_can_be_sorted(ballots: [Ranking]) {
+  claim is_strict_weak_order(ballots, (a, b) => a < b)
+
+  prove every a in ballots {
+    every b in ballots {
+      every c in ballots { not (a < b and b < a) and (not (a < c) or a < b or b < c) }
+    }
+  } by {
+    rankings_are_ordered(a, b, c)
+  }
+}
+
+proof fn sorted_all_through(ballots: [Ranking]) {
+  require every i in 1..ballots.size { ballots[i - 1] <= ballots[i] }
+  claim ballots.sorted((a, b) => a < b)
+
+  prove every i in 0..ballots.size {
+    every j in 0..i { not (ballots[i] < ballots[j]) }
+  } by {
+    sorted_pair(ballots, j, i)
+  }
+}
+
+proof fn sorted_pair(ballots: [Ranking], early: Int, late: Int) {
+  require every i in 1..ballots.size { ballots[i - 1] <= ballots[i] }
+  require 0 <= early <= late < ballots.size
+  claim not (ballots[late] < ballots[early])
+
+  if early < late {
+    sorted_pair(ballots, early, late - 1)
+    rankings_are_ordered(ballots[late], ballots[late - 1], ballots[early])
+  }
+}
