@@ -53,6 +53,8 @@ pub fn Election.check_ranking(self, judge: Judge, ranking: [Book]) {
   }
 }
 
+pub fn Election.all_books(self) -> List<Book> { List.filled_by(@books.size, book => book) }
+
 pub fn Election.find_judge(self, name: Str) -> Seat? {
   key = unicode.name_key(name)
   @judges.find_where(judge => unicode.name_key(judge.name) == key)

@@ -1,0 +1,158 @@
+// Counts ballots by successive elimination, one book in each round.
+import ./election { Book, Election, Ranking }
+
+pub data Round {
+  standing: List<Book>,
+  votes: List<Size>,  // by book, with 0 for one that's out
+  exhausted: Size,    // the ballots whose books are all out
+  outcome: Outcome,
+}
+
+pub type Outcome = won(Book) | eliminated(Book, Tie?)
+
+// The books that shared the fewest votes, and what chose among them.
+pub type Tie = by_countback(List<Book>) | by_order(List<Book>)
+
+// Returns every round, up to the one with a winner. There are none if nobody voted.
+pub fn rounds(election: Election, ballots: [Ranking]) -> List<Round> {
+  claim result.is_empty() == ballots.is_empty()
+  claim every at, round in result {
+    is_fair(round, election, ballots, result[..at])
+      and round.standing == standing_after(election, result[..at])
+      and (round.outcome is :won(_)) == (at == result.size - 1)
+  }
+
+  var earlier = List<Round>()
+  if ballots.is_empty() { return earlier }
+
+  var standing = election.all_books()
+  loop {
+    invariant standing == standing_after(election, earlier)
+    invariant every at, round in earlier {
+      is_fair(round, election, ballots, earlier[..at])
+        and round.standing == standing_after(election, earlier[..at])
+        and round.outcome is not :won(_)
+    }
+
+    round = count_round(election, ballots, standing, earlier)
+    earlier.push(round)
+    :eliminated(loser, _) = round.outcome else return earlier
+    standing.retain(book => book != loser)
+  }
+}
+
+fn count_round(
+  election: Election,
+  ballots: [Ranking],
+  standing: [Book],
+  earlier: [Round],
+) -> Round {
+  claim result.standing == standing and is_fair(result, election, ballots, earlier)
+
+  choices = ballots.map(ballot => ballot.first_where(book => standing.has(book)))
+  votes = List.filled_by(election.books.size, book => Size(choices.count(choice => choice == book)))
+  exhausted = choices.count(choice => choice is none)
+  leader = standing.first_where(book => 2 * votes[book] > ballots.size - exhausted)
+  outcome: Outcome = if leader is some(winner) {
+    :won(winner)
+  } else {
+    eliminate(election, with_fewest(standing, votes), earlier)
+  }
+
+  Round { standing, votes, exhausted, outcome }
+}
+
+fn eliminate(election: Election, lowest: [Book], earlier: [Round]) -> Outcome {
+  claim result is :eliminated(loser, _)
+    and lowest.has(loser)
+    and every other in lowest { loses_tie(election, earlier, loser, other) }
+
+  still_tied = match election.tie_rule {
+    :order => copy lowest
+    :countback => count_back(lowest, earlier)
+  }
+
+  loser = election.tie_order.last_where(book => still_tied.has(book))
+    else panic("the tie order lists every book")
+  if lowest.size == 1 { return :eliminated(loser, none) }
+  tie: Tie = if still_tied.size == 1 { :by_countback(lowest) } else { :by_order(lowest) }
+  :eliminated(loser, tie)
+}
+
+// Narrows a tie to the books that did worst in the latest round, then in the one before, and so on.
+fn count_back(tied: [Book], earlier: [Round]) -> List<Book> {
+  claim every book in result {
+    tied.has(book) and every other in tied {
+      latest_lead(earlier, book, other) < 0
+        or (latest_lead(earlier, book, other) == 0 and result.has(other))
+    }
+  }
+
+  latest = earlier.last() else return tied
+  count_back(with_fewest(tied, latest.votes), earlier[..earlier.size - 1])
+}
+
+fn with_fewest(books: [Book], votes: [Size]) -> List<Book> {
+  claim every book in result {
+    books.has(book) and every other in books {
+      lead(votes, book, other) < 0 or (lead(votes, book, other) == 0 and result.has(other))
+    }
+  }
+
+  fewest = books.map(book => votes[book]).min()
+  books.filter(book => votes[book] == fewest)
+}
+
+// The rest of this file states the rules of the count, for the claims above.
+
+spec fn is_fair(round: Round, election: Election, ballots: [Ranking], earlier: [Round]) -> Bool {
+  round.votes.size == election.books.size
+    and (every book, votes in round.votes {
+      votes == ballots.count(ballot => top_choice(ballot, round.standing) == book)
+    })
+    and round.exhausted == ballots.count(ballot => top_choice(ballot, round.standing) is none)
+    and match round.outcome {
+      :won(winner) => round.standing.has(winner) and has_majority(round, ballots, winner)
+      :eliminated(loser, _) => round.standing.has(loser) and every other in round.standing {
+        not has_majority(round, ballots, other)
+          and lead(round.votes, loser, other) <= 0
+          and if lead(round.votes, loser, other) == 0 { loses_tie(election, earlier, loser, other) }
+      }
+    }
+}
+
+spec fn top_choice(ballot: Ranking, standing: [Book]) -> Book? {
+  // So a ballot never counts for a book that its judge left off because of a conflict.
+  claim if result is some(book) { ballot.has(book) }
+
+  ballot.first_where(book => standing.has(book))
+}
+
+spec fn has_majority(round: Round, ballots: [Ranking], book: Book) -> Bool {
+  2 * (round.votes.get(book) else 0) > ballots.size - round.exhausted
+}
+
+spec fn standing_after(election: Election, earlier: [Round]) -> [Book] {
+  latest = earlier.last() else return election.all_books()
+  :eliminated(loser, _) = latest.outcome else return []
+  latest.standing.filter(book => book != loser)
+}
+
+spec fn loses_tie(election: Election, earlier: [Round], book: Book, other: Book) -> Bool {
+  if election.tie_rule is :countback and latest_lead(earlier, book, other) != 0 {
+    return latest_lead(earlier, book, other) < 0
+  }
+
+  election.tie_order.last_where(listed => listed == book or listed == other) == book
+}
+
+// How far `book` was ahead of `other` in the latest round in which they differed, or else 0.
+spec fn latest_lead(earlier: [Round], book: Book, other: Book) -> Int {
+  latest = earlier.last() else return 0
+  gap = lead(latest.votes, book, other)
+  if gap != 0 { gap } else { latest_lead(earlier[..earlier.size - 1], book, other) }
+}
+
+spec fn lead(votes: [Size], book: Book, other: Book) -> Int {
+  (votes.get(book) else 0) - (votes.get(other) else 0)
+}
