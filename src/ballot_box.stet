@@ -1,4 +1,6 @@
 // The box as a value. It knows who has voted and what was voted, but not who voted what, or when.
+import bytes { Bytes }
+import sha256
 import ./election { Election, Ranking, Seat }
 
 pub type BallotBox {
@@ -17,6 +19,10 @@ pub type BallotBox {
   claim every method {
     if old @is_closed { self == old self }
   }
+
+BallotBox is Bytes { is_saved = true }
+
+const checksum_size = 32
 
 pub table Refusal | message: Str {
   closed          | "voting has closed"
@@ -85,12 +91,26 @@ pub fn BallotBox.ballots_to_count(self) -> List<Ranking> {
   @ballots
 }
 
-// Boxes in which the same judges have cast the same rankings are equal, whatever the order of
-// voting was and whoever cast which.
+// The checksum comes first. Without it, one flipped bit could turn a ballot into another valid one.
+pub fn BallotBox.to_file(self) -> List<u8> {
+  body = bytes.encode(self)
+  concat([sha256.sha256(body), body])
+}
+
+// Returns none if the file is damaged, or breaks one of the box's claims.
+pub fn BallotBox.from_file(contents: [u8]) -> BallotBox? {
+  body = try contents.slice(checksum_size, contents.size)
+  if not contents.starts_with(sha256.sha256(body)) { return none }
+  bytes.try_decode<BallotBox>(body)
+}
+
+// Boxes in which the same judges have cast the same rankings are saved as the same bytes, whatever
+// the order of voting was and whoever cast which.
 pub proof fn history_leaves_no_trace(one: BallotBox, other: BallotBox) {
   require one.election == other.election and one.is_closed == other.is_closed
   require one.has_voted == other.has_voted and is_permutation(one.ballots, other.ballots)
   claim one == other
+  claim one.to_file() == other.to_file()
 
   sorted_all_through(one.ballots)
   permutation_sorted(one.ballots, other.ballots, (a, b) => a < b)

@@ -34,3 +34,17 @@ test "ballots come out only after closing, and go in only before" {
   expect box.cast(0, [1, 0]) fails Refusal.closed
   expect box.ballots_to_count() == [[0, 1]]
 }
+
+test "a saved box reads back, unless it's cut short or any bit has flipped" {
+  box = box_after([(0, [2, 1]), (2, [0, 1])])
+  var saved = box.to_file()
+  expect BallotBox.from_file(saved) == box
+  for at in 0..saved.size {
+    expect BallotBox.from_file(saved[..at]) is none
+    for bit in 0..8 {
+      saved[at] ^= u8(1 << bit)
+      expect BallotBox.from_file(saved) is none
+      saved[at] ^= u8(1 << bit)
+    }
+  }
+}
