@@ -1,0 +1,129 @@
+// Keeps a box in a folder, as one file that's replaced whole.
+//
+// Any two versions of a box show, by their difference, how someone voted. `io.save` won't do here,
+// since its rename frees the old version's blocks with the ballots still in them. So a change
+//
+//   1. writes the new version under the spare name, and syncs it,
+//   2. exchanges the two names in one step, which is when the change takes effect, and
+//   3. overwrites the spare, which is now the old version, with zeros, and removes it.
+//
+// Wherever that stops, the box's name has a whole version and the spare has one that mustn't be
+// kept. So recovery is just step 3, and needs no record of what was going on.
+import file_details
+import io
+import ./ballot_box { BallotBox }
+
+const box_name = "ballot-box"
+const spare_name = "ballot-box.spare"
+
+// This outlasts another command's save, but not a judge's time in the booth.
+const lock_wait = 3s
+
+// A recovered box. Other commands are kept out until this is dropped.
+pub type Session { folder: io.Folder, lock: io.Lock, pub readonly box: BallotBox }
+
+pub type Failure =
+  | damaged
+  | already_a_box
+  | stray_file(Text)
+  | cannot_exchange
+  | not_erased(io.Error)
+  | unsettled(io.Error)
+
+pub Failure is Shown {
+  fn text(self) -> LogLine {
+    match self {
+      :damaged => "the box's file is damaged, and has been left as it is"
+      :already_a_box => "that folder already holds a box"
+      :stray_file(name) => "the box needs a folder to itself, with no copies, but {name} is in it"
+      :cannot_exchange => "nothing was saved, as this file system can't exchange two files"
+      :not_erased(cause) => "a second version of the box couldn't be erased ({cause}); run status"
+      :unsettled(cause) => "the change may not have been saved ({cause}); run status"
+    }
+  }
+}
+
+pub fn create(path: Path, box: BallotBox) {
+  io.make_private_folders(path)
+  folder = io.Folder.open_to_edit(path)
+  _lock = folder.lock(lock_wait)
+  if folder.exists(box_name) { fail Failure.already_a_box }
+  check_no_strays(folder)
+  if folder.exists(spare_name) { erase_spare(folder) }
+  write_spare(folder, box)
+  folder.rename_new(spare_name, box_name)
+}
+
+pub fn open(path: Path) -> Session {
+  // Nobody gets to use the box while a spare is left beside it.
+  claim if succeeds {
+    io.Folder.exists(_, spare_name) returned false or erase_spare returned _
+  }
+
+  folder = io.Folder.open_to_edit(path)
+  lock = folder.lock(lock_wait)
+
+  // This comes before recovery, because beside a damaged box the spare may be the only good copy.
+  box = BallotBox.from_file(folder.read(box_name)) else fail Failure.damaged
+  if folder.exists(spare_name) {
+    erase_spare(folder) catch cause { fail Failure.not_erased(cause) }
+    Log.line("ballotbox: settled an interrupted change, and erased the copy that it left")
+  }
+
+  Session { folder, lock, box }
+}
+
+// Any other file may be someone's copy of the box. It isn't ours to delete, so this only fails.
+pub fn Session.check_no_copies(self) { check_no_strays(@folder) }
+
+pub fn Session.replace(take self, box: BallotBox) {
+  // A change is only confirmed once it has taken effect and the old version is gone.
+  claim if succeeds { io.Folder.swap returned true and erase_spare returned _ }
+  claim before io.Folder.swap(_, _, _, _) { io.File.sync returned _ }
+
+  is_exchanged = {
+    write_spare(@folder, box)
+    @folder.swap(spare_name, box_name)
+  } catch cause {
+    // If this fails too, the next command erases the spare, or reports that it can't.
+    erase_spare(@folder) catch _ {}
+    fail Failure.unsettled(cause)
+  }
+
+  erase_spare(@folder) catch cause { fail Failure.not_erased(cause) }
+  if not is_exchanged { fail Failure.cannot_exchange }
+}
+
+fn check_no_strays(folder: io.Folder) {
+  for name in folder.list_names() {
+    if name != box_name and name != spare_name { fail Failure.stray_file(name) }
+  }
+}
+
+fn write_spare(folder: io.Folder, box: BallotBox) {
+  spare = folder.create_new(spare_name, replacing: none, mode: 0o600)
+  spare.add(box.to_file())
+  spare.sync()
+  spare.close()
+}
+
+fn erase_spare(folder: io.Folder) {
+  // Otherwise a power cut could undo an exchange, and give the box's name back to the zeros.
+  claim before io.File.write_at(_, _, _) { io.Folder.sync returned _ }
+
+  // The kernel drops a removed file's unsynced writes, which would leave the ballots on the disk.
+  claim before io.Folder.remove(_, _, _) { io.File.sync returned _ }
+
+  folder.sync()
+  spare = folder.open_to_write(spare_name, create: false)
+  if not is_the_box(folder, spare) { spare.write_at(0, List.filled(spare.size(), u8(0))) }
+  spare.sync()
+  spare.close()
+  folder.remove(spare_name)
+}
+
+// On some file systems `rename_new` links and then unlinks, so a crash can give the box both names.
+fn is_the_box(folder: io.Folder, file: io.File) -> Bool {
+  box = file_details.metadata_in(folder, box_name) else return false
+  box.is_same_file(file_details.metadata_of(file))
+}
