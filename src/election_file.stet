@@ -1,5 +1,6 @@
 // Reads the JSON file in which the organizer sets out an election.
 import json { Json }
+import system
 import unicode
 import ./election { Book, Election, Judge, TieRule }
 
@@ -18,6 +19,10 @@ type Places = Size where it >= 1, "must be at least 1"
 type Name = Text where is_printable(it), "can't be blank or hold a control character"
 
 pub data Invalid { message: Text }
+
+pub Invalid is Shown {
+  fn text(self) -> LogLine { system.unquoted_line(@message) }
+}
 
 pub fn parse(source: [u8]) -> Election {
   // Strict, so that a misspelled "conflicts" is refused and not skipped.

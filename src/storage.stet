@@ -46,7 +46,7 @@ pub Failure is Shown {
 pub fn create(path: Path, box: BallotBox) {
   io.make_private_folders(path)
   folder = io.Folder.open_to_edit(path)
-  _lock = folder.lock(lock_wait)
+  _lock = take_turn(folder)
   if folder.exists(box_name) { fail Failure.already_a_box }
   check_no_strays(folder)
   if folder.exists(spare_name) { erase_spare(folder) }
@@ -61,7 +61,7 @@ pub fn open(path: Path) -> Session {
   }
 
   folder = io.Folder.open_to_edit(path)
-  lock = folder.lock(lock_wait)
+  lock = take_turn(folder)
 
   // This comes before recovery, because beside a damaged box the spare may be the only good copy.
   box = BallotBox.from_file(folder.read(box_name)) else fail Failure.damaged
@@ -92,6 +92,15 @@ pub fn Session.replace(take self, box: BallotBox) {
 
   erase_spare(@folder) catch cause { fail Failure.not_erased(cause) }
   if not is_exchanged { fail Failure.cannot_exchange }
+}
+
+fn take_turn(folder: io.Folder) -> io.Lock {
+  lock = folder.lock(lock_wait)
+
+  // The last command may have stopped before its sync, and this one mustn't report anything that a
+  // power cut could still undo.
+  folder.sync()
+  lock
 }
 
 fn check_no_strays(folder: io.Folder) {

@@ -1,0 +1,50 @@
+// The text that the commands print.
+import unicode
+import ./ballot_box { BallotBox }
+import ./election { Book, Election }
+
+pub fn status(box: BallotBox) -> Text {
+  election = box.election
+  state = if box.is_closed { "closed" } else { "open" }
+  shortlist = election.all_books().map(book => row(["{book + 1}", election.books[book]]))
+  var panel = List<List<Text>>()
+  for seat, judge in election.judges {
+    var cells = row([judge.name, if box.has_voted[seat] { "voted" } else { "not voted" }])
+    if not judge.conflicts.is_empty() {
+      cells.push("conflict: {titles(election, judge.conflicts)}")
+    }
+
+    panel.push(cells)
+  }
+
+  [
+    "{election.title}\nVoting is {state}. {turnout(box)}\n",
+    "Shortlist\n{unicode.format_table(shortlist, [:left, :right])}",
+    "Judges\n{unicode.format_table(panel, [])}",
+    rules(election),
+  ].join("\n")
+}
+
+fn turnout(box: BallotBox) -> Text {
+  "Judges who have voted: {box.has_voted.count(voted => voted)} of {box.has_voted.size}."
+}
+
+fn rules(election: Election) -> Text {
+  tie_rule = match election.tie_rule {
+    :order => "the book that's latest in this order goes out"
+    :countback => "the book with fewer votes in the latest round where they differed\n"
+      + "goes out. If they never differed, the one that's latest in this order does"
+  }
+
+  order = election.tie_order.map(book => "  {election.books[book]}\n").join("")
+  "Each ballot ranks {election.places.with_noun("book", "books")}.\n"
+    + "In a tie for last, {tie_rule}:\n{order}"
+}
+
+// Titles often have commas in them.
+fn titles(election: Election, books: [Book]) -> Text {
+  books.map(book => election.books[book]).join("; ")
+}
+
+// The empty first cell indents the table.
+fn row(cells: [Text]) -> List<Text> { [""] + cells }
