@@ -24,11 +24,15 @@ BallotBox is Bytes { is_saved = true }
 
 const checksum_size = 32
 
-pub table Refusal | message: Str {
+pub table Refusal | message: LogLine {
   closed          | "voting has closed"
   still_open      | "there's no count until voting has closed"
   already_voted   | "this judge has already voted"
   judges_absent   | "some judges haven't voted; to close without them, add --allow-absent"
+}
+
+pub Refusal is Shown {
+  fn text(self) -> LogLine { @message }
 }
 
 pub fn BallotBox.new(take election: Election) -> BallotBox {

@@ -29,11 +29,15 @@ pub data Election {
 }
 
 // These messages may end up in a log, so they say nothing of what the ranking holds.
-pub table BadRanking | message: Str {
+pub table BadRanking | message: LogLine {
   wrong_length       | "the ranking doesn't have one book for each place on the ballot"
   unknown_book       | "the ranking has something that isn't the number of a book"
   repeated_book      | "the ranking has the same book twice"
   conflict           | "the ranking has a book with which this judge declared a conflict"
+}
+
+pub BadRanking is Shown {
+  fn text(self) -> LogLine { @message }
 }
 
 pub spec fn Election.allows(self, judge: Judge, ranking: [Book]) -> Bool {

@@ -1,7 +1,9 @@
 // The commands of `ballotbox`. Each one that opens a box recovers it first.
 import cli
 import io
+import sockets
 import ./ballot_box { BallotBox }
+import ./booth
 import ./election_file
 import ./report
 import ./storage
@@ -9,14 +11,26 @@ import ./storage
 // A ballot box that saves who voted and what was voted, but not who voted what.
 type Command =
   | init(box: cli.File, election: cli.File)  // make a box in a new folder, and fix its rules
+  | vote(box: cli.File, judge: Text)         // take one judge's ranking
   | status(box: cli.File)                    // settle any interrupted vote, and show who has voted
 
 Command is cli.Cli
+
+table NoVote    | message: LogLine {
+  unknown_judge | "no judge has that name; status lists them"
+  abandoned     | "no ballot was cast"
+  may_dump_core | "core dumps can't be turned off, and one would show how a judge voted"
+}
+
+NoVote is Shown {
+  fn text(self) -> LogLine { @message }
+}
 
 // Returns what to print.
 fn run(command: Command) -> Text {
   match command {
     :init(folder, file) => init(folder.path(), file.path())
+    :vote(folder, judge) => vote(folder.path(), judge)
     :status(folder) => report.status(storage.open(folder.path()).box)
   }
 }
@@ -25,6 +39,35 @@ fn init(folder: Path, file: Path) -> Text {
   box = BallotBox.new(election_file.parse(io.read(file)))
   storage.create(folder, box)
   report.status(box)
+}
+
+fn vote(folder: Path, name: Str) -> Text {
+  // A judge only sits down once the box is recovered, and has no copy beside it.
+  claim before booth.ask(_, _) {
+    storage.open returned _ and storage.Session.check_no_copies returned _
+  }
+
+  claim if succeeds { storage.Session.replace returned _ }
+
+  // This process is the one place where a name and a ranking are together.
+  if ProcessControl.set_resource_limit(:core, 0, 0) is not :done { fail NoVote.may_dump_core }
+
+  session = storage.open(folder)
+  session.check_no_copies()
+  var box = copy session.box
+  seat = box.election.find_judge(name) else fail NoVote.unknown_judge
+  box.check_may_vote(seat)
+
+  judge = box.election.judges[seat]
+  ranking = booth.ask(box.election, judge) else fail NoVote.abandoned
+  box.cast(seat, ranking)
+  save(session, box)
+  "{judge.name}'s ballot is in the box.\n"
+}
+
+// Stopping halfway would leave two versions on the disk until the next command.
+fn save(take session: storage.Session, box: BallotBox) {
+  sockets.ignore_signals([:int, :quit, :term, :hup], () => session.replace(box))
 }
 
 fn main() -> u8 {

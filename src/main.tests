@@ -66,3 +66,87 @@ test "whatever interrupts init, running it again leaves a whole box" with scenar
     expect run_command("status box") == run_command("init other prize.json")
   })
 }
+
+fn vote_as(judge: Str, ranking: Str, box: Str = "box") -> CommandResult {
+  run_command("vote {box} {judge}", input: ranking)
+}
+
+// Returns the name and the contents of every file in a folder.
+fn files_in(folder: Str) -> List<(Text, List<u8>)> {
+  scenarios.main_host().edit_disk(disk => {
+    var found = List<(Text, List<u8>)>()
+    for path, contents in disk.files {
+      if path.strip_prefix("{folder}/") is some(name) { found.push((name, contents)) }
+    }
+
+    found
+  })
+}
+
+test "a judge votes once" with scenarios {
+  with_box(() => {
+    expect vote_as("bo", "4 1\n") == CommandResult { stdout: "Bo's ballot is in the box.\n" }
+    expect run_command("status box").stdout.contains("Bo     voted")
+    expect vote_as("Bo", "1 2") == refused("this judge has already voted")
+    expect vote_as("Zed", "1 2") == refused("no judge has that name; status lists them")
+  })
+}
+
+test "a bad ranking is refused without being quoted, and the judge may try again" with scenarios {
+  with_box(() => {
+    before = files_in("box")
+    expect vote_as("Ann", "1 4")
+      == refused("the ranking has a book with which this judge declared a conflict")
+    expect vote_as("Ann", "1")
+      == refused("the ranking doesn't have one book for each place on the ballot")
+    expect vote_as("Ann", "2 2") == refused("the ranking has the same book twice")
+    expect vote_as("Ann", "\n") == refused("no ballot was cast")
+    for word in ["0", "5", "-1", "Birch", "9223372036854775807", "99999999999999999999"] {
+      expect vote_as("Ann", "1 {word}")
+        == refused("the ranking has something that isn't the number of a book")
+    }
+
+    expect files_in("box") == before
+    expect vote_as("Ann", "1 2").exit_code == 0
+  })
+}
+
+test "nobody votes while a copy lies beside the box" with scenarios {
+  with_box(() => {
+    scenarios.write_file("box/.backup", files_in("box")[0].1)
+    expect vote_as("Bo", "1 2")
+      == refused("the box needs a folder to itself, with no copies, but .backup is in it")
+    scenarios.remove_file("box/.backup")
+    expect vote_as("Bo", "1 2").exit_code == 0
+  })
+}
+
+test "whatever fails, a vote is saved whole or not at all" with scenarios {
+  with_box(() => check_all_or_nothing("vote box Bo", input: "4 1", reads: ["status box"]))
+}
+
+test "the files show neither the order, nor whose ranking is whose, nor a crash" with scenarios {
+  with_box(() => {
+    _ = vote_as("Ann", "3 2")
+    _ = simulate(() => vote_as("Bo", "1 2"))
+    _ = vote_as("Bo", "1 2")
+
+    _ = run_command("init other prize.json")
+    expect vote_as("Bo", "3 2", "other").exit_code == 0
+    expect vote_as("Ann", "1 2", "other").exit_code == 0
+    expect files_in("box").size == 1 and files_in("box") == files_in("other")
+  })
+}
+
+test "a vote and another command at once act as if one ran after the other" with scenarios {
+  other = each("vote box Ann", "vote box Bo", "status box", "init box prize.json")
+  with_box(
+    () => check_concurrent(
+      "vote box Bo",
+      other,
+      busy: ["another command"],
+      first_input: "4 1",
+      second_input: "1 2",
+    )
+  )
+}

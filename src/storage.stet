@@ -23,6 +23,7 @@ const lock_wait = 3s
 pub type Session { folder: io.Folder, lock: io.Lock, pub readonly box: BallotBox }
 
 pub type Failure =
+  | in_use
   | damaged
   | already_a_box
   | stray_file(Text)
@@ -33,6 +34,7 @@ pub type Failure =
 pub Failure is Shown {
   fn text(self) -> LogLine {
     match self {
+      :in_use => "another command is using the box"
       :damaged => "the box's file is damaged, and has been left as it is"
       :already_a_box => "that folder already holds a box"
       :stray_file(name) => "the box needs a folder to itself, with no copies, but {name} is in it"
@@ -76,7 +78,7 @@ pub fn open(path: Path) -> Session {
 // Any other file may be someone's copy of the box. It isn't ours to delete, so this only fails.
 pub fn Session.check_no_copies(self) { check_no_strays(@folder) }
 
-pub fn Session.replace(take self, box: BallotBox) {
+pub fn Session.replace(edit self, box: BallotBox) {
   // A change is only confirmed once it has taken effect and the old version is gone.
   claim if succeeds { io.Folder.swap returned true and erase_spare returned _ }
   claim before io.Folder.swap(_, _, _, _) { io.File.sync returned _ }
@@ -92,10 +94,11 @@ pub fn Session.replace(take self, box: BallotBox) {
 
   erase_spare(@folder) catch cause { fail Failure.not_erased(cause) }
   if not is_exchanged { fail Failure.cannot_exchange }
+  @box = box
 }
 
 fn take_turn(folder: io.Folder) -> io.Lock {
-  lock = folder.lock(lock_wait)
+  lock = folder.lock(lock_wait) catch io.Error { reason: :busy, .. } { fail Failure.in_use }
 
   // The last command may have stopped before its sync, and this one mustn't report anything that a
   // power cut could still undo.

@@ -12,7 +12,10 @@ fn voted_box() -> BallotBox {
   box
 }
 
-fn vote() { open("box").replace(voted_box()) }
+fn vote() {
+  var session = open("box")
+  session.replace(voted_box())
+}
 
 test "a power cut at any step leaves one whole version, and keeps a confirmed vote" {
   create("box", empty_box())
