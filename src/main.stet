@@ -4,6 +4,7 @@ import io
 import sockets
 import ./ballot_box { BallotBox }
 import ./booth
+import ./count
 import ./election_file
 import ./report
 import ./storage
@@ -13,8 +14,15 @@ type Command =
   | init(box: cli.File, election: cli.File)  // make a box in a new folder, and fix its rules
   | vote(box: cli.File, judge: Text)         // take one judge's ranking
   | status(box: cli.File)                    // settle any interrupted vote, and show who has voted
+  | close(box: cli.File, Close)              // end the voting for good, and print the count
+  | count(box: cli.File)                     // print a closed box's count again
+
+data Close {
+  allow_absent: Bool,  // close even though some judges haven't voted
+}
 
 Command is cli.Cli
+Close is cli.Cli
 
 table NoVote    | message: LogLine {
   unknown_judge | "no judge has that name; status lists them"
@@ -26,12 +34,20 @@ NoVote is Shown {
   fn text(self) -> LogLine { @message }
 }
 
+// The only ballots that are ever counted are those that a closed box gave out.
+claim before count.rounds(_, ballots) { BallotBox.ballots_to_count returned ballots }
+
+// Nothing is written to a file, except by making, recovering or replacing a box.
+claim never uses files except [files.read, storage.create, storage.open, storage.Session.replace]
+
 // Returns what to print.
 fn run(command: Command) -> Text {
   match command {
     :init(folder, file) => init(folder.path(), file.path())
     :vote(folder, judge) => vote(folder.path(), judge)
     :status(folder) => report.status(storage.open(folder.path()).box)
+    :close(folder, options) => close(folder.path(), options)
+    :count(folder) => tally(storage.open(folder.path()).box)
   }
 }
 
@@ -63,6 +79,21 @@ fn vote(folder: Path, name: Str) -> Text {
   box.cast(seat, ranking)
   save(session, box)
   "{judge.name}'s ballot is in the box.\n"
+}
+
+fn close(folder: Path, options: Close) -> Text {
+  // Nobody sees a count that could still be followed by a vote.
+  claim before tally(counted) { save(box: counted) returned _ }
+
+  session = storage.open(folder)
+  var box = copy session.box
+  box.close(options.allow_absent)
+  save(session, box)
+  tally(box)
+}
+
+fn tally(box: BallotBox) -> Text {
+  report.result(box, count.rounds(box.election, box.ballots_to_count()))
 }
 
 // Stopping halfway would leave two versions on the disk until the next command.

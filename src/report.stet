@@ -1,6 +1,7 @@
 // The text that the commands print.
 import unicode
 import ./ballot_box { BallotBox }
+import ./count { Outcome, Round }
 import ./election { Book, Election }
 
 pub fn status(box: BallotBox) -> Text {
@@ -23,6 +24,45 @@ pub fn status(box: BallotBox) -> Text {
     "Judges\n{unicode.format_table(panel, [])}",
     rules(election),
   ].join("\n")
+}
+
+pub fn result(box: BallotBox, rounds: [Round]) -> Text {
+  election = box.election
+  var text = "{election.title}\nVoting is closed. {turnout(box)}\n\n{rules(election)}"
+  for judge in election.judges {
+    if judge.conflicts.is_empty() { continue }
+    text.add(
+      "{judge.name} declared a conflict, so couldn't rank {titles(election, judge.conflicts)}.\n"
+    )
+  }
+
+  if rounds.is_empty() { text.add("\nNobody voted, so there's no winner.\n") }
+  for index, round in rounds {
+    text.add("\nRound {index + 1}\n{scores(election, round)}{verdict(election, round.outcome)}\n")
+  }
+
+  text
+}
+
+fn scores(election: Election, round: Round) -> Text {
+  by_votes = round.standing.sorted_by(book => -round.votes[book])
+  var rows = by_votes.map(book => row(["{round.votes[book]}", election.books[book]]))
+  if round.exhausted > 0 {
+    rows.push(row(["{round.exhausted}", "(no book left on the ballot)"]))
+  }
+
+  unicode.format_table(rows, [:left, :right])
+}
+
+fn verdict(election: Election, outcome: Outcome) -> Text {
+  match outcome {
+    :won(book) => "Winner: {election.books[book]}"
+    :eliminated(book, tie) => "Out: {election.books[book]}" + match tie {
+      none => ""
+      some(:by_countback(tied)) => ", by earlier rounds (tied: {titles(election, tied)})"
+      some(:by_order(tied)) => ", by the tie order (tied: {titles(election, tied)})"
+    }
+  }
 }
 
 fn turnout(box: BallotBox) -> Text {
