@@ -1,13 +1,44 @@
 // Takes a ranking from a judge. It's never an argument, which `ps` and the shell's history would
 // show.
 import io
+import screen_io { ScreenIo }
+import terminal
+import extra/term_ui as ui
 import ./election { BadRanking, Book, Election, Judge, Ranking }
+import ./paper { Paper }
+
+// How long the booth has to clear its screen after a signal.
+const time_to_stop = 5s
+
+const clear_screen = "\x1b[H\x1b[J"
 
 // Returns none if the judge leaves without voting.
-pub fn ask(_election: Election, _judge: Judge) -> Ranking? {
+pub fn ask(election: Election, judge: Judge) -> Ranking? {
+  if Terminal.is_terminal(:input) { return ask_on_screen(election, judge) }
+
   line = io.read_stdin()
   if line.trim().is_empty() { return none }
   parse_ranking(line)
+}
+
+// The alternate screen has no scrollback for the next judge to read.
+fn ask_on_screen(election: Election, judge: Judge) -> Ranking? {
+  var paper = Paper {}
+  (_, received) = terminal.full_screen(time_to_stop, screen => with ScreenIo = screen.io() {
+    _ = ui.run_without_undo((edit provider) => with ui.View = edit provider {
+      paper.show(election, judge)
+    })
+
+    // Some terminals have no alternate screen, and others keep its contents after it's left.
+    Stdout.write(clear_screen)
+  })
+
+  if received is some(signal) {
+    Signals.exit_with_signal(signal)
+    return none
+  }
+
+  if paper.is_confirmed { paper.ranking } else { none }
 }
 
 // Reads the books' numbers, which start at 1, as in "3 1 4".

@@ -234,3 +234,43 @@ test "once a count has been seen, a power cut can't reopen the box" with scenari
     }
   })
 }
+
+// Starts Bo's vote on a terminal, and ranks Birch and then Amber without confirming.
+fn fill_in_paper() -> scenarios.HostProcess {
+  process = scenarios.start_command("vote box Bo", has_terminal: true)
+  expect scenarios.becomes_true(1s, () => process.terminal_output().contains("Shortlist"))
+  process.type_text("\x1b[B\r\x1b[A\r")
+  expect scenarios.becomes_true(1s, () => process.terminal_output().contains("afterward"))
+  process
+}
+
+test "a judge in the booth keeps others out, and the ballot is the one on the screen"
+    with scenarios {
+  with_box(() => {
+    process = fill_in_paper()
+    expect vote_as("Ann", "1 2") == refused("another command is using the box")
+    process.type_text("y")
+    expect process.wait_for_exit(1m) == 0
+
+    _ = run_command("init other prize.json")
+    _ = vote_as("Bo", "2 1", "other")
+    expect files_in("box") == files_in("other")
+  })
+}
+
+test "Esc or Ctrl-C leaves the booth without a vote" with scenarios {
+  key = each("\x1b", "\x03")
+  with_box(() => {
+    before = files_in("box")
+    process = fill_in_paper()
+    process.type_text(key)
+    expect process.wait_for_exit(1m) == 1 and files_in("box") == before
+  })
+}
+
+test "the paper is never drawn into a pipe, such as a log's" with scenarios {
+  with_box(() => {
+    process = scenarios.start_command("vote box Bo", has_piped_output: true, has_terminal: true)
+    expect process.wait_for_exit(1m) == 1 and process.stdout() == ""
+  })
+}

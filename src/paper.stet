@@ -1,0 +1,53 @@
+// The ballot paper on the screen: what it shows, and what each key does.
+import extra/term_ui as ui
+import extra/tui { Style }
+import ./election { Book, Election, Judge, Ranking }
+
+pub data Paper { ranking: Ranking = [], selected: Book = 0, is_confirmed: Bool = false }
+
+pub fn Paper.show(edit self, election: Election, judge: Judge) {
+  // A suspended booth would show this paper to whoever typed `fg`.
+  ui.intercept_keys(event => event is :key(:char('z'), :ctrl))
+
+  ui.label("Ballot for {judge.name}: {election.title}", style: Style { bold: true })
+  ui.row(height: :fill, () => {
+    ui.panel("Shortlist", width: :fill, () => @show_shortlist(election, judge))
+    ui.panel("Your ranking", width: :fill, () => @show_ranking(election))
+  })
+
+  if @ranking.size < election.places {
+    ui.text("Choose a book for place {@ranking.size + 1} with the arrow keys and Enter.")
+    if ui.is_pressed(:enter, help: "choose") and @may_choose(judge, @selected) {
+      @ranking.push(@selected)
+    }
+  } else {
+    // This isn't Enter, so that one press too many can't cast a ballot.
+    ui.text("Press y to cast this ballot. It can't be changed afterward.")
+    if ui.is_pressed(:char('y'), help: "cast") or ui.is_pressed(:char('Y')) {
+      @is_confirmed = true
+      ui.quit()
+    }
+  }
+
+  if ui.is_pressed(:backspace, help: "undo") { _ = @ranking.pop() }
+  if ui.is_pressed(:escape, help: "leave without voting") { ui.quit() }
+  ui.key_help()
+}
+
+fn Paper.may_choose(self, judge: Judge, book: Book) -> Bool {
+  not @ranking.has(book) and not judge.conflicts.has(book)
+}
+
+fn Paper.show_shortlist(edit self, election: Election, judge: Judge) {
+  @selected = ui.list("shortlist", election.books.size, @selected, book => {
+    note = if judge.conflicts.has(book) { "(conflict) " } else { "" }
+    ui.text("{note}{election.books[book]}", style: Style { dim: not @may_choose(judge, book) })
+  })
+}
+
+fn Paper.show_ranking(self, election: Election) {
+  ui.scroll_list("ranking", election.places, takes_focus: false, place => {
+    title = if @ranking.get(place) is some(book) { election.books[book] } else { "" }
+    ui.text("{place + 1}. {title}")
+  })
+}
