@@ -16,7 +16,7 @@ pub fn Paper.show(edit self, election: Election, judge: Judge) {
   })
 
   if @ranking.size < election.places {
-    ui.text("Choose a book for place {@ranking.size + 1} with the arrow keys and Enter.")
+    ui.text("Choose book {@ranking.size + 1} of {election.places} with the arrow keys and Enter.")
     if ui.is_pressed(:enter, help: "choose") and @may_choose(judge, @selected) {
       @ranking.push(@selected)
     }
@@ -46,8 +46,7 @@ fn Paper.show_shortlist(edit self, election: Election, judge: Judge) {
 }
 
 fn Paper.show_ranking(self, election: Election) {
-  ui.scroll_list("ranking", election.places, takes_focus: false, place => {
-    title = if @ranking.get(place) is some(book) { election.books[book] } else { "" }
-    ui.text("{place + 1}. {title}")
+  ui.scroll_list("ranking", @ranking.size, follows_end: true, takes_focus: false, place => {
+    ui.text("{place + 1}. {election.books[@ranking[place]]}")
   })
 }

@@ -9,9 +9,9 @@ table Key   | bytes: Str {
 }
 
 // Returns Ann's paper and the screen after these keys.
-fn after(keys: [Key]) -> (Paper, Text) {
+fn after(keys: [Key], rows: Size = 12) -> (Paper, Text) {
   election = prize()
-  var paper = Paper {}, session = ui.Session.new((80, 12))
+  var paper = Paper {}, session = ui.Session.new((80, rows))
   session.send_keys(keys.map(key => key.bytes).join(""))
   frame = session.render((edit provider) => with ui.View = edit provider {
     paper.show(election, election.judges[0])
@@ -41,4 +41,9 @@ test "whatever is pressed, the box would accept a confirmed paper" (keys: List<K
   (paper, _) = after(keys.first_items(60))
   election = prize()
   if paper.is_confirmed { election.check_ranking(election.judges[0], paper.ranking) }
+}
+
+test "on a short screen, the latest choice stays in view" {
+  (_, screen) = after([:enter, :down, :enter], rows: 6)
+  expect screen.contains("2. Birch")
 }
