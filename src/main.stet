@@ -65,9 +65,7 @@ fn vote(folder: Path, name: Str) -> Text {
 
   claim if succeeds { storage.Session.replace returned _ }
 
-  // This process is the one place where a name and a ranking are together.
-  if ProcessControl.set_resource_limit(:core, 0, 0) is not :done { fail NoVote.may_dump_core }
-
+  forbid_core_dumps()
   session = storage.open(folder)
   session.check_no_copies()
   var box = copy session.box
@@ -79,6 +77,17 @@ fn vote(folder: Path, name: Str) -> Text {
   box.cast(seat, ranking)
   save(session, box)
   "{judge.name}'s ballot is in the box.\n"
+}
+
+// A voting process is the one place where a name and a ranking are together.
+fn forbid_core_dumps() {
+  // Linux ignores a limit of 0 when it pipes dumps to a crash reporter, but a limit of 1 stops both
+  // those and files. 0 is for when the hard limit is already too low to allow 1.
+  for limit in [1, 0] {
+    if ProcessControl.set_resource_limit(:core, limit, limit) is :done { return }
+  }
+
+  fail NoVote.may_dump_core
 }
 
 fn close(folder: Path, options: Close) -> Text {
