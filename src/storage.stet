@@ -24,6 +24,7 @@ pub type Session { folder: io.Folder, lock: io.Lock, pub readonly box: BallotBox
 
 pub type Failure =
   | in_use
+  | no_box
   | damaged
   | already_a_box
   | stray_file(Text)
@@ -35,6 +36,7 @@ pub Failure is Shown {
   fn text(self) -> LogLine {
     match self {
       :in_use => "another command is using the box"
+      :no_box => "that folder holds no box"
       :damaged => "the box's file is damaged, and has been left as it is"
       :already_a_box => "that folder already holds a box"
       :stray_file(name) => "the box needs a folder to itself, with no copies, but {name} is in it"
@@ -64,6 +66,7 @@ pub fn open(path: Path) -> Session {
 
   folder = io.Folder.open_to_edit(path)
   lock = take_turn(folder)
+  if not folder.exists(box_name) { fail Failure.no_box }
 
   // This comes before recovery, because beside a damaged box the spare may be the only good copy.
   box = BallotBox.from_file(folder.read(box_name)) else fail Failure.damaged

@@ -47,11 +47,13 @@ test "recovery erases the spare, whether it's the newer version or the older" {
   expect io.list_names("box") == [box_name] and io.read("link").all(byte => byte == 0)
 }
 
-test "the spare is kept if the box is damaged" {
+test "the spare is kept if the box is damaged or missing" {
   create("box", empty_box())
   io.copy_file("box/ballot-box", "box/ballot-box.spare")
   io.save("box/ballot-box", "rubbish")
   expect open("box") fails Failure.damaged
+  io.remove("box/ballot-box")
+  expect open("box") fails Failure.no_box
   expect io.read("box/ballot-box.spare") == empty_box().to_file()
 }
 
