@@ -95,6 +95,15 @@ pub fn BallotBox.ballots_to_count(self) -> List<Ranking> {
   @ballots
 }
 
+// What every save has to keep: the rules, each judge's mark, and all of a closed box.
+pub spec fn BallotBox.may_become(self, next: BallotBox) -> Bool {
+  next.election == @election
+    and (every seat, voted in @has_voted {
+      if voted { next.has_voted.get(seat) == true }
+    })
+    and if @is_closed { next == self }
+}
+
 // The checksum comes first. Without it, one flipped bit could turn a ballot into another valid one.
 pub fn BallotBox.to_file(self) -> List<u8> {
   body = bytes.encode(self)

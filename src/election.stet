@@ -57,7 +57,11 @@ pub fn Election.check_ranking(self, judge: Judge, ranking: [Book]) {
   }
 }
 
-pub fn Election.all_books(self) -> List<Book> { List.filled_by(@books.size, book => book) }
+pub fn Election.all_books(self) -> List<Book> {
+  claim result.size == @books.size and every at, book in result { book == at }
+
+  List.filled_by(@books.size, book => book)
+}
 
 pub fn Election.find_judge(self, name: Str) -> Seat? {
   key = unicode.name_key(name)

@@ -107,6 +107,9 @@ fn tally(box: BallotBox) -> Text {
 
 // Stopping halfway would leave two versions on the disk until the next command.
 fn save(take session: storage.Session, box: BallotBox) {
+  proved require session.box.may_become(box)
+  claim if succeeds { storage.Session.replace(box: box) returned _ }
+
   sockets.ignore_signals([:int, :quit, :term, :hup], () => session.replace(box))
 }
 

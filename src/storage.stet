@@ -82,6 +82,8 @@ pub fn open(path: Path) -> Session {
 pub fn Session.check_no_copies(self) { check_no_strays(@folder) }
 
 pub fn Session.replace(edit self, box: BallotBox) {
+  proved require @box.may_become(box)
+
   // A change is only confirmed once it has taken effect and the old version is gone.
   claim if succeeds { io.Folder.swap returned true and erase_spare returned _ }
   claim before io.Folder.swap(_, _, _, _) { io.File.sync returned _ }
