@@ -129,41 +129,11 @@ pub proof fn history_leaves_no_trace(one: BallotBox, other: BallotBox) {
   permutation_sorted(one.ballots, other.ballots, (a, b) => a < b)
 }
 
-proof fn rankings_are_ordered(a: Ranking, b: Ranking, c: Ranking) {
-  claim not (a < b and b < a)
-  claim if a < c { a < b or b < c }
-}
-
 proof fn rankings_can_be_sorted(ballots: [Ranking]) {
   claim is_strict_weak_order(ballots, (a, b) => a < b)
-
-  prove every a in ballots {
-    every b in ballots {
-      every c in ballots { not (a < b and b < a) and (not (a < c) or a < b or b < c) }
-    }
-  } by {
-    rankings_are_ordered(a, b, c)
-  }
 }
 
 proof fn sorted_all_through(ballots: [Ranking]) {
   require every i in 1..ballots.size { ballots[i - 1] <= ballots[i] }
   claim ballots.sorted((a, b) => a < b)
-
-  prove every i in 0..ballots.size {
-    every j in 0..i { not (ballots[i] < ballots[j]) }
-  } by {
-    sorted_pair(ballots, j, i)
-  }
-}
-
-proof fn sorted_pair(ballots: [Ranking], early: Int, late: Int) {
-  require every i in 1..ballots.size { ballots[i - 1] <= ballots[i] }
-  require 0 <= early <= late < ballots.size
-  claim not (ballots[late] < ballots[early])
-
-  if early < late {
-    sorted_pair(ballots, early, late - 1)
-    rankings_are_ordered(ballots[late], ballots[late - 1], ballots[early])
-  }
 }
