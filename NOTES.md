@@ -25,3 +25,16 @@
 6. Each round eliminates a book with the fewest votes, until one has a majority of the ballots that
    still count.
 7. Ties follow the rule that was fixed before voting, and nothing changes that rule.
+
+## Other rules that a user would notice
+- Whoever types `vote` vouches for the judge. There are no passwords.
+- A judge's name is matched without regard to case. Titles in the election file have to match exactly.
+- One book goes out in each round, even when several have no votes. There are no joint winners.
+- Closing is final, and closing again just prints the count. With no ballots there's no winner.
+- `init` and `vote` refuse a folder that has any other file in it, since that may be a copy of the
+  box. They don't delete it.
+- While a judge is in the booth, other commands wait three seconds and then give up. Ctrl-Z does
+  nothing there, and the booth won't open if standard output is redirected.
+- A damaged box is refused and left as it is, with any `ballot-box.spare` beside it.
+- On a file system that can't exchange two files, such as NFS, `vote` and `close` save nothing and
+  say so.
