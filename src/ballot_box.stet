@@ -117,6 +117,11 @@ pub fn BallotBox.from_file(contents: [u8]) -> BallotBox? {
   bytes.try_decode<BallotBox>(body)
 }
 
+// Saving and reading back loses nothing, so the checks on reading never refuse a sound box.
+pub proof fn saved_box_reads_back(box: BallotBox) {
+  claim BallotBox.from_file(box.to_file()) == box
+}
+
 // Boxes in which the same judges have cast the same rankings are saved as the same bytes, whatever
 // the order of voting was and whoever cast which.
 pub proof fn history_leaves_no_trace(one: BallotBox, other: BallotBox) {

@@ -1,3 +1,4 @@
+import codec
 import ./samples { prize }
 
 fn box_after(votes: [(Seat, Ranking)]) -> BallotBox {
@@ -47,4 +48,15 @@ test "a saved box reads back, unless it's cut short or any bit has flipped" {
       saved[at] ^= u8(1 << bit)
     }
   }
+}
+
+// An election that's under way has to outlast a new build of the program.
+test "a box that the first version saved still reads, and is saved as the same bytes" {
+  hex = "10585769dd936338ad863f6718c018507650aea36a1e846cd5ad7feaf96045c0843139d6ac14f51d"
+    + "fe430100010062420001420201865a0b6c2d2c2ffe45a65dc4b3a302df304ac343416e6e41034242"
+    + "6f404643686c6fc3a94049546865205072697a65024402000301c0af8c6445416d62657245426972"
+    + "636845436f6173744444756e65"
+  saved = codec.from_hex(hex) else panic("that's hex")
+  box = box_after([(0, [2, 1]), (2, [0, 1])])
+  expect BallotBox.from_file(saved) == box and box.to_file() == saved
 }
