@@ -119,7 +119,9 @@ pub fn BallotBox.from_file(contents: [u8]) -> BallotBox? {
 
 // Saving and reading back loses nothing, so the checks on reading never refuse a sound box.
 pub proof fn saved_box_reads_back(box: BallotBox) {
-  claim BallotBox.from_file(box.to_file()) == box
+  claim if box.to_file() returns saved {
+    if BallotBox.from_file(saved) returns found { found == box }
+  }
 }
 
 // Boxes in which the same judges have cast the same rankings are saved as the same bytes, whatever

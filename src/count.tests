@@ -3,7 +3,7 @@ import ./samples { prize }
 
 // The sample's tie order is 2, 0, 3, 1.
 fn outcomes(tie_rule: TieRule, ballots: [Ranking]) -> List<Outcome> {
-  rounds(Election { ..prize(), tie_rule }, ballots).map(round => round.outcome)
+  rounds(prize(tie_rule), ballots).map(round => round.outcome)
 }
 
 test "a majority wins at once, and no ballots make no winner" {
@@ -57,7 +57,7 @@ fn count_by_hand(election: Election, take papers: List<Ranking>) -> List<(List<S
 type SampleBook = Size where it < 4
 
 test "matches a count by hand" (tie_rule: TieRule, picks: List<[SampleBook; 3]>) {
-  election = Election { ..prize(), tie_rule }
+  election = prize(tie_rule)
   ballots = picks.map(pick => Set.of(pick.map(book => Size(book))).keys())
   counted = rounds(election, ballots)
   for round in counted { expect round.votes.sum() + round.exhausted == ballots.size }

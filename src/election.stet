@@ -1,4 +1,5 @@
 // What is fixed before anyone votes: the shortlist, the panel and the rules of the count.
+import bytes { Bytes }
 import unicode
 
 // A position in the shortlist, from 0.
@@ -17,15 +18,62 @@ pub type TieRule =
   | order      // the one that's latest in the tie order goes out
   | countback  // earlier rounds decide, from the latest back, and then the tie order
 
-pub data Election {
-  title: Text,
-  books: List<Text>,
-  judges: List<Judge>,
+pub type Election {
+  pub readonly title: Text,
+  pub readonly books: List<Text>,
+  pub readonly judges: List<Judge>,
   // Every ballot ranks exactly this many books. If lengths could differ, a short ballot would point
   // to the judge with a conflict.
+  pub readonly places: Size,
+  pub readonly tie_rule: TieRule,
+  pub readonly tie_order: List<Book>,
+}
+  claim 1 <= @places <= @books.size
+  // The tie order lists each book once, so it settles every tie.
+  claim @tie_order.size == @books.size and are_different_books(@tie_order, @books)
+  // allow(slow-guard): this is one pass over the shortlist for each judge.
+  claim every judge in @judges { can_fill_ballot(judge, @places, @books) }
+
+pub Election is Bytes
+
+// This is code, and not a spec, because it runs whenever a box is read.
+pub fn are_different_books(books: [Book], shortlist: [Text]) -> Bool {
+  claim never panics
+  claim result
+    == (books.all_distinct(book => book) and every book in books { book < shortlist.size })
+
+  var is_listed = List.filled(shortlist.size, false)
+  for at, book in books {
+    invariant is_listed.size == shortlist.size
+    invariant every other, listed in is_listed { listed == books[..at].has(other) }
+    invariant books[..at].all_distinct(each => each)
+    invariant every each in books[..at] { each < shortlist.size }
+
+    if book >= shortlist.size or is_listed[book] { return false }
+    is_listed[book] = true
+  }
+
+  true
+}
+
+pub spec fn can_fill_ballot(judge: Judge, places: Size, shortlist: [Text]) -> Bool {
+  are_different_books(judge.conflicts, shortlist)
+    and places <= shortlist.size - judge.conflicts.size
+}
+
+pub fn Election.new(
+  take title: Text,
+  take books: List<Text>,
+  take judges: List<Judge>,
   places: Size,
   tie_rule: TieRule,
-  tie_order: List<Book>,
+  take tie_order: List<Book>,
+) -> Election {
+  proved require 1 <= places <= books.size
+  proved require tie_order.size == books.size and are_different_books(tie_order, books)
+  proved require every judge in judges { can_fill_ballot(judge, places, books) }
+
+  Election { title, books, judges, places, tie_rule, tie_order }
 }
 
 // These messages may end up in a log, so they say nothing of what the ranking holds.

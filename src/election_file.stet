@@ -27,27 +27,53 @@ pub Invalid is Shown {
 pub fn parse(source: [u8]) -> Election {
   // Strict, so that a misspelled "conflicts" is refused and not skipped.
   file = json.decode_strict<ElectionFile>(source) catch e { fail Invalid { message: "{e}" } }
-  check_names("shortlist", file.shortlist)
-  check_names("judges", file.judges.map(judge => judge.name))
-  check_names("tie_order", file.tie_order)
+  file.election()
+}
 
-  tie_order = file.tie_order.map(title => file.find_book(title))
-  if tie_order.size != file.shortlist.size {
+fn ElectionFile.election(self) -> Election {
+  // The rules are the ones that the organizer wrote, and no declared conflict is dropped.
+  claim if succeeds {
+    result.places == @places
+      and result.tie_rule == @tie_rule
+      and result.books.size == @shortlist.size
+      and (every book, title in result.books { title == @shortlist[book] })
+      and @are_titles_of(@tie_order, result.tie_order)
+      and result.judges.size == @judges.size
+      and every seat, judge in result.judges { @describes(@judges[seat], judge) }
+  }
+
+  check_names("shortlist", @shortlist)
+  check_names("judges", @judges.map(judge => judge.name))
+  check_names("tie_order", @tie_order)
+
+  tie_order = @find_books(@tie_order)
+  if tie_order.size != @shortlist.size {
     fail Invalid { message: "tie_order has to list every book on the shortlist" }
   }
 
-  Election {
-    title: file.title,
-    books: file.shortlist.map(title => "{title}"),
-    judges: file.judges.map(entry => file.judge(entry)),
-    places: file.places,
-    tie_rule: file.tie_rule,
-    tie_order,
-  }
+  prove tie_order.all_distinct(book => book)
+  prove every book in tie_order { book < @shortlist.size }
+  judges = @judges.map(entry => @judge(entry))
+  prove @describes(@judges[0], judges[0]) and @places <= @shortlist.size
+  books: List<Text> = @shortlist.map(title => "{title}")
+  Election(@title, books, judges, @places, @tie_rule, tie_order)
 }
 
 fn ElectionFile.judge(self, entry: JudgeEntry) -> Judge {
-  conflicts = Set.of(entry.conflicts.map(title => @find_book(title))).keys()
+  proved require @shortlist.all_distinct(title => title)
+  claim if succeeds {
+    @describes(entry, result)
+      and result.conflicts.all_distinct(book => book)
+      and (every book in result.conflicts { book < @shortlist.size })
+      and @places <= @shortlist.size - result.conflicts.size
+  }
+
+  declared = @find_books(entry.conflicts)
+  conflicts = Set.of(declared).keys()
+  prove every book in conflicts { declared.has(book) }
+  prove every book in declared { conflicts.has(book) }
+  prove conflicts.all_distinct(book => book)
+  prove every book in conflicts { book < @shortlist.size }
   allowed = @shortlist.size - conflicts.size
   if allowed < @places {
     fail Invalid { message: "places is {@places}, but {entry.name} may only rank {allowed}" }
@@ -56,12 +82,28 @@ fn ElectionFile.judge(self, entry: JudgeEntry) -> Judge {
   Judge { name: entry.name, conflicts }
 }
 
-fn ElectionFile.find_book(self, title: Str) -> Book {
-  @shortlist.find_where(listed => listed == title)
-    else fail Invalid { message: "\"{title}\" isn't on the shortlist" }
+fn ElectionFile.find_books(self, titles: [Name]) -> List<Book> {
+  claim if succeeds { @are_titles_of(titles, result) }
+
+  titles.map(title => {
+    @shortlist.find_where(listed => listed == title)
+      else fail Invalid { message: "\"{title}\" isn't on the shortlist" }
+  })
+}
+
+spec fn ElectionFile.are_titles_of(self, titles: [Name], books: [Book]) -> Bool {
+  books.size == titles.size
+    and every at, book in books { book < @shortlist.size and @shortlist[book] == titles[at] }
+}
+
+spec fn ElectionFile.describes(self, entry: JudgeEntry, judge: Judge) -> Bool {
+  judge.name == entry.name
+    and every book, title in @shortlist { judge.conflicts.has(book) == entry.conflicts.has(title) }
 }
 
 fn check_names(field: Str, names: [Name]) {
+  claim if succeeds { not names.is_empty() and names.all_distinct(name => name) }
+
   if names.is_empty() { fail Invalid { message: "{field} is empty" } }
   var seen = Set<Text>()
   for name in names {

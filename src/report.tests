@@ -3,6 +3,5 @@ import ./samples { prize }
 test "the wording follows the tie rule" {
   expect verdict(prize(), :eliminated(2, :by_countback([1, 2])))
     == "Out: Coast, by earlier rounds (tied: Birch; Coast)"
-  expect rules(Election { ..prize(), tie_rule: :order })
-    .contains("the book that's latest in this order goes out:\n  Coast\n")
+  expect rules(prize(:order)).contains("the book that's latest in this order goes out:\n  Coast\n")
 }

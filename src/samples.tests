@@ -1,9 +1,9 @@
 // An election that the tests share.
-import ./election { Election, Judge }
+import ./election { Election, Judge, TieRule }
 
 // Ann has declared a conflict with Dune, which is book 3.
-pub fn prize() -> Election {
-  Election {
+pub fn prize(tie_rule: TieRule = :countback) -> Election {
+  Election(
     title: "The Prize",
     books: ["Amber", "Birch", "Coast", "Dune"],
     judges: [
@@ -12,9 +12,9 @@ pub fn prize() -> Election {
       Judge { name: "Chloé", conflicts: [] },
     ],
     places: 2,
-    tie_rule: :countback,
+    tie_rule: tie_rule,
     tie_order: [2, 0, 3, 1],
-  }
+  )
 }
 
 // The same election, as its organizer would write it.
