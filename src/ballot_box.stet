@@ -12,6 +12,8 @@ pub type BallotBox {
   claim @has_voted.size == @election.judges.size
   // There are as many ballots as judges who have voted.
   claim @ballots.size == @has_voted.count(voted => voted)
+  // allow(slow-guard): this is one pass over the shortlist for each ballot.
+  claim every ballot in @ballots { @election.is_whole(ballot) }
   // A ballot's position says nothing of when it was cast.
   claim @ballots.is_sorted()
   // The rules, including the one for ties, never change, and nor does a closed box.

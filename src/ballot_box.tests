@@ -1,4 +1,5 @@
 import codec
+import ./election { BadRanking, Book, Judge, TieRule }
 import ./samples { prize }
 
 fn box_after(votes: [(Seat, Ranking)]) -> BallotBox {
@@ -22,7 +23,7 @@ test "equal rankings are all kept" {
 test "a refused vote changes nothing" {
   var box = box_after([(1, [0, 1])])
   expect box.cast(1, [1, 0]) fails Refusal.already_voted
-  expect box.cast(0, [3, 0]) fails election.BadRanking.conflict
+  expect box.cast(0, [3, 0]) fails BadRanking.conflict
   expect box == box_after([(1, [0, 1])])
 }
 
@@ -59,4 +60,53 @@ test "a box that the first version saved still reads, and is saved as the same b
   saved = codec.from_hex(hex) else panic("that's hex")
   box = box_after([(0, [2, 1]), (2, [0, 1])])
   expect BallotBox.from_file(saved) == box and box.to_file() == saved
+}
+
+// These are saved like a box and its election, but have none of their claims.
+data LooseBox is Bytes {
+  election: LooseElection = LooseElection {},
+  has_voted: List<Bool> = [true, false],
+  is_closed: Bool = false,
+  ballots: List<Ranking> = [[1, 0]],
+}
+
+data LooseElection {
+  title: Text = "Loose",
+  books: List<Text> = ["Amber", "Birch", "Coast"],
+  judges: List<Judge> = [
+    Judge { name: "Ann", conflicts: [2] },
+    Judge { name: "Bo", conflicts: [] },
+  ],
+  places: Size = 2,
+  tie_rule: TieRule = :order,
+  tie_order: List<Book> = [2, 0, 1],
+}
+
+fn is_readable(box: LooseBox) -> Bool {
+  body = bytes.encode(box)
+  BallotBox.from_file(concat([sha256.sha256(body), body])) is not none
+}
+
+test "a box that breaks a rule is refused, even with the right checksum" {
+  expect is_readable(LooseBox {})
+  for has_voted in [[true, true], [false, false]] { expect not is_readable(LooseBox { has_voted }) }
+  expect not is_readable(LooseBox { has_voted: [true] })
+  expect not is_readable(LooseBox { has_voted: [true, true], ballots: [[1, 0], [0, 1]] })
+
+  bad_ballots: List<Ranking> = [[], [1], [1, 0, 2], [1, 1], [1, 3]]
+  for ballot in bad_ballots { expect not is_readable(LooseBox { ballots: [ballot] }) }
+}
+
+test "so is a box whose election breaks a rule" {
+  election = each(
+    LooseElection { tie_order: [2, 0] },
+    LooseElection { tie_order: [2, 0, 0] },
+    LooseElection { tie_order: [2, 0, 3] },
+    LooseElection { places: 0 },
+    LooseElection { places: 3 },
+    LooseElection { judges: [Judge { name: "Ann", conflicts: [3] }] },
+  )
+  expect is_readable(LooseBox { has_voted: [false, false], ballots: [] })
+  has_voted = List.filled(election.judges.size, false)
+  expect not is_readable(LooseBox { election, has_voted, ballots: [] })
 }

@@ -88,6 +88,11 @@ pub BadRanking is Shown {
   fn text(self) -> LogLine { @message }
 }
 
+// Whether a ranking fills each place with a different book from the shortlist.
+pub spec fn Election.is_whole(self, ranking: [Book]) -> Bool {
+  ranking.size == @places and are_different_books(ranking, @books)
+}
+
 pub spec fn Election.allows(self, judge: Judge, ranking: [Book]) -> Bool {
   ranking.size == @places
     and ranking.all_distinct(book => book)
