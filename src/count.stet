@@ -1,4 +1,6 @@
 // Counts ballots by successive elimination, one book in each round.
+part proofs/count
+
 import ./election { Book, Election, Ranking }
 
 pub data Round {
@@ -15,6 +17,12 @@ pub type Tie = by_countback(List<Book>) | by_order(List<Book>)
 
 // Returns every round, up to the one with a winner. There are none if nobody voted.
 pub fn rounds(election: Election, ballots: [Ranking]) -> List<Round> {
+  proved require every ballot in ballots {
+    not ballot.is_empty() and every book in ballot { book < election.books.size }
+  }
+
+  claim never panics
+  claim terminates
   claim result.is_empty() == ballots.is_empty()
   claim every at, round in result {
     is_fair(round, election, ballots, result[..at])
@@ -22,11 +30,29 @@ pub fn rounds(election: Election, ballots: [Ranking]) -> List<Round> {
       and (round.outcome is :won(_)) == (at == result.size - 1)
   }
 
+  // Someone wins. It's never a book that nobody ranked, and a book that most judges put first can't
+  // lose.
+  claim if result.last() is some(last) {
+    last.outcome is :won(winner)
+      and (any ballot in ballots { ballot.has(winner) })
+      and every book: Book { book == winner or not is_most_judges_favorite(book, ballots) }
+  }
+
   var earlier = List<Round>()
   if ballots.is_empty() { return earlier }
 
   var standing = election.all_books()
+  prove standing.has(ballots[0][0])
   loop {
+    decreases standing.size
+    invariant earlier.size + standing.size <= election.books.size
+    invariant every book in standing { book < election.books.size }
+    invariant every round in earlier { round.votes.size == election.books.size }
+    invariant has_live_ballot(ballots, standing)
+    invariant every book: Book {
+      if is_most_judges_favorite(book, ballots) { standing.has(book) }
+    }
+
     invariant standing == standing_after(election, earlier)
     invariant every at, round in earlier {
       is_fair(round, election, ballots, earlier[..at])
@@ -35,8 +61,19 @@ pub fn rounds(election: Election, ballots: [Ranking]) -> List<Round> {
     }
 
     round = count_round(election, ballots, standing, earlier)
+    prove every book: Book {
+      if is_most_judges_favorite(book, ballots) { round.outcome == :won(book) }
+    } by {
+      favorite_wins(round, election, ballots, earlier, book)
+    }
+
+    prove if round.outcome is :won(winner) {
+      any ballot in ballots { ballot.has(winner) }
+    }
+
     earlier.push(round)
     :eliminated(loser, _) = round.outcome else return earlier
+    proof some_ballot_outlasts(round, election, ballots, loser)
     standing.retain(book => book != loser)
   }
 }
@@ -47,6 +84,9 @@ fn count_round(
   standing: [Book],
   earlier: [Round],
 ) -> Round {
+  proved require not standing.is_empty() and every book in standing { book < election.books.size }
+  proved require every round in earlier { round.votes.size == election.books.size }
+  claim never panics
   claim result.standing == standing and is_fair(result, election, ballots, earlier)
 
   choices = ballots.map(ballot => ballot.first_where(book => standing.has(book)))
@@ -63,6 +103,9 @@ fn count_round(
 }
 
 fn eliminate(election: Election, lowest: [Book], earlier: [Round]) -> Outcome {
+  proved require not lowest.is_empty() and every book in lowest { book < election.books.size }
+  proved require every round in earlier { round.votes.size == election.books.size }
+  claim never panics
   claim result is :eliminated(loser, _)
     and lowest.has(loser)
     and every other in lowest { loses_tie(election, earlier, loser, other) }
@@ -72,8 +115,8 @@ fn eliminate(election: Election, lowest: [Book], earlier: [Round]) -> Outcome {
     :countback => count_back(lowest, earlier)
   }
 
-  loser = election.tie_order.last_where(book => still_tied.has(book))
-    else panic("the tie order lists every book")
+  proof tie_order_has(election, still_tied[0])
+  loser = election.tie_order.last_where(book => still_tied.has(book)) else never
   if lowest.size == 1 { return :eliminated(loser, none) }
   tie: Tie = if still_tied.size == 1 { :by_countback(lowest) } else { :by_order(lowest) }
   :eliminated(loser, tie)
@@ -81,18 +124,30 @@ fn eliminate(election: Election, lowest: [Book], earlier: [Round]) -> Outcome {
 
 // Narrows a tie to the books that did worst in the latest round, then in the one before, and so on.
 fn count_back(tied: [Book], earlier: [Round]) -> List<Book> {
-  claim every book in result {
-    tied.has(book) and every other in tied {
-      latest_lead(earlier, book, other) < 0
-        or (latest_lead(earlier, book, other) == 0 and result.has(other))
-    }
+  proved require every round in earlier {
+    every book in tied { book < round.votes.size }
   }
 
-  latest = earlier.last() else return tied
-  count_back(with_fewest(tied, latest.votes), earlier[..earlier.size - 1])
+  claim never panics
+  claim result.is_empty() == tied.is_empty()
+  claim are_furthest_behind(result, tied, earlier)
+
+  var still_tied = copy tied
+  for at, round in reverse earlier {
+    invariant still_tied.is_empty() == tied.is_empty()
+    invariant are_furthest_behind(still_tied, tied, earlier[at..])
+
+    proof one_round_further_back(earlier[at..])
+    still_tied = with_fewest(still_tied, round.votes)
+  }
+
+  still_tied
 }
 
 fn with_fewest(books: [Book], votes: [Size]) -> List<Book> {
+  proved require every book in books { book < votes.size }
+  claim never panics
+  claim result.is_empty() == books.is_empty()
   claim every book in result {
     books.has(book) and every other in books {
       lead(votes, book, other) < 0 or (lead(votes, book, other) == 0 and result.has(other))
@@ -128,6 +183,10 @@ spec fn top_choice(ballot: Ranking, standing: [Book]) -> Book? {
   ballot.first_where(book => standing.has(book))
 }
 
+spec fn is_most_judges_favorite(book: Book, ballots: [Ranking]) -> Bool {
+  2 * ballots.count(ballot => ballot.first() == book) > ballots.size
+}
+
 spec fn has_majority(round: Round, ballots: [Ranking], book: Book) -> Bool {
   2 * (round.votes.get(book) else 0) > ballots.size - round.exhausted
 }
@@ -155,4 +214,17 @@ spec fn latest_lead(earlier: [Round], book: Book, other: Book) -> Int {
 
 spec fn lead(votes: [Size], book: Book, other: Book) -> Int {
   (votes.get(book) else 0) - (votes.get(other) else 0)
+}
+
+spec fn are_furthest_behind(books: [Book], tied: [Book], earlier: [Round]) -> Bool {
+  every book in books {
+    tied.has(book) and every other in tied {
+      latest_lead(earlier, book, other) < 0
+        or (latest_lead(earlier, book, other) == 0 and books.has(other))
+    }
+  }
+}
+
+spec fn has_live_ballot(ballots: [Ranking], standing: [Book]) -> Bool {
+  any ballot in ballots { top_choice(ballot, standing) is not none }
 }
