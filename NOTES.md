@@ -30,6 +30,8 @@
 - Whoever types `vote` vouches for the judge. There are no passwords.
 - A judge's name is matched without regard to case. Titles in the election file have to match exactly.
 - One book goes out in each round, even when several have no votes. There are no joint winners.
+- A round with a tie names every book that had the fewest votes. If earlier rounds saved only some of
+  them, it also names those that the tie order then chose among.
 - Closing is final, and closing again just prints the count. With no ballots there's no winner.
 - `init` and `vote` refuse a folder that has any other file in it, since that may be a copy of the
   box. They don't delete it.

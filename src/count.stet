@@ -13,7 +13,11 @@ pub data Round {
 pub type Outcome = won(Book) | eliminated(Book, Tie?)
 
 // The books that shared the fewest votes, and what chose among them.
-pub type Tie = by_countback(List<Book>) | by_order(List<Book>)
+pub type Tie =
+  | by_countback(List<Book>)
+  | by_order(List<Book>)
+  // Earlier rounds saved some of the books, and the tie order chose among the rest.
+  | by_both(tied: List<Book>, still_tied: List<Book>)
 
 // Returns every round, up to the one with a winner. There are none if nobody voted.
 pub fn rounds(election: Election, ballots: [Ranking]) -> List<Round> {
@@ -38,6 +42,8 @@ pub fn rounds(election: Election, ballots: [Ranking]) -> List<Round> {
       and every book: Book { book == winner or not is_most_judges_favorite(book, ballots) }
   }
 
+  claim every round in result { agrees_with_tie_order(round.outcome, election) }
+
   var earlier = List<Round>()
   if ballots.is_empty() { return earlier }
 
@@ -48,6 +54,7 @@ pub fn rounds(election: Election, ballots: [Ranking]) -> List<Round> {
     invariant earlier.size + standing.size <= election.books.size
     invariant every book in standing { book < election.books.size }
     invariant every round in earlier { round.votes.size == election.books.size }
+    invariant every round in earlier { agrees_with_tie_order(round.outcome, election) }
     invariant has_live_ballot(ballots, standing)
     invariant every book: Book {
       if is_most_judges_favorite(book, ballots) { standing.has(book) }
@@ -88,6 +95,7 @@ fn count_round(
   proved require every round in earlier { round.votes.size == election.books.size }
   claim never panics
   claim result.standing == standing and is_fair(result, election, ballots, earlier)
+  claim agrees_with_tie_order(result.outcome, election)
 
   choices = ballots.map(ballot => ballot.first_where(book => standing.has(book)))
   votes = List.filled_by(election.books.size, book => Size(choices.count(choice => choice == book)))
@@ -106,9 +114,11 @@ fn eliminate(election: Election, lowest: [Book], earlier: [Round]) -> Outcome {
   proved require not lowest.is_empty() and every book in lowest { book < election.books.size }
   proved require every round in earlier { round.votes.size == election.books.size }
   claim never panics
-  claim result is :eliminated(loser, _)
+  claim result is :eliminated(loser, tie)
     and lowest.has(loser)
+    and explains(tie, election, earlier, loser, lowest)
     and every other in lowest { loses_tie(election, earlier, loser, other) }
+  claim agrees_with_tie_order(result, election)
 
   still_tied = match election.tie_rule {
     :order => copy lowest
@@ -117,8 +127,17 @@ fn eliminate(election: Election, lowest: [Book], earlier: [Round]) -> Outcome {
 
   proof tie_order_has(election, still_tied[0])
   loser = election.tie_order.last_where(book => still_tied.has(book)) else never
-  if lowest.size == 1 { return :eliminated(loser, none) }
-  tie: Tie = if still_tied.size == 1 { :by_countback(lowest) } else { :by_order(lowest) }
+  prove still_tied == left_to_tie_order(election, earlier, loser, lowest)
+  tie: Tie? = if lowest.size == 1 {
+    none
+  } else if still_tied.size == 1 {
+    :by_countback(lowest)
+  } else if still_tied == lowest {
+    :by_order(lowest)
+  } else {
+    :by_both(lowest, still_tied)
+  }
+
   :eliminated(loser, tie)
 }
 
@@ -138,7 +157,12 @@ fn count_back(tied: [Book], earlier: [Round]) -> List<Book> {
     invariant are_furthest_behind(still_tied, tied, earlier[at..])
 
     proof one_round_further_back(earlier[at..])
+    spec before = still_tied
     still_tied = with_fewest(still_tied, round.votes)
+    prove every book in still_tied { still_tied == level_with(book, tied, earlier[at..]) } by {
+      prove before == level_with(book, tied, earlier[at + 1..])
+      level_one_round_further_back(book, tied, earlier[at..])
+    }
   }
 
   still_tied
@@ -148,6 +172,10 @@ fn with_fewest(books: [Book], votes: [Size]) -> List<Book> {
   proved require every book in books { book < votes.size }
   claim never panics
   claim result.is_empty() == books.is_empty()
+  claim every book in result {
+    result == books.filter(other => lead(votes, book, other) == 0)
+  }
+
   claim every book in result {
     books.has(book) and every other in books {
       lead(votes, book, other) < 0 or (lead(votes, book, other) == 0 and result.has(other))
@@ -168,12 +196,59 @@ spec fn is_fair(round: Round, election: Election, ballots: [Ranking], earlier: [
     and round.exhausted == ballots.count(ballot => top_choice(ballot, round.standing) is none)
     and match round.outcome {
       :won(winner) => round.standing.has(winner) and has_majority(round, ballots, winner)
-      :eliminated(loser, _) => round.standing.has(loser) and every other in round.standing {
-        not has_majority(round, ballots, other)
-          and lead(round.votes, loser, other) <= 0
-          and if lead(round.votes, loser, other) == 0 { loses_tie(election, earlier, loser, other) }
-      }
+      :eliminated(loser, tie) => round.standing.has(loser)
+        and explains(tie, election, earlier, loser, tied_with(loser, round))
+        and every other in round.standing {
+          not has_majority(round, ballots, other)
+            and lead(round.votes, loser, other) <= 0
+            and if lead(round.votes, loser, other) == 0 {
+              loses_tie(election, earlier, loser, other)
+            }
+        }
     }
+}
+
+spec fn tied_with(loser: Book, round: Round) -> [Book] {
+  round.standing.filter(other => lead(round.votes, loser, other) == 0)
+}
+
+// Whether a round names exactly the books that were tied, and the part of the rule that settled it.
+spec fn explains(
+  tie: Tie?,
+  election: Election,
+  earlier: [Round],
+  loser: Book,
+  tied: [Book],
+) -> Bool {
+  left = left_to_tie_order(election, earlier, loser, tied)
+  match tie {
+    none => tied.size == 1
+    some(:by_countback(named)) => named == tied and tied.size > 1 and left.size == 1
+    some(:by_order(named)) => named == tied and left.size > 1 and left == tied
+    some(:by_both(named, rest)) => named == tied and left.size > 1 and left != tied and rest == left
+  }
+}
+
+spec fn left_to_tie_order(
+  election: Election,
+  earlier: [Round],
+  loser: Book,
+  tied: [Book],
+) -> [Book] {
+  if election.tie_rule is :countback { level_with(loser, tied, earlier) } else { tied }
+}
+
+spec fn level_with(book: Book, tied: [Book], earlier: [Round]) -> [Book] {
+  tied.filter(other => latest_lead(earlier, book, other) == 0)
+}
+
+// Whether a reader who only has the tie order agrees with a round that says the order settled it.
+spec fn agrees_with_tie_order(outcome: Outcome, election: Election) -> Bool {
+  match outcome {
+    :eliminated(loser, some(:by_order(named))) | :eliminated(loser, some(:by_both(_, named))) =>
+      election.tie_order.last_where(book => named.has(book)) == loser
+    else => true
+  }
 }
 
 spec fn top_choice(ballot: Ranking, standing: [Book]) -> Book? {
@@ -218,10 +293,9 @@ spec fn lead(votes: [Size], book: Book, other: Book) -> Int {
 
 spec fn are_furthest_behind(books: [Book], tied: [Book], earlier: [Round]) -> Bool {
   every book in books {
-    tied.has(book) and every other in tied {
-      latest_lead(earlier, book, other) < 0
-        or (latest_lead(earlier, book, other) == 0 and books.has(other))
-    }
+    tied.has(book)
+      and (every other in tied { latest_lead(earlier, book, other) <= 0 })
+      and books == level_with(book, tied, earlier)
   }
 }
 

@@ -27,27 +27,43 @@ test "the two tie rules can choose different winners" {
     == [:eliminated(0, none), :eliminated(2, :by_countback([1, 2])), :won(1)]
 }
 
-// Counts as one would on paper, by crossing each loser off every ballot. Returns each round's
-// votes, and the book that went out or won.
-fn count_by_hand(election: Election, take papers: List<Ranking>) -> List<(List<Size>, Book)> {
-  var sheet = List<(List<Size>, Book)>(), left = election.tie_order.reversed()
+test "a tie that earlier rounds only narrow names the books that the tie order chose among" {
+  // Book 3's two ballots bring books 0 and 2 level with book 1. That's the latest in the tie order,
+  // but its lead in the first round saves it.
+  ballots: List<Ranking> = [[0, 1], [0, 1], [1, 0], [1, 0], [1, 0], [2, 1], [2, 1], [3, 0], [3, 2]]
+  expect outcomes(:countback, ballots)[1] == :eliminated(0, :by_both([0, 1, 2], [0, 2]))
+  expect outcomes(:order, ballots)[1] == :eliminated(1, :by_order([0, 1, 2]))
+}
+
+// Counts as one would on paper, by crossing each loser off every ballot.
+fn count_by_hand(election: Election, take papers: List<Ranking>) -> List<Round> {
+  var sheet = List<Round>(), left = election.tie_order.reversed(), exhausted: Size = 0
   var records = List.filled(4, List<Size>())
   while not papers.is_empty() {
-    var piles = List.filled(4, Size(0))
-    for paper in papers { piles[paper[0]] += 1 }
-    if piles.find_where(pile => pile > papers.size / 2) is some(winner) {
-      return sheet + [(piles, winner)]
+    var votes = List.filled(4, Size(0))
+    for paper in papers { votes[paper[0]] += 1 }
+    standing = left.sorted()
+    if votes.find_where(pile => pile > papers.size / 2) is some(winner) {
+      return sheet + [Round { standing, votes, exhausted, outcome: :won(winner) }]
     }
 
     for book in left {
       if election.tie_rule is :order { records[book].clear() }
-      records[book].insert(0, piles[book])
+      records[book].insert(0, votes[book])
     }
 
     out = left.sorted_by(book => records[book])[0]
-    sheet.push((piles, out))
+    same_votes = standing.filter(book => votes[book] == votes[out])
+    same_record = standing.filter(book => records[book] == records[out])
+    var tie: Tie? = :by_both(same_votes, same_record)
+    if same_record == same_votes { tie = :by_order(same_votes) }
+    if same_record == [out] { tie = :by_countback(same_votes) }
+    if same_votes == [out] { tie = none }
+    sheet.push(Round { standing, votes, exhausted, outcome: :eliminated(out, tie) })
+
     left.retain(book => book != out)
     for edit paper in papers { paper.retain(book => book != out) }
+    exhausted += papers.count(paper => paper.is_empty())
     papers.retain(paper => not paper.is_empty())
   }
 
@@ -61,10 +77,25 @@ test "matches a count by hand" (tie_rule: TieRule, picks: List<[SampleBook; 3]>)
   ballots = picks.map(pick => Set.of(pick.map(book => Size(book))).keys())
   counted = rounds(election, ballots)
   for round in counted { expect round.votes.sum() + round.exhausted == ballots.size }
+  expect counted == count_by_hand(election, ballots)
+}
 
-  sheet = counted.map(round => match round.outcome {
-    :won(book) | :eliminated(book, _) => (round.votes, book)
-  })
-
-  expect sheet == count_by_hand(election, ballots)
+// Drawn ballots seldom tie three ways after a transfer, so this tries every way of moving book 3's
+// ballots when the piles are close.
+test "matches a count by hand in close contests" {
+  election = prize(each(TieRule.all))
+  close_piles = [2, 3, 4]
+  for first in close_piles {
+    for second in close_piles {
+      for third in close_piles {
+        for moves in 0..9 {
+          ballots = List<Ranking>.filled(first, [0, 1])
+            + List<Ranking>.filled(second, [1, 3])
+            + List<Ranking>.filled(third, [2, 0])
+            + [[3, moves / 3], [3, moves % 3]]
+          expect rounds(election, ballots) == count_by_hand(election, ballots)
+        }
+      }
+    }
+  }
 }

@@ -61,6 +61,8 @@ fn verdict(election: Election, outcome: Outcome) -> Text {
       none => ""
       some(:by_countback(tied)) => ", by earlier rounds (tied: {titles(election, tied)})"
       some(:by_order(tied)) => ", by the tie order (tied: {titles(election, tied)})"
+      some(:by_both(tied, still_tied)) => ", by earlier rounds (tied: {titles(election, tied)})"
+        + " and then the tie order (still tied: {titles(election, still_tied)})"
     }
   }
 }

@@ -57,3 +57,11 @@ proof fn favorite_wins(
     prove round.votes[winner] + round.votes[favorite] + round.exhausted <= ballots.size
   }
 }
+
+proof fn level_one_round_further_back(book: Book, tied: [Book], earlier: [Round]) {
+  require not earlier.is_empty()
+  claim level_with(book, tied, earlier) == level_with(book, tied, earlier[1..])
+    .filter(other => lead(earlier[0].votes, book, other) == 0)
+
+  one_round_further_back(earlier)
+}
