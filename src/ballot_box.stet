@@ -68,6 +68,9 @@ pub fn BallotBox.cast(edit self, seat: Seat, ranking: Ranking) {
 
   claim if succeeds { is_permutation(@ballots, old @ballots + [ranking]) }
   claim @is_closed == old @is_closed
+  claim if succeeds {
+    (old self).gains_vote(self, seat, ranking) and (old self).may_become(self)
+  }
 
   @check_may_vote(seat)
   @election.check_ranking(@election.judges[seat], ranking)
@@ -75,6 +78,8 @@ pub fn BallotBox.cast(edit self, seat: Seat, ranking: Ranking) {
   @ballots.push(ranking)
   proof rankings_can_be_sorted(@ballots)
   @ballots.sort()
+  prove @ballots.has(ranking)
+  prove (old self).gains_vote(self, seat, ranking)
 }
 
 // Closing a closed box does nothing, so that an interrupted close can be run again.
@@ -97,13 +102,32 @@ pub fn BallotBox.ballots_to_count(self) -> List<Ranking> {
   @ballots
 }
 
-// What every save has to keep: the rules, each judge's mark, and all of a closed box.
+// What every save has to keep: the rules, each judge's mark, each ballot, and all of a closed box.
+// All that it may add is one judge's vote.
 pub spec fn BallotBox.may_become(self, next: BallotBox) -> Bool {
   next.election == @election
     and (every seat, voted in @has_voted {
       if voted { next.has_voted.get(seat) == true }
     })
-    and if @is_closed { next == self }
+    and (every ballot in @ballots { next.ballots.count_of(ballot) >= @ballots.count_of(ballot) })
+    and (if @is_closed { next == self })
+    and (next.has_voted == @has_voted and next.ballots == @ballots
+      or any seat in 0..@has_voted.size {
+        any ranking in next.ballots { @gains_vote(next, seat, ranking) }
+      })
+}
+
+// Whether `next` is this box with just this judge's mark and this ranking added, which the judge
+// was entitled to cast.
+pub spec fn BallotBox.gains_vote(self, next: BallotBox, seat: Int, ranking: Ranking) -> Bool {
+  0 <= seat < @has_voted.size
+    and not @has_voted[seat]
+    and @election.allows(@election.judges[seat], ranking)
+    and not @is_closed
+    and not next.is_closed
+    and next.election == @election
+    and next.has_voted == @has_voted.with_item_at(seat, true)
+    and is_permutation(next.ballots, @ballots + [ranking])
 }
 
 // The checksum comes first. Without it, one flipped bit could turn a ballot into another valid one.

@@ -117,6 +117,15 @@ pub fn Election.all_books(self) -> List<Book> {
 }
 
 pub fn Election.find_judge(self, name: Str) -> Seat? {
+  claim match result {
+    some(seat) => seat < @judges.size and is_named(@judges[seat], name)
+    none => every judge in @judges { not is_named(judge, name) }
+  }
+
   key = unicode.name_key(name)
   @judges.find_where(judge => unicode.name_key(judge.name) == key)
+}
+
+pub spec fn is_named(judge: Judge, name: Str) -> Bool {
+  unicode.name_key(judge.name) == unicode.name_key(name)
 }

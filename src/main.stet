@@ -63,6 +63,20 @@ fn vote(folder: Path, name: Str) -> Text {
     storage.open returned _ and storage.Session.check_no_copies returned _
   }
 
+  // What's saved is the box that was opened, with the named judge's mark and the ranking that this
+  // judge gave in the booth.
+  claim before storage.Session.replace(session, saved) {
+    was = session.box
+    was.election.find_judge(name) is some(seat)
+      and any booth.ask(election, judge) returned some(ranking) {
+        election == was.election
+          and judge == election.judges[seat]
+          and was.gains_vote(saved, seat, ranking)
+      }
+  }
+
+  claim before storage.open(path) { identical(path, folder) }
+  claim storage.open.calls.size <= 1 and booth.ask.calls.size <= 1
   claim if succeeds { storage.Session.replace returned _ }
 
   forbid_core_dumps()
@@ -93,6 +107,13 @@ fn forbid_core_dumps() {
 fn close(folder: Path, options: Close) -> Text {
   // Nobody sees a count that could still be followed by a vote.
   claim before tally(counted) { save(box: counted) returned _ }
+
+  // Closing adds no vote, and leaves nobody out unless that was asked for.
+  claim before storage.Session.replace(session, saved) {
+    saved.is_closed
+      and saved.has_voted == session.box.has_voted
+      and (options.allow_absent or session.box.is_closed or not saved.has_voted.has(false))
+  }
 
   session = storage.open(folder)
   var box = copy session.box
