@@ -48,6 +48,24 @@ pub Failure is Shown {
 }
 
 pub fn create(path: Path, box: BallotBox) {
+  // A box starts out open and empty, and never takes the place of another.
+  proved require not box.is_closed and not box.has_voted.has(true)
+  claim before write_spare(_, written) {
+    written == box and io.Folder.exists(_, box_name) returned false
+  }
+
+  claim if succeeds { io.Folder.rename_new(_, spare_name, box_name) returned _ }
+  claim before io.Folder.rename_new(_, _, _, _, _) { write_spare returned _ }
+  claim never uses files except [
+    files.read,
+    io.make_private_folders,
+    io.Folder.open_to_edit,
+    take_turn,
+    erase_spare,
+    write_spare,
+    io.Folder.rename_new,
+  ]
+
   io.make_private_folders(path)
   folder = io.Folder.open_to_edit(path)
   _lock = take_turn(folder)
@@ -64,6 +82,17 @@ pub fn open(path: Path) -> Session {
     io.Folder.exists(_, spare_name) returned false or erase_spare returned _
   }
 
+  // The box is the one in the file, as it was once other commands had been locked out.
+  claim before io.Folder.read(_, name, _) { name == box_name and take_turn returned _ }
+  claim if succeeds {
+    any BallotBox.from_file(contents) returned some(box) {
+      box == result.box and io.Folder.read returned contents
+    }
+  }
+
+  // All that recovery does is erase the spare.
+  claim never uses files except [files.read, io.Folder.open_to_edit, take_turn, erase_spare]
+
   folder = io.Folder.open_to_edit(path)
   lock = take_turn(folder)
   if not folder.exists(box_name) { fail Failure.no_box }
@@ -79,14 +108,31 @@ pub fn open(path: Path) -> Session {
 }
 
 // Any other file may be someone's copy of the box. It isn't ours to delete, so this only fails.
-pub fn Session.check_no_copies(self) { check_no_strays(@folder) }
+pub fn Session.check_no_copies(self) {
+  claim if succeeds { check_no_strays returned _ }
+
+  check_no_strays(@folder)
+}
 
 pub fn Session.replace(edit self, box: BallotBox) {
   proved require @box.may_become(box)
 
   // A change is only confirmed once it has taken effect and the old version is gone.
   claim if succeeds { io.Folder.swap returned true and erase_spare returned _ }
-  claim before io.Folder.swap(_, _, _, _) { io.File.sync returned _ }
+  claim after io.Folder.swap(_, _, _, _) returned true { erase_spare called }
+
+  // The box's file only changes by an exchange with a spare that holds all of the new box.
+  claim before write_spare(_, written) { written == box }
+  claim before io.Folder.swap(_, one, other, _) {
+    one == spare_name
+      and other == box_name
+      and io.File.sync returned _
+      and write_spare returned _
+      and erase_spare never called
+  }
+
+  claim io.Folder.swap.calls.size <= 1
+  claim never uses files except [write_spare, io.Folder.swap, erase_spare]
 
   is_exchanged = {
     write_spare(@folder, box)
@@ -103,6 +149,10 @@ pub fn Session.replace(edit self, box: BallotBox) {
 }
 
 fn take_turn(folder: io.Folder) -> io.Lock {
+  claim before io.Folder.lock(_, _, is_shared) { not is_shared }
+  claim before io.Folder.sync(_, _) { io.Folder.lock returned _ }
+  claim if succeeds { io.Folder.sync returned _ }
+
   lock = folder.lock(lock_wait) catch io.Error { reason: :busy, .. } { fail Failure.in_use }
 
   // The last command may have stopped before its sync, and this one mustn't report anything that a
@@ -112,12 +162,26 @@ fn take_turn(folder: io.Folder) -> io.Lock {
 }
 
 fn check_no_strays(folder: io.Folder) {
+  claim if succeeds {
+    any io.Folder.list_names(_, _) returned names {
+      every name in names { name == box_name or name == spare_name }
+    }
+  }
+
   for name in folder.list_names() {
     if name != box_name and name != spare_name { fail Failure.stray_file(name) }
   }
 }
 
 fn write_spare(folder: io.Folder, box: BallotBox) {
+  // The spare is a new, private file that holds the box's bytes and nothing else.
+  claim before io.Folder.create_new(_, name, _, mode, _) { name == spare_name and mode == 0o600 }
+  claim before io.File.add(_, contents) { BallotBox.to_file(box) returned contents }
+  claim io.File.add.calls.size <= 1
+  claim before io.File.sync(_) { io.File.add returned _ }
+  claim if succeeds { io.File.sync returned _ }
+  claim never uses files except [io.Folder.create_new, io.File.add, io.File.sync, io.File.close]
+
   spare = folder.create_new(spare_name, replacing: none, mode: 0o600)
   spare.add(box.to_file())
   spare.sync()
@@ -129,7 +193,19 @@ fn erase_spare(folder: io.Folder) {
   claim before io.File.write_at(_, _, _) { io.Folder.sync returned _ }
 
   // The kernel drops a removed file's unsynced writes, which would leave the ballots on the disk.
-  claim before io.Folder.remove(_, _, _) { io.File.sync returned _ }
+  claim before io.Folder.remove(_, name, _) { name == spare_name and io.File.sync returned _ }
+  claim before io.File.sync(_) { io.File.write_at returned _ or is_the_box returned true }
+
+  // All of the spare is overwritten, and the box never is.
+  claim before io.Folder.open_to_write(_, name, _, _, _) { name == spare_name }
+  claim before io.File.write_at(_, at, data) {
+    is_the_box returned false
+      and at == 0
+      and io.File.size returned data.size
+      and every byte in data { byte == 0 }
+  }
+
+  claim if succeeds { io.Folder.remove returned _ }
 
   folder.sync()
   spare = folder.open_to_write(spare_name, create: false)
