@@ -93,7 +93,8 @@ pub fn BallotBox.close(edit self, allow_absent: Bool) {
   @is_closed = true
 }
 
-// This is the only way for another module to see a ballot.
+// This is the only way for another module to see a ballot, apart from `to_file`, which package.stet
+// keeps for storage.
 pub fn BallotBox.ballots_to_count(self) -> List<Ranking> {
   claim succeeds == @is_closed
   claim if succeeds { result == @ballots }

@@ -5,8 +5,10 @@ import sockets
 import ./ballot_box { BallotBox }
 import ./booth
 import ./count
+import ./election { Election }
 import ./election_file
 import ./report
+import ./secrecy
 import ./storage
 
 // A ballot box that saves who voted and what was voted, but not who voted what.
@@ -34,14 +36,47 @@ NoVote is Shown {
   fn text(self) -> LogLine { @message }
 }
 
-// The only ballots that are ever counted are those that a closed box gave out.
-claim before count.rounds(_, ballots) { BallotBox.ballots_to_count returned ballots }
+// The only ballots that are ever counted are those that a closed box gave out, and by its own
+// rules.
+claim before count.rounds(election, ballots) {
+  any BallotBox.ballots_to_count(box) returned given {
+    given == ballots and box.election == election
+  }
+}
 
-// Nothing is written to a file, except by making, recovering or replacing a box.
-claim never uses files except [files.read, storage.create, storage.open, storage.Session.replace]
+// The box has to be closed on the disk. Closing a copy in memory gives no way to peek.
+claim before BallotBox.ballots_to_count(box) {
+  storage.Session.replace(box: box) returned _
+    or any storage.open(_) returned session { session.box == box }
+}
+
+// Nothing is written to a file, except by making, recovering or replacing a box. Nor is the box's
+// file read in any other way, since the one other file that's read has to be an election.
+claim never uses files except [
+  read_election,
+  storage.create,
+  storage.open,
+  storage.Session.check_no_copies,
+  storage.Session.replace,
+]
+
+// All that's shown is a command's own output, and the booth, which is never given the box.
+claim before io.write_stdout(output) {
+  any run(_) returned text { text.bytes == output }
+}
+
+claim never uses Stdout except [cli.read, cli.report, booth.ask, io.write_stdout]
 
 // Returns what to print.
 fn run(command: Command) -> Text {
+  claim if succeeds {
+    match command {
+      :init(_, _) | :status(_) => report.status returned result
+      :vote(_, _) => report.receipt returned result
+      :close(_, _) | :count(_) => report.result returned result
+    }
+  }
+
   match command {
     :init(folder, file) => init(folder.path(), file.path())
     :vote(folder, judge) => vote(folder.path(), judge)
@@ -52,9 +87,15 @@ fn run(command: Command) -> Text {
 }
 
 fn init(folder: Path, file: Path) -> Text {
-  box = BallotBox.new(election_file.parse(io.read(file)))
+  box = BallotBox.new(read_election(file))
   storage.create(folder, box)
   report.status(box)
+}
+
+fn read_election(file: Path) -> Election {
+  claim never uses files except [io.read]
+
+  election_file.parse(io.read(file))
 }
 
 fn vote(folder: Path, name: Str) -> Text {
@@ -79,6 +120,9 @@ fn vote(folder: Path, name: Str) -> Text {
   claim storage.open.calls.size <= 1 and booth.ask.calls.size <= 1
   claim if succeeds { storage.Session.replace returned _ }
 
+  // A log would keep the name and the ranking together.
+  claim never uses Log except [storage.open, storage.Session.replace, booth.ask]
+
   forbid_core_dumps()
   session = storage.open(folder)
   session.check_no_copies()
@@ -90,7 +134,7 @@ fn vote(folder: Path, name: Str) -> Text {
   ranking = booth.ask(box.election, judge) else fail NoVote.abandoned
   box.cast(seat, ranking)
   save(session, box)
-  "{judge.name}'s ballot is in the box.\n"
+  report.receipt(judge)
 }
 
 // A voting process is the one place where a name and a ranking are together.

@@ -2,7 +2,7 @@
 import unicode
 import ./ballot_box { BallotBox }
 import ./count { Outcome, Round }
-import ./election { Book, Election }
+import ./election { Book, Election, Judge }
 
 pub fn status(box: BallotBox) -> Text {
   election = box.election
@@ -25,6 +25,8 @@ pub fn status(box: BallotBox) -> Text {
     rules(election),
   ].join("\n")
 }
+
+pub fn receipt(judge: Judge) -> Text { "{judge.name}'s ballot is in the box.\n" }
 
 pub fn result(box: BallotBox, rounds: [Round]) -> Text {
   election = box.election

@@ -1,0 +1,48 @@
+// Proofs that an open box tells nothing of its ballots. Each takes two boxes that look alike, and
+// does the same to both. Nothing calls these.
+import ./ballot_box { BallotBox, Refusal }
+import ./election { BadRanking, Ranking, Seat }
+import ./report
+
+// They may hold any ballots at all.
+spec fn look_alike(one: BallotBox, other: BallotBox) -> Bool {
+  one.election == other.election
+    and one.has_voted == other.has_voted
+    and one.is_closed == other.is_closed
+}
+
+pub proof fn status_hides_ballots(one: BallotBox, other: BallotBox) {
+  require look_alike(one, other)
+  claim report.status(one) == report.status(other)
+}
+
+type Step = vote(Seat, Ranking) | close(allow_absent: Bool) | count
+type Reply = done | refused(Refusal) | bad_ranking(BadRanking)
+
+// A refusal could give a ballot away too, as "that ranking is already in the box" would.
+pub fn refusals_hide_ballots(take one: BallotBox, take other: BallotBox, step: Step) -> Bool
+    fails nothing {
+  proved require look_alike(one, other)
+  claim result
+
+  reply(edit one, step) == reply(edit other, step)
+    and one.has_voted == other.has_voted
+    and one.is_closed == other.is_closed
+}
+
+fn reply(edit box: BallotBox, step: Step) -> Reply {
+  {
+    match step {
+      :vote(seat, ranking) => if seat < box.has_voted.size { box.cast(seat, ranking) }
+      :close(allow_absent) => box.close(allow_absent)
+      :count => _ = box.ballots_to_count()
+    }
+  } catch failure {
+    return match failure {
+      Refusal(refusal) => :refused(refusal)
+      BadRanking(fault) => :bad_ranking(fault)
+    }
+  }
+
+  :done
+}
