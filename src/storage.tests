@@ -1,5 +1,6 @@
 import file_details
 import system { FakeDisk, FakeLog }
+import ./election { Election }
 import ./samples { prize }
 
 with Fs, Disk, FileInfo, FileControl = FakeDisk.new(), Log = FakeLog.new()
@@ -29,6 +30,90 @@ test "a power cut at any step leaves one whole version, and keeps a confirmed vo
   expect box == voted_box() or (box == empty_box() and not is_confirmed)
   expect io.list_names("box") == [box_name]
   expect io.read("box/ballot-box") == box.to_file()
+}
+
+// Two judges have voted, so a change has ballots to lose. The title makes the file long enough for
+// a write to be torn.
+fn busy_box() -> BallotBox {
+  sample = prize()
+  title = "A Long Title ".repeat(100)
+  var box = BallotBox.new(
+    Election(title, sample.books, sample.judges, sample.places, sample.tie_rule, sample.tie_order)
+  )
+  box.cast(0, [2, 1])
+  box.cast(2, [0, 1])
+  box
+}
+
+// A power cut's seed chooses which of the unsynced changes survive it.
+type Fault = kill | disk_error | power_cut(seed: Int)
+
+const faults: List<Fault> = [:kill, :disk_error, :power_cut(0), :power_cut(1), :power_cut(2)]
+
+// Runs `work` with a fault after that many changes to the disk, and returns the disk that's left.
+// Its result is none if it was stopped, or failed.
+fn interrupt(fault: Fault, changes: Int, work: fn() -> BallotBox?) -> (FakeDisk, BallotBox?) {
+  if fault is :disk_error { Disk.failing_changes = [changes] } else { Disk.snapshot_at = changes }
+  reported = work()
+  was_stopped = Disk.has_snapshot()
+
+  var disk = Disk.at_snapshot()
+  disk.failing_changes = []
+  disk.snapshot_at = -1
+  if fault is :power_cut(seed) { disk.restart(seed) }
+  (disk, if was_stopped { none } else { reported })
+}
+
+fn try_to_save(box: BallotBox) -> BallotBox? {
+  var session = open("box") catch _ { return none }
+  session.replace(box) catch _ { return none }
+  box
+}
+
+fn try_to_recover() -> BallotBox? {
+  session = open("box") catch _ { return none }
+  session.box
+}
+
+// How many changes to the disk a save and a recovery make, at most.
+const save_changes = 13
+const recovery_changes = 7
+
+test "a save and then its recovery can both be interrupted, at any step" {
+  before = busy_box()
+  var after = copy before
+  if each(true, false) { after.cast(1, [1, 3]) } else { after.close(allow_absent: true) }
+  create("box", before)
+  file_details.make_hard_link("box/ballot-box", "old-version")
+  io.sync(".")
+
+  (interrupted, confirmed) =
+    interrupt(each(faults), each(0..=save_changes), () => try_to_save(after))
+  with Fs, Disk, FileInfo, FileControl = take interrupted {
+    (twice_interrupted, seen) =
+      interrupt(each(faults), each(0..=recovery_changes), () => try_to_recover())
+    with Fs, Disk, FileInfo, FileControl = take twice_interrupted {
+      // Whatever a command has reported has to outlast one more power cut, as does the recovery.
+      if each(true, false) { Disk.restart(0) }
+      box = try_to_recover() else panic("the box is lost")
+      Disk.restart(0)
+
+      expect box == before or box == after
+      for reported in [confirmed, seen] { expect reported is none or reported == box }
+      expect io.list_names("box") == [box_name] and io.read("box/ballot-box") == box.to_file()
+      if box == after { expect io.read("old-version").all(byte => byte == 0) }
+    }
+  }
+}
+
+test "those faults reach the last step of a save and of a recovery" {
+  create("box", empty_box())
+  if each(true, false) {
+    expect interrupt(:kill, save_changes, () => try_to_save(voted_box())).1 == voted_box()
+  } else {
+    io.save("box/ballot-box.spare", voted_box().to_file())
+    expect interrupt(:kill, recovery_changes, () => try_to_recover()).1 == empty_box()
+  }
 }
 
 test "the old version's bytes are overwritten, as a hard link to it shows" {
