@@ -120,7 +120,13 @@ fn vote(folder: Path, name: Str) -> Text {
   claim storage.open.calls.size <= 1 and booth.ask.calls.size <= 1
   claim if succeeds { storage.Session.replace returned _ }
 
-  // A log would keep the name and the ranking together.
+  // A log or a core dump would keep the name and the ranking together.
+  claim before booth.ask(_, _) {
+    any ProcessControl.set_resource_limit(resource, soft, hard) returned :done {
+      resource is :core and soft <= 1 and hard <= 1
+    }
+  }
+
   claim never uses Log except [storage.open, storage.Session.replace, booth.ask]
 
   forbid_core_dumps()
