@@ -121,8 +121,48 @@ test "nobody votes while a copy lies beside the box" with scenarios {
   })
 }
 
+const commands_on_a_box: List<Text> = [
+  "vote box Ann",
+  "status box",
+  "close box --allow-absent",
+  "count box",
+]
+
+test "every command first erases the copy that an interrupted vote left" with scenarios {
+  command = each(commands_on_a_box)
+  with_box(() => {
+    empty = files_in("box")[0].1
+    _ = vote_as("Bo", "4 1")
+    scenarios.write_file("box/ballot-box.spare", empty)
+    expect run_command(command).stderr.contains("settled an interrupted change")
+    expect files_in("box").map(((name, _)) => name) == ["ballot-box"]
+    expect run_command("status box").stdout.contains("Bo     voted")
+  })
+}
+
+test "every command refuses a damaged or missing box, and leaves its folder alone" with scenarios {
+  command = each(commands_on_a_box)
+  with_box(() => {
+    saved = files_in("box")[0].1
+    scenarios.write_file("box/ballot-box.spare", saved)
+    scenarios.write_file("box/ballot-box", saved[1..])
+    damaged = files_in("box")
+    expect run_command(command, input: "1 2")
+      == refused("the box's file is damaged, and has been left as it is")
+    expect files_in("box") == damaged
+
+    scenarios.remove_file("box/ballot-box")
+    expect run_command(command, input: "1 2") == refused("that folder holds no box")
+    expect files_in("box") == [("ballot-box.spare", saved)]
+  })
+}
+
 test "whatever fails, a vote is saved whole or not at all" with scenarios {
-  with_box(() => check_all_or_nothing("vote box Bo", input: "4 1", reads: ["status box"]))
+  is_first = each(true, false)
+  with_box(() => {
+    if not is_first { _ = vote_as("Ann", "3 2") }
+    check_all_or_nothing("vote box Bo", input: "4 1", reads: ["status box"])
+  })
 }
 
 test "the files show neither the order, nor whose ranking is whose, nor a crash" with scenarios {
