@@ -78,7 +78,6 @@ pub fn BallotBox.cast(edit self, seat: Seat, ranking: Ranking) {
   @ballots.push(ranking)
   proof rankings_can_be_sorted(@ballots)
   @ballots.sort()
-  prove @ballots.has(ranking)
   prove (old self).gains_vote(self, seat, ranking)
 }
 

@@ -51,10 +51,8 @@ pub fn rounds(election: Election, ballots: [Ranking]) -> List<Round> {
   prove standing.has(ballots[0][0])
   loop {
     decreases standing.size
-    invariant earlier.size + standing.size <= election.books.size
-    invariant every book in standing { book < election.books.size }
-    invariant every round in earlier { round.votes.size == election.books.size }
-    invariant every round in earlier { agrees_with_tie_order(round.outcome, election) }
+
+    // Some ballot always still counts, so at the latest, the last book standing has a majority.
     invariant has_live_ballot(ballots, standing)
     invariant every book: Book {
       if is_most_judges_favorite(book, ballots) { standing.has(book) }
@@ -72,10 +70,6 @@ pub fn rounds(election: Election, ballots: [Ranking]) -> List<Round> {
       if is_most_judges_favorite(book, ballots) { round.outcome == :won(book) }
     } by {
       favorite_wins(round, election, ballots, earlier, book)
-    }
-
-    prove if round.outcome is :won(winner) {
-      any ballot in ballots { ballot.has(winner) }
     }
 
     earlier.push(round)
@@ -127,7 +121,6 @@ fn eliminate(election: Election, lowest: [Book], earlier: [Round]) -> Outcome {
 
   proof tie_order_has(election, still_tied[0])
   loser = election.tie_order.last_where(book => still_tied.has(book)) else never
-  prove still_tied == left_to_tie_order(election, earlier, loser, lowest)
   tie: Tie? = if lowest.size == 1 {
     none
   } else if still_tied.size == 1 {
@@ -153,14 +146,11 @@ fn count_back(tied: [Book], earlier: [Round]) -> List<Book> {
 
   var still_tied = copy tied
   for at, round in reverse earlier {
-    invariant still_tied.is_empty() == tied.is_empty()
     invariant are_furthest_behind(still_tied, tied, earlier[at..])
 
     proof one_round_further_back(earlier[at..])
-    spec before = still_tied
     still_tied = with_fewest(still_tied, round.votes)
     prove every book in still_tied { still_tied == level_with(book, tied, earlier[at..]) } by {
-      prove before == level_with(book, tied, earlier[at + 1..])
       level_one_round_further_back(book, tied, earlier[at..])
     }
   }

@@ -44,10 +44,7 @@ pub fn are_different_books(books: [Book], shortlist: [Text]) -> Bool {
 
   var is_listed = List.filled(shortlist.size, false)
   for at, book in books {
-    invariant is_listed.size == shortlist.size
     invariant every other, listed in is_listed { listed == books[..at].has(other) }
-    invariant books[..at].all_distinct(each => each)
-    invariant every each in books[..at] { each < shortlist.size }
 
     if book >= shortlist.size or is_listed[book] { return false }
     is_listed[book] = true

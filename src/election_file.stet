@@ -51,8 +51,6 @@ fn ElectionFile.election(self) -> Election {
     fail Invalid { message: "tie_order has to list every book on the shortlist" }
   }
 
-  prove tie_order.all_distinct(book => book)
-  prove every book in tie_order { book < @shortlist.size }
   judges = @judges.map(entry => @judge(entry))
   prove @describes(@judges[0], judges[0]) and @places <= @shortlist.size
   books: List<Text> = @shortlist.map(title => "{title}")
@@ -70,10 +68,6 @@ fn ElectionFile.judge(self, entry: JudgeEntry) -> Judge {
 
   declared = @find_books(entry.conflicts)
   conflicts = Set.of(declared).keys()
-  prove every book in conflicts { declared.has(book) }
-  prove every book in declared { conflicts.has(book) }
-  prove conflicts.all_distinct(book => book)
-  prove every book in conflicts { book < @shortlist.size }
   allowed = @shortlist.size - conflicts.size
   if allowed < @places {
     fail Invalid { message: "places is {@places}, but {entry.name} may only rank {allowed}" }

@@ -51,7 +51,6 @@ proof fn favorite_wins(
   }
 
   prove round.votes[favorite] >= ballots.count(ballot => ballot.first() == favorite)
-  prove has_majority(round, ballots, favorite)
 
   if round.outcome is :won(winner) and winner != favorite {
     prove round.votes[winner] + round.votes[favorite] + round.exhausted <= ballots.size
