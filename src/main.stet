@@ -50,8 +50,8 @@ claim before BallotBox.ballots_to_count(box) {
     or any storage.open(_) returned session { session.box == box }
 }
 
-// Nothing is written to a file, except by making, recovering or replacing a box. Nor is the box's
-// file read in any other way, since the one other file that's read has to be an election.
+// Nothing is written to a file, except by making, recovering or replacing a box. The only other
+// file that's read is the election's.
 claim never uses files except [
   read_election,
   storage.create,
@@ -87,6 +87,8 @@ fn run(command: Command) -> Text {
 }
 
 fn init(folder: Path, file: Path) -> Text {
+  claim before storage.create(_, made) { election_file.parse returned made.election }
+
   box = BallotBox.new(read_election(file))
   storage.create(folder, box)
   report.status(box)
@@ -173,6 +175,10 @@ fn close(folder: Path, options: Close) -> Text {
 }
 
 fn tally(box: BallotBox) -> Text {
+  claim before report.result(shown, rounds) {
+    shown == box and BallotBox.ballots_to_count(box) returned _ and count.rounds returned rounds
+  }
+
   report.result(box, count.rounds(box.election, box.ballots_to_count()))
 }
 

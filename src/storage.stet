@@ -119,6 +119,7 @@ pub fn Session.replace(edit self, box: BallotBox) {
 
   // A change is only confirmed once it has taken effect and the old version is gone.
   claim if succeeds { io.Folder.swap returned true and erase_spare returned _ }
+  claim if succeeds { @box == box }
   claim after io.Folder.swap(_, _, _, _) returned true { erase_spare called }
 
   // The box's file only changes by an exchange with a spare that holds all of the new box.
