@@ -17,14 +17,17 @@
 
 ## Rules that must always hold
 1. There are exactly as many ballots as judges marked as having voted, and nobody votes twice.
-2. A vote is saved whole or not at all, whatever interrupts it, and one that was confirmed is kept.
+2. A vote is saved whole or not at all, whatever interrupts it, and one that was confirmed is kept,
+   as it was cast.
 3. After recovery, the names and contents of the box's files don't depend on the order of voting or
    on who cast which ranking, and no other version of the box is left to compare with.
-4. No tally appears before voting closes, and no vote is taken after.
+4. No tally, nor anything else that depends on the ballots, appears before voting closes, and no vote
+   is taken after.
 5. A judge's vote never counts for a book with which they declared a conflict.
 6. Each round eliminates a book with the fewest votes, until one has a majority of the ballots that
-   still count.
-7. Ties follow the rule that was fixed before voting, and nothing changes that rule.
+   still count. If anyone voted, there's a winner.
+7. Ties follow the rule that was fixed before voting, and nothing changes that rule. Each round
+   says truly which books were tied, and what settled it.
 
 ## Other rules that a user would notice
 - Whoever types `vote` vouches for the judge. There are no passwords.

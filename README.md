@@ -46,26 +46,58 @@ overwrites the old with zeros. That also zeroes any hard link to it. The box can
 
 ## What's proved
 
-- A box has as many ballots as judges marked as having voted. A vote marks just that judge, and adds
-  just that ranking.
-- The box accepts a vote exactly when it's open, the judge hasn't voted, and the ranking fills each
-  place with a different book, none of which the judge has a conflict with.
+**The rules.** A box is made open and empty, with the shortlist, judges, conflicts and tie rule that
+were read from the election file. The tie order lists each book once, and every judge can fill a ballot.
+Decoding the JSON, and refusing two names that differ only in case, are only tested.
+
+**Voting.**
+- A box has as many ballots as judges marked as having voted, and each ballot fills every place with a
+  different book from the shortlist.
+- The box accepts a vote exactly when it's open, the judge hasn't voted, and the ranking is such a
+  ballot, with no book that the judge has a conflict with.
+- What `vote` saves is the box that it opened, with just the named judge's mark and just the ranking
+  that the booth returned. That the booth returns what the judge chose is only tested.
+- No save changes the rules, unmarks a judge, drops or alters a ballot, or alters a closed box. It adds
+  at most one vote. `close` adds none, and leaves no judge out without `--allow-absent`.
+
+**Secrecy.**
 - Boxes in which the same judges cast the same rankings are encoded as the same bytes, whatever the
   order was and whoever cast which.
-- No save changes the rules, unmarks a judge or alters a closed box. Only a closed box's ballots are
-  counted.
-- In each round, a ballot counts for its highest book that's still standing. A book with more than half
-  of the ballots that still count wins. Otherwise one with the fewest goes out, chosen by the tie rule.
-- A judge isn't asked for a ranking until recovery has run, and a vote isn't confirmed until the
-  exchange and the erasing have both returned.
+- `status` is the same whatever the ballots are, and so is the box's answer to a vote, to closing and to
+  a request for the count, including which refusal it gives. The booth and a vote's receipt are never
+  given the box. That whole commands answer alike, on standard error too, is only tested.
+- Ballots only come out of a box that was already closed when it was read, or has been saved as closed.
+  The compiler lets only the storage module get a box's bytes.
+- A judge isn't asked for a ranking until core dumps are limited, recovery has run, and the folder has
+  been found to hold no other file.
+
+**The count.** These are about the rounds that are handed to the report. Their wording is only tested.
+- It uses the closed box's own ballots and rules. In each round, a ballot counts for its highest book
+  that's still standing. A book with more than half of the ballots that still count wins. Otherwise one
+  with the fewest goes out, chosen by the tie rule.
+- A round names exactly the books that were tied, and whether earlier rounds, the tie order or both
+  settled it. Of the books that it says the tie order chose among, the latest in that order goes out.
+- If anyone voted, the count ends with one winner, and never panics. The winner is on some ballot, and
+  a book that more than half of the ballots put first always wins.
+
+**Saving.** These are about which calls are made, and in what order. What a disk does with them is only
+tested.
+- The bytes that are written are the box's, and they read back as the same box.
+- The new version is written and synced before the exchange. The spare is overwritten with zeros and
+  synced before it's removed, unless it turns out to be a second name for the box.
+- A vote isn't confirmed until the exchange and the erasing have both returned.
 
 ## What's only tested
 
-- That those steps leave one whole file and no copy: under simulated kills, power cuts, failing disks
-  and simultaneous commands, and with real signals at each sync.
-- Reading the election file, finding a judge by name, the judge's screen, the limit on core dumps, and
-  the printed text, including the reasons for ties and that `status` shows nothing of the ballots.
-- That a count always reaches a winner, and that a saved box reads back.
+- That those steps leave one whole file and no copy, and keep what was confirmed. On a simulated disk, a
+  vote or a close meets a kill, a power cut or a disk error at each step, and then so does its recovery.
+- The same for the built program, with a kill, a SIGTERM or a disk error at each call that changes the
+  disk, and a kill at each such call of the recovery. That covers a first vote, a later one and `close`,
+  and is skipped where strace can't run. No real power cut has been tried.
+- Simultaneous commands, the judge's screen, and that the limit on core dumps is in force.
+- The printed text. Every round of a large election is compared with an independent count.
 
-A checksum, the number of ballots and their order are also checked whenever the box is read. That
-catches damage, but not deliberate tampering.
+## What's checked at run time
+
+Reading a box checks its checksum, the number and order of its ballots, that each is whole,
+the tie order, and that every judge can fill a ballot. That catches damage, but not deliberate tampering.
