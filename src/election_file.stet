@@ -25,6 +25,12 @@ pub Invalid is Shown {
 }
 
 pub fn parse(source: [u8]) -> Election {
+  claim if succeeds {
+    any json.decode_strict<ElectionFile>(text) returned file {
+      text == source and ElectionFile.election(file) returned result
+    }
+  }
+
   // Strict, so that a misspelled "conflicts" is refused and not skipped.
   file = json.decode_strict<ElectionFile>(source) catch e { fail Invalid { message: "{e}" } }
   file.election()
