@@ -1,6 +1,7 @@
 // These tests run the real main on a simulated machine.
 import server/scenarios { CommandResult, check_all_or_nothing, check_concurrent, run_command }
 import ./samples { prize_file }
+import ./terminals { Kind, Tty }
 
 fn with_machine(scene: fn()) {
   scenarios.run(main, autostart: false, files: [("prize.json", prize_file)], scene)
@@ -381,5 +382,70 @@ test "the paper is never drawn into a pipe, such as a log's" with scenarios {
   with_box(() => {
     process = scenarios.start_command("vote box Bo", has_piped_output: true, has_terminal: true)
     expect process.wait_for_exit(1m) == 1 and process.stdout() == ""
+  })
+}
+
+// Ctrl-C is left out here, because it's one of the ways to leave.
+type ControlKey = u8 where 1 <= it <= 26 and it != 3
+type Action = up | down | choose | undo | control(ControlKey) | resize
+type Actions = List<Action> where it.size <= 6
+type Leaving = cast | escape | ctrl_c | sigterm | hang_up
+
+// Fills in Bo's paper, acts on it and leaves. Returns all that can then be read on the terminal.
+fn left_on_terminal(kind: Kind, actions: [Action], leaving: Leaving) -> Text {
+  var tty = Tty(kind)
+  process = fill_in_paper()
+  tty.catch_up(process.terminal_output())
+  expect tty.screen().contains("1. Birch")
+
+  for at, action in actions {
+    match action {
+      :up => process.type_text("\x1b[A")
+      :down => process.type_text("\x1b[B")
+      :choose => process.type_text("\r")
+      :undo => process.type_text("\x7f")
+      :control(key) => process.type_bytes([key])
+      // No program could get back what a resize has pushed into a scrollback that can't be erased.
+      :resize => if kind.can_erase_scrollback {
+        tty.resize(70 - at, 12)
+        process.resize(70 - at, 12)
+      }
+    }
+
+    expect process.wait_for_exit(1s) is none
+    tty.catch_up(process.terminal_output())
+  }
+
+  match leaving {
+    :cast => process.type_text("y\x1b")  // Esc is for a paper that's no longer full.
+    :escape => process.type_text("\x1b")
+    :ctrl_c => process.type_text("\x03")
+    :sigterm => process.signal(:term)
+    :hang_up => process.signal(:hup)
+  }
+
+  expect process.wait_for_exit(1m) is not none
+  tty.catch_up(process.terminal_output())
+  tty.readable()
+}
+
+fn names_a_book(text: Str) -> Bool {
+  ["Amber", "Birch", "Coast", "Dune"].any(title => text.contains(title))
+}
+
+test "whatever a judge does, no book is left on the screen or in the scrollback" (
+  kind: Kind,
+  actions: Actions,
+  leaving: Leaving,
+) with scenarios {
+  with_box(() => {
+    expect not names_a_book(left_on_terminal(kind, actions, leaving))
+  })
+}
+
+test "nor after Ctrl-L or a resize, which redraw the paper" with scenarios {
+  (kind, action) = (each(Kind.all), each(Action.control(12), Action.resize))
+  with_box(() => {
+    expect not names_a_book(left_on_terminal(kind, [action], :cast))
   })
 }
