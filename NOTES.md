@@ -28,6 +28,7 @@
    still count. If anyone voted, there's a winner.
 7. Ties follow the rule that was fixed before voting, and nothing changes that rule. Each round
    says truly which books were tied, and what settled it.
+8. Once a judge has left the booth, the next one can't read that paper on the terminal.
 
 ## Other rules that a user would notice
 - Whoever types `vote` vouches for the judge. There are no passwords.
@@ -38,8 +39,8 @@
 - Closing is final, and closing again just prints the count. With no ballots there's no winner.
 - `init` and `vote` refuse a folder that has any other file in it, since that may be a copy of the
   box. They don't delete it.
-- While a judge is in the booth, other commands wait three seconds and then give up. Ctrl-Z does
-  nothing there, and the booth won't open if standard output is redirected.
+- While a judge is in the booth, other commands wait three seconds and then give up. Ctrl-Z and
+  Ctrl-L do nothing there, and the booth won't open if standard output is redirected.
 - A damaged box is refused and left as it is, with any `ballot-box.spare` beside it.
 - On a file system that can't exchange two files, such as NFS, `vote` and `close` save nothing and
   say so.

@@ -14,9 +14,10 @@ elimination and prints each round.
     tmp/ballotbox close tmp/box --allow-absent         # leave out the flag if everyone has voted
     tmp/ballotbox count tmp/box                        # prints the rounds again
 
-A judge chooses books with the arrow keys and Enter, and casts the ballot with `y`. The screen is then
-cleared. After a crash, run `status`: it settles the interrupted vote, and shows whether that judge
-has to vote again. `vote`, `close` and `count` recover in the same way before they do anything else.
+A judge chooses books with the arrow keys and Enter, and casts the ballot with `y`. The screen and the
+terminal's scrollback are then erased. After a crash, run `status`: it settles the interrupted vote,
+and shows whether that judge has to vote again. `vote`, `close` and `count` recover in the same way
+before they do anything else.
 
 The exit code is 1 for a refusal or a failure, 2 for a wrong command line, and 3 if the command worked
 but its output was lost.
@@ -41,6 +42,9 @@ overwrites the old with zeros. That also zeroes any hard link to it. The box can
   after the first vote there's only one. Keep judges away from the shell, and the folder out of backups.
 - **Old blocks that the system keeps,** in snapshots, copy-on-write file systems, flash memory or swap.
   Use ext4 on an encrypted disk.
+- **What a terminal keeps.** If the booth is killed outright, the paper stays on the screen, so the
+  judge should close the window. It also stays in a recorded session, and after a resize in a terminal
+  that has no alternate screen and won't erase its scrollback.
 - **Deduction.** A ballot that ranks a book isn't from a judge who declared a conflict with it, which
   on a small panel can single one out. See [NOTES.md](NOTES.md).
 
@@ -95,6 +99,8 @@ tested.
   disk, and a kill at each such call of the recovery. That covers a first vote, a later one and `close`,
   and is skipped where strace can't run. No real power cut has been tried.
 - Simultaneous commands, the judge's screen, and that the limit on core dumps is in force.
+- That the booth leaves nothing on the screen or in the scrollback, on models of three kinds of
+  terminal, and in tmux where that can run.
 - The printed text. Every round of a large election is compared with an independent count.
 
 ## What's checked at run time

@@ -10,7 +10,10 @@ import ./paper { Paper }
 // How long the booth has to clear its screen after a signal.
 const time_to_stop = 5s
 
-const clear_screen = "\x1b[H\x1b[J"
+// A terminal may put a screen that's erased all at once into its scrollback, so this erases from
+// the second row down, and then the first.
+const erase_screen = "\x1b[2;1H\x1b[J\x1b[H\x1b[2K"
+const erase_scrollback = "\x1b[3J"
 
 // Returns none if the judge leaves without voting.
 pub fn ask(election: Election, judge: Judge) -> Ranking? {
@@ -30,7 +33,8 @@ fn ask_on_screen(election: Election, judge: Judge) -> Ranking? {
     })
 
     // Some terminals have no alternate screen, and others keep its contents after it's left.
-    Stdout.write(clear_screen)
+    // Without one, a resize pushes the paper into the scrollback.
+    Stdout.write(erase_screen + erase_scrollback)
   })
 
   if received is some(signal) {

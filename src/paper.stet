@@ -6,8 +6,9 @@ import ./election { Book, Election, Judge, Ranking }
 pub data Paper { ranking: Ranking = [], selected: Book = 0, is_confirmed: Bool = false }
 
 pub fn Paper.show(edit self, election: Election, judge: Judge) {
-  // A suspended booth would show this paper to whoever typed `fg`.
-  ui.intercept_keys(event => event is :key(:char('z'), :ctrl))
+  // A suspended booth would show this paper to whoever typed `fg`, and Ctrl-L clears the screen in
+  // a way that may put it into the scrollback.
+  ui.intercept_keys(event => event is :key(:char('z' | 'l'), :ctrl))
 
   ui.label("Ballot for {judge.name}: {election.title}", style: Style { bold: true })
   ui.row(height: :fill, () => {

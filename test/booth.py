@@ -11,7 +11,7 @@ from pathlib import Path
 PROGRAM = os.environ["PROGRAM"]
 ELECTION = Path(__file__).parent.parent / "example" / "election.json"
 DOWN = b"\x1b[B"
-CLEAR = b"\x1b[H\x1b[J"
+CLEAR = b"\x1b[2;1H\x1b[J\x1b[H\x1b[2K"
 ENTER_ALTERNATE, LEAVE_ALTERNATE = b"\x1b[?1049h", b"\x1b[?1049l"
 
 
