@@ -158,6 +158,19 @@ test "every command refuses a damaged or missing box, and leaves its folder alon
   })
 }
 
+test "init doesn't erase a spare that's the only copy of the votes" with scenarios {
+  with_box(() => {
+    _ = vote_as("Bo", "4 1")
+    saved = files_in("box")[0].1
+    scenarios.write_file("box/ballot-box.spare", saved)
+    scenarios.remove_file("box/ballot-box")
+    expect run_command("init box prize.json") == refused(
+      "ballot-box.spare may be the only copy of an earlier box, and has been left as it is"
+    )
+    expect files_in("box") == [("ballot-box.spare", saved)]
+  })
+}
+
 test "whatever fails, a vote is saved whole or not at all" with scenarios {
   is_first = each(true, false)
   with_box(() => {
