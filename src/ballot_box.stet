@@ -44,6 +44,8 @@ pub fn BallotBox.new(take election: Election) -> BallotBox {
   BallotBox { election, has_voted, is_closed: false, ballots: [] }
 }
 
+pub fn BallotBox.is_unused(self) -> Bool { not @is_closed and not @has_voted.has(true) }
+
 pub fn BallotBox.check_may_vote(self, seat: Seat) {
   require seat < @election.judges.size
 

@@ -171,6 +171,22 @@ test "init doesn't erase a spare that's the only copy of the votes" with scenari
   })
 }
 
+test "with no sound box beside it, no command touches a spare that was in use" with scenarios {
+  command = each(commands_on_a_box + ["init box prize.json"])
+  uses =
+    each(["vote box Bo"], ["close box --allow-absent"], ["vote box Bo", "close box --allow-absent"])
+  is_box_damaged = each(true, false)
+  with_box(() => {
+    for use in uses { expect run_command(use, input: "4 1").exit_code == 0 }
+    scenarios.write_file("box/ballot-box.spare", files_in("box")[0].1)
+    scenarios.remove_file("box/ballot-box")
+    if is_box_damaged { scenarios.write_file("box/ballot-box", "") }
+
+    before = files_in("box")
+    expect run_command(command, input: "1 2").exit_code == 1 and files_in("box") == before
+  })
+}
+
 test "whatever fails, a vote is saved whole or not at all" with scenarios {
   is_first = each(true, false)
   with_box(() => {

@@ -49,9 +49,17 @@ pub Failure is Shown {
 
 pub fn create(path: Path, box: BallotBox) {
   // A box starts out open and empty, and never takes the place of another.
-  proved require not box.is_closed and not box.has_voted.has(true)
+  proved require box.is_unused()
   claim before write_spare(_, written) {
     written == box and io.Folder.exists(_, box_name) returned false
+  }
+
+  // With no box beside it, a spare is only erased if no vote and no closing can be read from it.
+  claim before erase_spare(_) {
+    any BallotBox.from_file(contents) returned found {
+      io.Folder.read(_, spare_name, _) returned contents
+        and if found is some(earlier) { earlier.is_unused() }
+    }
   }
 
   claim if succeeds { io.Folder.rename_new(_, spare_name, box_name) returned _ }
@@ -90,7 +98,8 @@ pub fn open(path: Path) -> Session {
     }
   }
 
-  // All that recovery does is erase the spare.
+  // All that recovery does is erase the spare, and only beside a sound box.
+  claim before erase_spare(_) { BallotBox.from_file returned some(_) }
   claim never uses files except [files.read, io.Folder.open_to_edit, take_turn, erase_spare]
 
   folder = io.Folder.open_to_edit(path)
