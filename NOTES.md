@@ -41,6 +41,7 @@
   box. They don't delete it.
 - While a judge is in the booth, other commands wait three seconds and then give up. Ctrl-Z and
   Ctrl-L do nothing there, and the booth won't open if standard output is redirected.
-- A damaged box is refused and left as it is, with any `ballot-box.spare` beside it.
+- A damaged box is refused and left as it is, with any `ballot-box.spare` beside it. If that spare is
+  all that's left, `init` refuses the folder too, unless the spare is unreadable, or is open and empty.
 - On a file system that can't exchange two files, such as NFS, `vote` and `close` save nothing and
   say so.

@@ -89,6 +89,8 @@ tested.
 - The bytes that are written are the box's, and they read back as the same box.
 - The new version is written and synced before the exchange. The spare is overwritten with zeros and
   synced before it's removed, unless it turns out to be a second name for the box.
+- A spare that an earlier command left is only erased beside a sound box, or by `init` if it can't be
+  read as a box that has a vote or was closed.
 - A vote isn't confirmed until the exchange and the erasing have both returned.
 
 ## What's only tested

@@ -27,6 +27,7 @@ pub type Failure =
   | no_box
   | damaged
   | already_a_box
+  | lone_spare
   | stray_file(Text)
   | cannot_exchange
   | not_erased(io.Error)
@@ -39,6 +40,8 @@ pub Failure is Shown {
       :no_box => "that folder holds no box"
       :damaged => "the box's file is damaged, and has been left as it is"
       :already_a_box => "that folder already holds a box"
+      :lone_spare =>
+        "ballot-box.spare may be the only copy of an earlier box, and has been left as it is"
       :stray_file(name) => "the box needs a folder to itself, with no copies, but {name} is in it"
       :cannot_exchange => "nothing was saved, as this file system can't exchange two files"
       :not_erased(cause) => "a second version of the box couldn't be erased ({cause}); run status"
@@ -79,7 +82,13 @@ pub fn create(path: Path, box: BallotBox) {
   _lock = take_turn(folder)
   if folder.exists(box_name) { fail Failure.already_a_box }
   check_no_strays(folder)
-  if folder.exists(spare_name) { erase_spare(folder) }
+  if folder.exists(spare_name) {
+    // An interrupted `create` leaves an unused box, or part of one.
+    found = BallotBox.from_file(folder.read(spare_name))
+    if found is some(earlier) and not earlier.is_unused() { fail Failure.lone_spare }
+    erase_spare(folder)
+  }
+
   write_spare(folder, box)
   folder.rename_new(spare_name, box_name)
 }
