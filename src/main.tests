@@ -355,6 +355,15 @@ test "closing without some judges has to be asked for" with scenarios {
   })
 }
 
+test "closing again just prints the count, so it works on a full disk" with scenarios {
+  with_box(() => {
+    _ = vote_as("Bo", "4 1")
+    closed = run_command("close box --allow-absent")
+    scenarios.main_host().edit_disk(disk => { disk.free_bytes = 0 })
+    expect closed.exit_code == 0 and run_command("close box") == closed
+  })
+}
+
 test "whatever fails, closing happens whole or not at all" with scenarios {
   with_box(() => {
     _ = vote_as("Bo", "4 1")

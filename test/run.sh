@@ -34,6 +34,11 @@ diff -r box rush
 "$PROGRAM" count box | diff result -
 [ "$(stat -c %a box/*)" = 600 ]
 
+# Closing again doesn't erase an archive that's made of hard links.
+cp -al box archive
+"$PROGRAM" close box | diff result -
+"$PROGRAM" count archive | diff result -
+
 code=0
 "$PROGRAM" count box > /dev/full || code=$?
 [ "$code" = 3 ]
