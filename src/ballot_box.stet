@@ -104,15 +104,16 @@ pub fn BallotBox.ballots_to_count(self) -> List<Ranking> {
   @ballots
 }
 
-// What every save has to keep: the rules, each judge's mark, each ballot, and all of a closed box.
-// All that it may add is one judge's vote.
+// What every save has to keep: the rules, each judge's mark and each ballot. All that it may add is
+// one judge's vote. A save erases the old file, so a closed box is never saved again, even
+// unchanged.
 pub spec fn BallotBox.may_become(self, next: BallotBox) -> Bool {
-  next.election == @election
+  not @is_closed
+    and next.election == @election
     and (every seat, voted in @has_voted {
       if voted { next.has_voted.get(seat) == true }
     })
     and (every ballot in @ballots { next.ballots.count_of(ballot) >= @ballots.count_of(ballot) })
-    and (if @is_closed { next == self })
     and (next.has_voted == @has_voted and next.ballots == @ballots
       or any seat in 0..@has_voted.size {
         any ranking in next.ballots { @gains_vote(next, seat, ranking) }
