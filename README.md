@@ -61,8 +61,8 @@ Decoding the JSON, and refusing two names that differ only in case, are only tes
   ballot, with no book that the judge has a conflict with.
 - What `vote` saves is the box that it opened, with just the named judge's mark and just the ranking
   that the booth returned. That the booth returns what the judge chose is only tested.
-- No save changes the rules, unmarks a judge, drops or alters a ballot, or alters a closed box. It adds
-  at most one vote. `close` adds none, and leaves no judge out without `--allow-absent`.
+- No save changes the rules, unmarks a judge, or drops or alters a ballot. It adds at most one vote.
+  `close` adds none, and leaves no judge out without `--allow-absent`. A closed box is never saved again.
 
 **Secrecy.**
 - Boxes in which the same judges cast the same rankings are encoded as the same bytes, whatever the

@@ -158,16 +158,21 @@ fn forbid_core_dumps() {
 
 fn close(folder: Path, options: Close) -> Text {
   // Nobody sees a count that could still be followed by a vote.
-  claim before tally(counted) { save(box: counted) returned _ }
+  claim before tally(counted) {
+    save(box: counted) returned _
+      or any storage.open(_) returned session { session.box == counted and counted.is_closed }
+  }
 
   // Closing adds no vote, and leaves nobody out unless that was asked for.
   claim before storage.Session.replace(session, saved) {
     saved.is_closed
       and saved.has_voted == session.box.has_voted
-      and (options.allow_absent or session.box.is_closed or not saved.has_voted.has(false))
+      and (options.allow_absent or not saved.has_voted.has(false))
   }
 
   session = storage.open(folder)
+  if session.box.is_closed { return tally(session.box) }
+
   var box = copy session.box
   box.close(options.allow_absent)
   save(session, box)
