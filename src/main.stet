@@ -60,6 +60,12 @@ claim never uses files except [
   storage.Session.replace,
 ]
 
+// The attendance that's shown is that of the box on the disk.
+claim before report.status(shown) {
+  storage.create(box: shown) returned _
+    or any storage.open(_) returned session { session.box == shown }
+}
+
 // All that's shown is a command's own output, and the booth, which is never given the box.
 claim before io.write_stdout(output) {
   any run(_) returned text { text.bytes == output }
@@ -76,6 +82,10 @@ fn run(command: Command) -> Text {
       :close(_, _) | :count(_) => report.result returned result
     }
   }
+
+  // The judge and `--allow-absent` are the ones that were typed.
+  claim before vote(_, name) { command is :vote(_, typed) and name == typed }
+  claim before close(_, options) { command is :close(_, typed) and options == typed }
 
   match command {
     :init(folder, file) => init(folder.path(), file.path())
@@ -95,6 +105,7 @@ fn init(folder: Path, file: Path) -> Text {
 }
 
 fn read_election(file: Path) -> Election {
+  claim before election_file.parse(source) { io.read returned source }
   claim never uses files except [io.read]
 
   election_file.parse(io.read(file))
@@ -121,6 +132,7 @@ fn vote(folder: Path, name: Str) -> Text {
   claim before storage.open(path) { identical(path, folder) }
   claim storage.open.calls.size <= 1 and booth.ask.calls.size <= 1
   claim if succeeds { storage.Session.replace returned _ }
+  claim before report.receipt(named) { booth.ask(judge: named) returned _ }
 
   // A log or a core dump would keep the name and the ranking together.
   claim before booth.ask(_, _) {
@@ -196,6 +208,8 @@ fn save(take session: storage.Session, box: BallotBox) {
 }
 
 fn main() -> u8 {
+  claim before run(command) { cli.read<Command> returned command }
+
   command = cli.read<Command>("ballotbox") catch e { return cli.report(e) }
   output = run(command) catch e { return io.report(1, "ballotbox: {e}") }
   io.write_stdout(output) catch e {

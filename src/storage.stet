@@ -236,6 +236,15 @@ fn erase_spare(folder: io.Folder) {
 
 // On some file systems `rename_new` links and then unlinks, so a crash can give the box both names.
 fn is_the_box(folder: io.Folder, file: io.File) -> Bool {
+  // Saying yes to any other file would leave its ballots on the disk.
+  claim if succeeds {
+    not result or any file_details.metadata_in(_, name) returned some(box) {
+      any file_details.metadata_of(_) returned found {
+        name == box_name and found.device == box.device and found.inode == box.inode
+      }
+    }
+  }
+
   box = file_details.metadata_in(folder, box_name) else return false
   box.is_same_file(file_details.metadata_of(file))
 }
