@@ -4,16 +4,25 @@
 1. **What does a conflict of interest do, and how much secrecy may it cost?** Here the judge can't
    rank that book, and it stays in the contest for the others. So a ballot that ranks the book is
    plainly not that judge's, and if every other judge ranks it, the one left over is theirs. No way
-   of storing whole rankings avoids that. To make it rarer, every ballot ranks the same number of
-   books, so that none stands out by being short. The reading that leaks nothing is to withdraw the
-   book for everyone, and a panel that wants that leaves it off the shortlist.
+   of storing whole rankings avoids that, and the printed count can be enough: in the example, if the
+   other four put The Salt Road first, round 1 shows everyone Ben's first choice. To make it rarer,
+   every ballot ranks the same number of books, so that none stands out by being short. The reading
+   that leaks nothing is to withdraw the book for everyone, and a panel that wants that leaves it off
+   the shortlist.
 2. **Must the box be secret from the account that runs it?** Here it isn't. The spec asks for a
    sorted collection and names no key holder, so the file is private but not encrypted. Whoever can
-   read it between two votes, or after only one, can work out a ballot.
+   read it between two votes, or after only one, can work out a ballot. That takes no skill: closing a
+   copy of the folder with `--allow-absent` prints the tally so far, and the real box stays open.
 3. **Which tie rule?** The spec only says that it's fixed before voting. The election file has to
    choose one of two, and give an order of the books that settles whatever is left.
 4. **May voting close while judges are absent?** Here it may, with `--allow-absent`, and there's no
    quorum. If only one judge voted, the count shows that judge's first choice.
+5. **Should a save erase a hard link to the box?** Here it does, since the link would keep the old
+   version. But after `cp -al box rehearsal`, a vote in `rehearsal` wipes the real box, and all of its
+   ballots. The alternative is to refuse to save until the other link has been removed.
+6. **Should recovery remove, or warn of, copies that the program didn't make?** Here it only removes
+   its own spare. `vote` refuses while a file such as `ballot-box.bak` is in the folder, but `status`
+   and `close` say nothing of it, so a copy that's made during or after the last vote goes unnoticed.
 
 ## Rules that must always hold
 1. There are exactly as many ballots as judges marked as having voted, and nobody votes twice.

@@ -36,17 +36,19 @@ The [election file](example/election.json) has these fields, and only `conflicts
 
 The box is one private file, with the rules, the attendance and the sorted ballots. Two versions of it
 would give a vote away, so a vote writes the new version, exchanges it with the old in one step, and
-overwrites the old with zeros. That also zeroes any hard link to it. The box can't prevent these:
+overwrites the old with zeros. That also zeroes any hard link to it, so never copy an open box with
+`cp -al`: a vote or a close in either folder wipes the other. The box can't prevent these:
 
 - **Reading or copying the file.** It isn't encrypted, so its owner and root can read the ballots, and
-  after the first vote there's only one. Keep judges away from the shell, and the folder out of backups.
+  after the first vote there's only one. Closing a copy prints the tally so far. Keep judges away from
+  the shell, and the folder out of backups.
 - **Old blocks that the system keeps,** in snapshots, copy-on-write file systems, flash memory or swap.
-  Use ext4 on an encrypted disk.
+  Use ext4 on an encrypted disk. After `ulimit -c 0`, a crash reporter may still get a core dump.
 - **What a terminal keeps.** If the booth is killed outright, the paper stays on the screen, so the
   judge should close the window. It also stays in a recorded session, and after a resize in a terminal
   that has no alternate screen and won't erase its scrollback.
 - **Deduction.** A ballot that ranks a book isn't from a judge who declared a conflict with it, which
-  on a small panel can single one out. See [NOTES.md](NOTES.md).
+  on a small panel can single one out, even from the printed count. See [NOTES.md](NOTES.md).
 
 ## What's proved
 
@@ -60,7 +62,8 @@ Decoding the JSON, and refusing two names that differ only in case, are only tes
 - The box accepts a vote exactly when it's open, the judge hasn't voted, and the ranking is such a
   ballot, with no book that the judge has a conflict with.
 - What `vote` saves is the box that it opened, with just the named judge's mark and just the ranking
-  that the booth returned. That the booth returns what the judge chose is only tested.
+  that the booth returned. The receipt is for that judge. That the booth returns what the judge chose is
+  only tested.
 - No save changes the rules, unmarks a judge, or drops or alters a ballot. It adds at most one vote.
   `close` adds none, and leaves no judge out without `--allow-absent`. A closed box is never saved again.
 
@@ -100,6 +103,7 @@ tested.
 - The same for the built program, with a kill, a SIGTERM or a disk error at each call that changes the
   disk, and a kill at each such call of the recovery. That covers a first vote, a later one and `close`,
   and is skipped where strace can't run. No real power cut has been tried.
+- Reading the command line, and that each command works on the folder and the file that it names.
 - Simultaneous commands, the judge's screen, and that the limit on core dumps is in force.
 - That the booth leaves nothing on the screen or in the scrollback, on models of three kinds of
   terminal, and in tmux where that can run.
