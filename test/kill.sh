@@ -24,10 +24,11 @@ restore() {
   done
 }
 
-# Runs a command, and lists its calls that change the disk, as in fsync:when=3.
+# Runs a command, and lists its calls that change the disk, as in fsync:when=3. That leaves out
+# the `???()` that strace may log for a thread which ends with the program.
 steps_of() {
   echo 1 2 3 | strace -f -o calls -e pwrite64,fsync,renameat2,unlinkat "$PROGRAM" "$@" > /dev/null
-  awk -F '[ (]+' '/\(/ { print $2 ":when=" ++seen[$2] }' calls
+  awk -F '[ (]+' '/\(/ && $2 != "???" { print $2 ":when=" ++seen[$2] }' calls
 }
 
 # Runs a command with a fault, keeps its output, and returns its exit code.
