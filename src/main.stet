@@ -117,6 +117,11 @@ fn vote(folder: Path, name: Str) -> Text {
     storage.open returned _ and storage.Session.check_no_copies returned _
   }
 
+  // Nor while a hard link would keep the ballot from being saved.
+  claim before booth.ask(_, _) {
+    after storage.open(_) returned _ { storage.box_had_one_name() }
+  }
+
   // What's saved is the box that was opened, with the named judge's mark and the ranking that this
   // judge gave in the booth.
   claim before storage.Session.replace(session, saved) {

@@ -1,4 +1,5 @@
 // These tests run the real main on a simulated machine.
+import file_details
 import server/scenarios { CommandResult, check_all_or_nothing, check_concurrent, run_command }
 import ./samples { prize_file }
 import ./terminals { Kind, Tty }
@@ -74,13 +75,8 @@ fn vote_as(judge: Str, ranking: Str, box: Str = "box") -> CommandResult {
 
 // Returns the name and the contents of every file in a folder.
 fn files_in(folder: Str) -> List<(Text, List<u8>)> {
-  scenarios.main_host().edit_disk(disk => {
-    var found = List<(Text, List<u8>)>()
-    for path, contents in disk.files {
-      if path.strip_prefix("{folder}/") is some(name) { found.push((name, contents)) }
-    }
-
-    found
+  scenarios.main_host().run_function(() => {
+    io.list_names("./{folder}").map(name => (name, io.read("./{folder}/{name}")))
   })
 }
 
@@ -346,6 +342,58 @@ test "two boxes hold just what was cast in each, yet answer alike until they clo
   })
 }
 
+// Gives one folder the other's box, as `cp -al` would, or else `cp -a`.
+fn copy_box(from: Str, to: Str, is_link: Bool) {
+  scenarios.main_host().run_function(() => {
+    (original, duplicate): (Path, Path) = ("./{from}/ballot-box", "./{to}/ballot-box")
+    io.make_folders("./{to}")
+    io.remove(duplicate)
+    if is_link {
+      file_details.make_hard_link(original, duplicate)
+    } else {
+      io.copy_file(original, duplicate)
+    }
+  })
+}
+
+const hard_link = "the box's file has a hard link, which a save would wipe; remove the other one"
+
+type Errand = vote(Voter, u8) | run(Step) | copy_to_other(is_link: Bool)
+type Errands = List<(Bool, Errand)> where it.size <= 8
+
+test "each folder keeps its own ballots, and only a link to an open box stops a command" (
+  errands: Errands,
+) with scenarios {
+  with_box(() => {
+    var journal = Journal {}
+    _ = journal.vote(:ann, 0, "box")
+    copy_box("box", "other", is_link: true)
+
+    folders = ["box", "other"]
+    var journals = [journal, journal], is_linked = true
+    for (is_in_box, errand) in errands {
+      (here, there) = if is_in_box { (0, 1) } else { (1, 0) }
+      folder = folders[here]
+      is_stopped = is_linked and not journals[here].is_closed
+      match errand {
+        :vote(voter, _) if is_stopped =>
+          expect vote_as(voter.typed, "1 2", folder) == refused(hard_link)
+        :run(step) if is_stopped and step is :close(_) =>
+          expect run_command(step.command(folder)) == refused(hard_link)
+        :vote(voter, pick) => _ = journals[here].vote(voter, pick, folder)
+        :run(step) => _ = journals[here].step(step, folder)
+        :copy_to_other(is_link) => {
+          copy_box(folder, folders[there], is_link)
+          journals[there] = journals[here]
+          is_linked = is_link
+        }
+      }
+
+      for at, kept in journals { kept.check_saved(folders[at]) }
+    }
+  })
+}
+
 test "closing without some judges has to be asked for" with scenarios {
   with_box(() => {
     expect run_command("close box")
@@ -403,6 +451,23 @@ test "a judge in the booth keeps others out, and the ballot is the one on the sc
     _ = run_command("init other prize.json")
     _ = vote_as("Bo", "2 1", "other")
     expect files_in("box") == files_in("other")
+  })
+}
+
+test "a link that's made while a judge is in the booth stops the save, until it's gone"
+    with scenarios {
+  with_box(() => {
+    _ = vote_as("Ann", "3 2")
+    before = files_in("box")
+    process = fill_in_paper()
+    copy_box("box", "other", is_link: true)
+    process.type_text("y")
+    expect process.wait_for_exit(1m) == 1
+    expect process.terminal_output().contains("this judge hasn't voted: {hard_link}")
+    expect files_in("box") == before and files_in("other") == before
+
+    scenarios.remove_file("other/ballot-box")
+    expect vote_as("Bo", "2 1").exit_code == 0
   })
 }
 

@@ -150,6 +150,12 @@ pub fn Session.replace(edit self, box: BallotBox) {
       and erase_spare never called
   }
 
+  // What's exchanged gets erased, so it mustn't be another folder's box too. That's looked at after
+  // the slow part, to leave as little time as can be for a new link.
+  claim before io.Folder.swap(_, _, _, _) {
+    after write_spare(_, _) returned _ { box_had_one_name() }
+  }
+
   claim io.Folder.swap.calls.size <= 1
   claim never uses files except [write_spare, io.Folder.swap, erase_spare]
 
@@ -165,6 +171,13 @@ pub fn Session.replace(edit self, box: BallotBox) {
   erase_spare(@folder) catch cause { fail Failure.not_erased(cause) }
   if not is_exchanged { fail Failure.cannot_exchange }
   @box = box
+}
+
+// Whether the system has been asked about the box's file, and showed no other hard link to it.
+pub spec fn box_had_one_name() -> Bool {
+  any file_details.metadata_in(_, name) returned found {
+    name == box_name and if found is some(file) { file.links <= 1 }
+  }
 }
 
 fn take_turn(folder: io.Folder) -> io.Lock {
