@@ -17,9 +17,10 @@
    choose one of two, and give an order of the books that settles whatever is left.
 4. **May voting close while judges are absent?** Here it may, with `--allow-absent`, and there's no
    quorum. If only one judge voted, the count shows that judge's first choice.
-5. **Should a save erase a hard link to the box?** Here it does, since the link would keep the old
-   version. But after `cp -al box rehearsal`, a vote in `rehearsal` wipes the real box, and all of its
-   ballots. The alternative is to refuse to save until the other link has been removed.
+5. **Should recovery zero a spare that has a hard link?** Here it does, since recovery has to work
+   "link or no link", and the link would keep an old version. But if someone has linked that spare into
+   another folder as its `ballot-box`, that box is wiped, against rule 9. `cp -al` alone can't bring
+   that about, except in the instant of saving.
 6. **Should recovery remove, or warn of, copies that the program didn't make?** Here it only removes
    its own spare. `vote` refuses while a file such as `ballot-box.bak` is in the folder, but `status`
    and `close` say nothing of it, so a copy that's made during or after the last vote goes unnoticed.
@@ -38,6 +39,8 @@
 7. Ties follow the rule that was fixed before voting, and nothing changes that rule. Each round
    says truly which books were tied, and what settled it.
 8. Once a judge has left the booth, the next one can't read that paper on the terminal.
+9. A command run in one folder never destroys the ballots of a box in another, unless a link was made
+   in the very instant of saving, and no save leaves the old version readable through a link.
 
 ## Other rules that a user would notice
 - Whoever types `vote` vouches for the judge. There are no passwords.
@@ -48,6 +51,8 @@
 - Closing is final, and closing again just prints the count. With no ballots there's no winner.
 - `init` and `vote` refuse a folder that has any other file in it, since that may be a copy of the
   box. They don't delete it.
+- On an open box, a hard link is the first reason that `vote` or `close` gives for refusing. If it's
+  made while a judge is in the booth, that judge is told that they haven't voted, and has to start again.
 - While a judge is in the booth, other commands wait three seconds and then give up. Ctrl-Z and
   Ctrl-L do nothing there, and the booth won't open if standard output is redirected.
 - A damaged box is refused and left as it is, with any `ballot-box.spare` beside it. If that spare is

@@ -36,8 +36,15 @@ The [election file](example/election.json) has these fields, and only `conflicts
 
 The box is one private file, with the rules, the attendance and the sorted ballots. Two versions of it
 would give a vote away, so a vote writes the new version, exchanges it with the old in one step, and
-overwrites the old with zeros. That also zeroes any hard link to it, so never copy an open box with
-`cp -al`: a vote or a close in either folder wipes the other. The box can't prevent these:
+overwrites the old with zeros. That would wipe a hard link to it too, such as `cp -al` makes, so while
+an open box has one, `vote` and `close` refuse in both folders. Rehearse in a box of its own, made by
+`init`. A closed box may have links.
+
+A link that's made in the very instant of saving can't be seen in time, and then one folder's box can
+be wiped from the other. Recovery also zeroes `ballot-box.spare` under every name that it has, so to
+rescue a spare, copy it and don't link it.
+
+The box can't prevent these:
 
 - **Reading or copying the file.** It isn't encrypted, so its owner and root can read the ballots, and
   after the first vote there's only one. Closing a copy prints the tally so far. Keep judges away from
@@ -76,7 +83,7 @@ Decoding the JSON, and refusing two names that differ only in case, are only tes
 - Ballots only come out of a box that was already closed when it was read, or has been saved as closed.
   The compiler lets only the storage module get a box's bytes.
 - A judge isn't asked for a ranking until core dumps are limited, recovery has run, and the folder has
-  been found to hold no other file.
+  been found to hold no other file, and the box's file to have no other hard link.
 
 **The count.** These are about the rounds that are handed to the report. Their wording is only tested.
 - It uses the closed box's own ballots and rules. In each round, a ballot counts for its highest book
@@ -92,6 +99,7 @@ tested.
 - The bytes that are written are the box's, and they read back as the same box.
 - The new version is written and synced before the exchange. The spare is overwritten with zeros and
   synced before it's removed, unless it turns out to be a second name for the box.
+- Between that writing and the exchange, the box's file has been found to have no other hard link.
 - A spare that an earlier command left is only erased beside a sound box, or by `init` if it can't be
   read as a box that has a vote or was closed.
 - A vote isn't confirmed until the exchange and the erasing have both returned.
@@ -103,6 +111,8 @@ tested.
 - The same for the built program, with a kill, a SIGTERM or a disk error at each call that changes the
   disk, and a kill at each such call of the recovery. That covers a first vote, a later one and `close`,
   and is skipped where strace can't run. No real power cut has been tried.
+- That a hard link stops `vote` and `close` on an open box and nothing else, and that both folders keep
+  their ballots.
 - Reading the command line, and that each command works on the folder and the file that it names.
 - Simultaneous commands, the judge's screen, and that the limit on core dumps is in force.
 - That the booth leaves nothing on the screen or in the scrollback, on models of three kinds of

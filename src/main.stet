@@ -36,6 +36,13 @@ NoVote is Shown {
   fn text(self) -> LogLine { @message }
 }
 
+// A judge has cast a ballot in the booth, and it's certain not to be in the box.
+type NotSaved { cause: storage.Failure }
+
+NotSaved is Shown {
+  fn text(self) -> LogLine { "this judge hasn't voted: {@cause}" }
+}
+
 // The only ballots that are ever counted are those that a closed box gave out, and by its own
 // rules.
 claim before count.rounds(election, ballots) {
@@ -57,6 +64,7 @@ claim never uses files except [
   storage.create,
   storage.open,
   storage.Session.check_no_copies,
+  storage.Session.check_no_links,
   storage.Session.replace,
 ]
 
@@ -150,6 +158,7 @@ fn vote(folder: Path, name: Str) -> Text {
 
   forbid_core_dumps()
   session = storage.open(folder)
+  session.check_no_links()
   session.check_no_copies()
   var box = copy session.box
   seat = box.election.find_judge(name) else fail NoVote.unknown_judge
@@ -158,7 +167,7 @@ fn vote(folder: Path, name: Str) -> Text {
   judge = box.election.judges[seat]
   ranking = booth.ask(box.election, judge) else fail NoVote.abandoned
   box.cast(seat, ranking)
-  save(session, box)
+  save(session, box) catch storage.Failure.hard_link { fail NotSaved { cause: :hard_link } }
   report.receipt(judge)
 }
 
@@ -190,6 +199,7 @@ fn close(folder: Path, options: Close) -> Text {
   session = storage.open(folder)
   if session.box.is_closed { return tally(session.box) }
 
+  session.check_no_links()
   var box = copy session.box
   box.close(options.allow_absent)
   save(session, box)

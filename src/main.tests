@@ -466,7 +466,7 @@ test "a link that's made while a judge is in the booth stops the save, until it'
     expect process.terminal_output().contains("this judge hasn't voted: {hard_link}")
     expect files_in("box") == before and files_in("other") == before
 
-    scenarios.remove_file("other/ballot-box")
+    scenarios.main_host().run_function(() => io.remove_tree("other"))
     expect vote_as("Bo", "2 1").exit_code == 0
   })
 }

@@ -9,6 +9,9 @@
 //
 // Wherever that stops, the box's name has a whole version and the spare has one that mustn't be
 // kept. So recovery is just step 3, and needs no record of what was going on.
+//
+// Step 3 would also wipe a hard link to the old version, which may be another folder's box. So
+// while there is one, step 2 is refused.
 import file_details
 import io
 import ./ballot_box { BallotBox }
@@ -29,6 +32,7 @@ pub type Failure =
   | already_a_box
   | lone_spare
   | stray_file(Text)
+  | hard_link
   | cannot_exchange
   | not_erased(io.Error)
   | unsettled(io.Error)
@@ -43,6 +47,7 @@ pub Failure is Shown {
       :lone_spare =>
         "ballot-box.spare may be the only copy of an earlier box, and has been left as it is"
       :stray_file(name) => "the box needs a folder to itself, with no copies, but {name} is in it"
+      :hard_link => "the box's file has a hard link, which a save would wipe; remove the other one"
       :cannot_exchange => "nothing was saved, as this file system can't exchange two files"
       :not_erased(cause) => "a second version of the box couldn't be erased ({cause}); run status"
       :unsettled(cause) => "the change may not have been saved ({cause}); run status"
@@ -132,6 +137,13 @@ pub fn Session.check_no_copies(self) {
   check_no_strays(@folder)
 }
 
+// A closed box is never saved again, so it may have links, such as an archive's.
+pub fn Session.check_no_links(self) {
+  claim never uses files except [files.read]
+
+  if not @box.is_closed and has_hard_link(@folder) { fail Failure.hard_link }
+}
+
 pub fn Session.replace(edit self, box: BallotBox) {
   proved require @box.may_become(box)
 
@@ -157,11 +169,13 @@ pub fn Session.replace(edit self, box: BallotBox) {
   }
 
   claim io.Folder.swap.calls.size <= 1
-  claim never uses files except [write_spare, io.Folder.swap, erase_spare]
+  claim never uses files except [write_spare, has_hard_link, io.Folder.swap, erase_spare]
 
+  var is_linked = false
   is_exchanged = {
     write_spare(@folder, box)
-    @folder.swap(spare_name, box_name)
+    is_linked = has_hard_link(@folder)
+    not is_linked and @folder.swap(spare_name, box_name)
   } catch cause {
     // If this fails too, the next command erases the spare, or reports that it can't.
     erase_spare(@folder) catch _ {}
@@ -169,6 +183,7 @@ pub fn Session.replace(edit self, box: BallotBox) {
   }
 
   erase_spare(@folder) catch cause { fail Failure.not_erased(cause) }
+  if is_linked { fail Failure.hard_link }
   if not is_exchanged { fail Failure.cannot_exchange }
   @box = box
 }
@@ -178,6 +193,12 @@ pub spec fn box_had_one_name() -> Bool {
   any file_details.metadata_in(_, name) returned found {
     name == box_name and if found is some(file) { file.links <= 1 }
   }
+}
+
+fn has_hard_link(folder: io.Folder) -> Bool {
+  claim never uses files except [files.read]
+
+  file_details.metadata_in(folder, box_name) is some(file) and file.links > 1
 }
 
 fn take_turn(folder: io.Folder) -> io.Lock {

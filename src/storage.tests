@@ -1,5 +1,6 @@
 import file_details
 import system { FakeDisk, FakeLog }
+import unix
 import ./election { Election }
 import ./samples { prize }
 
@@ -64,8 +65,15 @@ fn interrupt(fault: Fault, changes: Int, work: fn() -> BallotBox?) -> (FakeDisk,
   (disk, if was_stopped { none } else { reported })
 }
 
+// The next look at the box misses its hard link, as if that had been made just afterward.
+fn overlook_link() {
+  file = file_details.metadata("box/ballot-box", follow: false) else panic("the box is missing")
+  FileInfo.stat.answer_next(:ok(unix.Metadata { ..file, links: 1 }))
+}
+
 fn try_to_save(box: BallotBox) -> BallotBox? {
   var session = open("box") catch _ { return none }
+  overlook_link() catch _ { return none }
   session.replace(box) catch _ { return none }
   box
 }
@@ -116,11 +124,35 @@ test "those faults reach the last step of a save and of a recovery" {
   }
 }
 
-test "the old version's bytes are overwritten, as a hard link to it shows" {
+test "the old version's bytes are overwritten, as a link that was made too late shows" {
   create("box", empty_box())
   file_details.make_hard_link("box/ballot-box", "link")
-  vote()
+  expect try_to_save(voted_box()) == voted_box()
   expect io.read("link") == List.filled(empty_box().to_file().size, u8(0))
+}
+
+test "whatever interrupts a save that a link stops, both names keep the box" {
+  create("box", empty_box())
+  file_details.make_hard_link("box/ballot-box", "link")
+  io.sync(".")
+
+  (interrupted, _) = interrupt(each(faults), each(0..=save_changes), () => {
+    vote() catch _ { return none }
+    panic("the save should be refused")
+  })
+
+  with Fs, Disk, FileInfo, FileControl = take interrupted {
+    expect try_to_recover() == empty_box() and io.list_names("box") == [box_name]
+    expect io.read("link") == empty_box().to_file()
+  }
+}
+
+test "the second name that an interrupted init can leave isn't taken for a link" {
+  create("box", empty_box())
+  file_details.make_hard_link("box/ballot-box", "box/ballot-box.spare")
+  var session = open("box")
+  session.check_no_links()
+  session.replace(voted_box())
 }
 
 test "recovery erases the spare, whether it's the newer version or the older" {

@@ -14,13 +14,14 @@ fail() {
   exit 1
 }
 
-# Copies a folder to box/. The link shows what becomes of the version that a change replaces.
+# Copies a folder to box/. The version that a change replaces is kept open as file 3, which shows
+# what becomes of it.
 restore() {
   rm -rf box
   cp -a "$1" box
-  rm -f old-version
+  exec 3< /dev/null
   for file in box/*; do
-    if cmp -s "$file" before/ballot-box; then ln "$file" old-version; fi
+    if cmp -s "$file" before/ballot-box; then exec 3< "$file"; fi
   done
 }
 
@@ -51,7 +52,8 @@ kill_at() {
 version() {
   if diff -r before box > /dev/null; then echo before; return; fi
   diff -r after box > /dev/null || fail "the folder is neither version: $(ls -A box)"
-  [ ! -e old-version ] || [ -z "$(tr -d '\0' < old-version)" ] || fail "the old version is left"
+  left=$(tr -d '\0' < /dev/fd/3 | wc -c)
+  [ "$left" = 0 ] || fail "the old version is left"
   echo after
 }
 

@@ -38,6 +38,7 @@ diff -r box rush
 cp -al box archive
 "$PROGRAM" close box | diff result -
 "$PROGRAM" count archive | diff result -
+echo 1 2 3 | "$PROGRAM" vote archive Dev 2>&1 | grep 'voting has closed'
 
 code=0
 "$PROGRAM" count box > /dev/full || code=$?
