@@ -118,6 +118,87 @@ test "nobody votes while a copy lies beside the box" with scenarios {
   })
 }
 
+fn warning(name: Str) -> Text {
+  "ballotbox: {name} is beside the box, and a copy of the box can give a vote away\n"
+}
+
+const fen_file = """
+  \{
+    "title": "The Fen Prize",
+    "shortlist": ["Amber", "Birch", "Coast"],
+    "judges": [\{"name": "Ann"}, \{"name": "Bo"}, \{"name": "Cy", "conflicts": ["Amber"]}],
+    "places": 2,
+    "tie_rule": "order",
+    "tie_order": ["Coast", "Amber", "Birch"]
+  }
+  """
+
+test "status, close and count warn of a copy beside the box" with scenarios {
+  rules = """
+    Each ballot ranks 2 books.
+    In a tie for last, the book that's latest in this order goes out:
+      Coast
+      Amber
+      Birch
+    """
+  attendance = """
+    The Fen Prize
+    Voting is open. Judges who have voted: 1 of 3.
+
+    Shortlist
+      1  Amber
+      2  Birch
+      3  Coast
+
+    Judges
+      Ann  voted
+      Bo   not voted
+      Cy   not voted  conflict: Amber
+
+    {rules}
+
+    """
+  rounds = """
+    The Fen Prize
+    Voting is closed. Judges who have voted: 1 of 3.
+
+    {rules}
+    Cy declared a conflict, so couldn't rank Amber.
+
+    Round 1
+      1  Birch
+      0  Amber
+      0  Coast
+    Winner: Birch
+
+    """
+  with_machine(() => {
+    scenarios.write_file("fen.json", fen_file)
+    expect run_command("init box fen.json") == CommandResult {
+      stdout: attendance.replace("1 of 3", "0 of 3").replace("Ann  voted", "Ann  not voted"),
+    }
+
+    expect vote_as("Ann", "2 1\n") == CommandResult { stdout: "Ann's ballot is in the box.\n" }
+
+    scenarios.write_file("box/ballot-box.bak", "an earlier version\n")
+    of_copy = warning("ballot-box.bak")
+    expect run_command("status box") == CommandResult { stdout: attendance, stderr: of_copy }
+    expect vote_as("Bo", "3 2\n")
+      == refused("the box needs a folder to itself, with no copies, but ballot-box.bak is in it")
+    expect run_command("count box") == CommandResult {
+      exit_code: 1,
+      stderr: of_copy + "ballotbox: there's no count until voting has closed\n",
+    }
+
+    expect run_command("close box --allow-absent")
+      == CommandResult { stdout: rounds, stderr: of_copy }
+
+    scenarios.write_file("box/minutes.txt", "Met at noon.\n")
+    counted = CommandResult { stdout: rounds, stderr: of_copy + warning("minutes.txt") }
+    expect run_command("count box") == counted and run_command("close box") == counted
+  })
+}
+
 const commands_on_a_box: List<Text> = [
   "vote box Ann",
   "status box",
