@@ -91,6 +91,12 @@ fn run(command: Command) -> Text {
     }
   }
 
+  // No command that opens a box succeeds in silence while another file is beside it. Only `vote`,
+  // which would refuse, needn't warn.
+  claim if succeeds and command is not :vote(_, _) {
+    after storage.open(_) returned _ { storage.strays_were_named() }
+  }
+
   // The judge and `--allow-absent` are the ones that were typed.
   claim before vote(_, name) { command is :vote(_, typed) and name == typed }
   claim before close(_, options) { command is :close(_, typed) and options == typed }

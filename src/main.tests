@@ -1,5 +1,6 @@
 // These tests run the real main on a simulated machine.
 import file_details
+import unix
 import server/scenarios { CommandResult, check_all_or_nothing, check_concurrent, run_command }
 import ./samples { prize_file }
 import ./terminals { Kind, Tty }
@@ -196,6 +197,67 @@ test "status, close and count warn of a copy beside the box" with scenarios {
     scenarios.write_file("box/minutes.txt", "Met at noon.\n")
     counted = CommandResult { stdout: rounds, stderr: of_copy + warning("minutes.txt") }
     expect run_command("count box") == counted and run_command("close box") == counted
+  })
+}
+
+// What else a box's folder might hold, in order of name.
+table Stray  | file: Str           | shown: Str {
+  hidden     | ".old"              | ".old"
+  folder     | "Archive"           | "Archive"
+  like_spare | "ballot-box.spare~" | `"ballot-box.spare~"`
+  link       | "latest"            | "latest"
+  pipe       | "pipe"              | "pipe"
+  unreadable | "private"           | "private"
+  two_lines  | "to do\nlater"      | `"to do\x0alater"`
+  accented   | "été 2026"          | `"été 2026"`
+}
+
+fn Stray.put_in(self, folder: Str) {
+  path: Path = "./{folder}/{@file}"
+  match self {
+    :folder => io.make_folders("{path}/inside")
+    :link => file_details.make_symlink("nowhere", path)
+    :pipe => file_details.make_pipe(path, 0o600)
+    else => io.copy_file("./{folder}/ballot-box", path)
+  }
+
+  if self is :unreadable { file_details.chmod(path, 0) }
+}
+
+// This includes when each file was last read or changed.
+fn details_of(strays: [Stray]) -> List<unix.Metadata?> {
+  scenarios.main_host().run_function(() => {
+    strays.map(stray => file_details.metadata("box/{stray.file}", follow: false))
+  })
+}
+
+type Steps = List<Step> where 1 <= it.size <= 3
+
+test "whatever is beside the box is named once, and nothing else changes" (
+  drawn: List<Stray>,
+  steps: Steps,
+  was_interrupted: Bool,
+) with scenarios {
+  strays = Stray.all.filter(stray => drawn.has(stray))
+  with_box(() => {
+    _ = vote_as("Bo", "4 1")
+    copy_box("box", "other", is_link: false)
+    scenarios.main_host().run_function(() => for stray in strays { stray.put_in("box") })
+    before = details_of(strays)
+
+    for step in steps {
+      var settled = ""
+      if was_interrupted {
+        scenarios.write_file("box/ballot-box.spare", "part of a box")
+        settled = "ballotbox: settled an interrupted change, and erased the copy that it left\n"
+      }
+
+      alone = run_command(step.command("other"))
+      warnings = strays.map(stray => warning(stray.shown)).join("")
+      expect run_command(step.command("box"))
+        == CommandResult { ..alone, stderr: settled + warnings + alone.stderr }
+      expect details_of(strays) == before
+    }
   })
 }
 

@@ -226,6 +226,17 @@ fn check_no_strays(folder: io.Folder) {
   }
 }
 
+// Whether the folder has been listed, with a warning for everything in it but the box.
+pub spec fn strays_were_named() -> Bool {
+  any io.Folder.list_names(_, _) returned names {
+    every name in names { name == box_name or Log.line(stray_warning(name)) called }
+  }
+}
+
+fn stray_warning(name: Str) -> LogLine {
+  "ballotbox: {name} is beside the box, and a copy of the box can give a vote away"
+}
+
 fn write_spare(folder: io.Folder, box: BallotBox) {
   // The spare is a new, private file that holds the box's bytes and nothing else.
   claim before io.Folder.create_new(_, name, _, mode, _) { name == spare_name and mode == 0o600 }
