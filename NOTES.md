@@ -21,9 +21,6 @@
    "link or no link", and the link would keep an old version. But if someone has linked that spare into
    another folder as its `ballot-box`, that box is wiped, against rule 9. `cp -al` alone can't bring
    that about, except in the instant of saving.
-6. **Should recovery remove, or warn of, copies that the program didn't make?** Here it only removes
-   its own spare. `vote` refuses while a file such as `ballot-box.bak` is in the folder, but `status`
-   and `close` say nothing of it, so a copy that's made during or after the last vote goes unnoticed.
 
 ## Rules that must always hold
 1. There are exactly as many ballots as judges marked as having voted, and nobody votes twice.
@@ -41,6 +38,7 @@
 8. Once a judge has left the booth, the next one can't read that paper on the terminal.
 9. A command run in one folder never destroys the ballots of a box in another, unless a link was made
    in the very instant of saving, and no save leaves the old version readable through a link.
+10. No `status`, `close` or `count` succeeds in silence while another file is beside the box.
 
 ## Other rules that a user would notice
 - Whoever types `vote` vouches for the judge. There are no passwords.
@@ -49,8 +47,8 @@
 - A round with a tie names every book that had the fewest votes. If earlier rounds saved only some of
   them, it also names those that the tie order then chose among.
 - Closing is final, and closing again just prints the count. With no ballots there's no winner.
-- `init` and `vote` refuse a folder that has any other file in it, since that may be a copy of the
-  box. They don't delete it.
+- Warnings of other files are in order of name, with capitals first, and an unusual name is quoted.
+  If the folder can't be listed, the command fails, since it can't say what's there.
 - On an open box, a hard link is the first reason that `vote` or `close` gives for refusing. If it's
   made while a judge is in the booth, that judge is told that they haven't voted, and has to start again.
 - While a judge is in the booth, other commands wait three seconds and then give up. Ctrl-Z and

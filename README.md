@@ -19,6 +19,10 @@ terminal's scrollback are then erased. After a crash, run `status`: it settles t
 and shows whether that judge has to vote again. `vote`, `close` and `count` recover in the same way
 before they do anything else.
 
+A box needs a folder to itself, since any other file may be a copy that gives a vote away. `init` and
+`vote` refuse a folder that has one. `status`, `close` and `count` name each one on standard error and
+carry on. None of them reads, changes or removes it.
+
 The exit code is 1 for a refusal or a failure, 2 for a wrong command line, and 3 if the command worked
 but its output was lost.
 
@@ -84,6 +88,9 @@ Decoding the JSON, and refusing two names that differ only in case, are only tes
   The compiler lets only the storage module get a box's bytes.
 - A judge isn't asked for a ranking until core dumps are limited, recovery has run, and the folder has
   been found to hold no other file, and the box's file to have no other hard link.
+- `status`, `close` and `count` don't succeed until they have listed the folder after recovery, and
+  logged a warning for each name in it but the box's. The warnings' wording and order, and that they
+  come before a refusal too, are only tested.
 
 **The count.** These are about the rounds that are handed to the report. Their wording is only tested.
 - It uses the closed box's own ballots and rules. In each round, a ballot counts for its highest book

@@ -65,6 +65,7 @@ claim never uses files except [
   storage.open,
   storage.Session.check_no_copies,
   storage.Session.check_no_links,
+  storage.Session.warn_of_copies,
   storage.Session.replace,
 ]
 
@@ -104,10 +105,17 @@ fn run(command: Command) -> Text {
   match command {
     :init(folder, file) => init(folder.path(), file.path())
     :vote(folder, judge) => vote(folder.path(), judge)
-    :status(folder) => report.status(storage.open(folder.path()).box)
+    :status(folder) => report.status(open_and_warn(folder.path()).box)
     :close(folder, options) => close(folder.path(), options)
-    :count(folder) => tally(storage.open(folder.path()).box)
+    :count(folder) => tally(open_and_warn(folder.path()).box)
   }
+}
+
+// The warnings come first, so that they're given even if the command then refuses.
+fn open_and_warn(folder: Path) -> storage.Session {
+  session = storage.open(folder)
+  session.warn_of_copies()
+  session
 }
 
 fn init(folder: Path, file: Path) -> Text {
@@ -202,7 +210,7 @@ fn close(folder: Path, options: Close) -> Text {
       and (options.allow_absent or not saved.has_voted.has(false))
   }
 
-  session = storage.open(folder)
+  session = open_and_warn(folder)
   if session.box.is_closed { return tally(session.box) }
 
   session.check_no_links()

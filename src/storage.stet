@@ -137,6 +137,18 @@ pub fn Session.check_no_copies(self) {
   check_no_strays(@folder)
 }
 
+pub fn Session.warn_of_copies(self) {
+  claim if succeeds { strays_were_named() }
+  claim never uses files except [io.Folder.list_names]
+
+  names = @folder.list_names()
+  for at, name in names {
+    invariant every done in names[..at] { done == box_name or Log.line(stray_warning(done)) called }
+
+    if name != box_name { Log.line(stray_warning(name)) }
+  }
+}
+
 // A closed box is never saved again, so it may have links, such as an archive's.
 pub fn Session.check_no_links(self) {
   claim never uses files except [files.read]
