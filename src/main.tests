@@ -624,6 +624,43 @@ test "Esc or Ctrl-C leaves the booth without a vote" with scenarios {
   })
 }
 
+test "a judge can scroll back to the first of 24 places, and still casts that ranking"
+    with scenarios {
+  numbers = List.filled_by(24, book => "{book + 1}")
+  titles = numbers.map(number => "\"Book {number}\"").join(", ")
+  with_machine(() => {
+    scenarios.write_file(
+      "long.json",
+      """
+        \{"title": "Long", "shortlist": [{titles}], "judges": [\{"name": "Bo"}], "places": 24,
+         "tie_rule": "order", "tie_order": [{titles}]}
+        """,
+    )
+    for box in ["box", "other"] { expect run_command("init {box} long.json").exit_code == 0 }
+
+    process = scenarios.start_command("vote box Bo", has_terminal: true)
+    expect scenarios.becomes_true(1s, () => process.terminal_output().contains("Shortlist"))
+    filled = screen_after(process, "\r\x1b[B".repeat(24))
+    expect filled.contains("│24. Book 24 ") and not filled.contains("│5. Book 5 ")
+    expect screen_after(process, "\x1b[A".repeat(5)).contains("│1. Book 1 ")
+    expect filled.contains("Up and Down scroll")
+
+    process.type_text("y")
+    expect process.wait_for_exit(1m) == 0
+    _ = vote_as("Bo", numbers.join(" "), "other")
+    expect files_in("box") == files_in("other")
+  })
+}
+
+// The window is 80 by 24.
+fn screen_after(process: scenarios.HostProcess, keys: Str) -> Text {
+  process.type_text(keys)
+  expect process.wait_for_exit(1s) is none
+  var tty = Tty(:modern)
+  tty.catch_up(process.terminal_output())
+  tty.screen()
+}
+
 test "the paper is never drawn into a pipe, such as a log's" with scenarios {
   with_box(() => {
     process = scenarios.start_command("vote box Bo", has_piped_output: true, has_terminal: true)
