@@ -6,6 +6,14 @@ import ./election { Book, Election, Judge, Ranking }
 pub data Paper { ranking: Ranking = [], selected: Book = 0, is_confirmed: Bool = false }
 
 pub fn Paper.show(edit self, election: Election, judge: Judge) {
+  // Looking over the ranking never changes it, or casts it.
+  claim @ranking == old @ranking
+    or ui.is_pressed(:enter) returned true
+    or ui.is_pressed(:backspace) returned true
+  claim @is_confirmed == old @is_confirmed
+    or ui.is_pressed(:char('y')) returned true
+    or ui.is_pressed(:char('Y')) returned true
+
   // A suspended booth would show this paper to whoever typed `fg`, and Ctrl-L clears the screen in
   // a way that may put it into the scrollback.
   ui.intercept_keys(event => event is :key(:char('z' | 'l'), :ctrl))
