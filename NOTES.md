@@ -39,6 +39,7 @@
 9. A command run in one folder never destroys the ballots of a box in another, unless a link was made
    in the very instant of saving, and no save leaves the old version readable through a link.
 10. No `status`, `close` or `count` succeeds in silence while another file is beside the box.
+11. The ballot that's cast is the ranking that the judge chose, however they scrolled.
 
 ## Other rules that a user would notice
 - Whoever types `vote` vouches for the judge. There are no passwords.
@@ -53,6 +54,8 @@
   made while a judge is in the booth, that judge is told that they haven't voted, and has to start again.
 - While a judge is in the booth, other commands wait three seconds and then give up. Ctrl-Z and
   Ctrl-L do nothing there, and the booth won't open if standard output is redirected.
+- The keys scroll the ranking only while it's full and doesn't fit. Otherwise they move in the
+  shortlist. Backspace undoes the last place wherever the view is, and takes the view back to the end.
 - A damaged box is refused and left as it is, with any `ballot-box.spare` beside it. If that spare is
   all that's left, `init` refuses the folder too, unless the spare is unreadable, or is open and empty.
 - On a file system that can't exchange two files, such as NFS, `vote` and `close` save nothing and

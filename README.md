@@ -15,9 +15,11 @@ elimination and prints each round.
     tmp/ballotbox count tmp/box                        # prints the rounds again
 
 A judge chooses books with the arrow keys and Enter, and casts the ballot with `y`. The screen and the
-terminal's scrollback are then erased. After a crash, run `status`: it settles the interrupted vote,
-and shows whether that judge has to vote again. `vote`, `close` and `count` recover in the same way
-before they do anything else.
+terminal's scrollback are then erased. If the finished ranking doesn't fit, Up and Down scroll it, as do
+Page Up, Page Down, Home and End.
+
+After a crash, run `status`: it settles the interrupted vote, and shows whether that judge has to vote
+again. `vote`, `close` and `count` recover in the same way before they do anything else.
 
 A box needs a folder to itself, since any other file may be a copy that gives a vote away. `init` and
 `vote` refuse a folder that has one. `status`, `close` and `count` name each one on standard error and
@@ -75,6 +77,8 @@ Decoding the JSON, and refusing two names that differ only in case, are only tes
 - What `vote` saves is the box that it opened, with just the named judge's mark and just the ranking
   that the booth returned. The receipt is for that judge. That the booth returns what the judge chose is
   only tested.
+- On the paper, only Enter and Backspace change the ranking, and only `y` confirms it, so scrolling does
+  neither.
 - No save changes the rules, unmarks a judge, or drops or alters a ballot. It adds at most one vote.
   `close` adds none, and leaves no judge out without `--allow-absent`. A closed box is never saved again.
 
@@ -122,6 +126,7 @@ tested.
   their ballots.
 - Reading the command line, and that each command works on the folder and the file that it names.
 - Simultaneous commands, the judge's screen, and that the limit on core dumps is in force.
+- That all of a finished ranking can be scrolled into view, in windows from 40 by 9 to 120 by 30.
 - That the booth leaves nothing on the screen or in the scrollback, on models of three kinds of
   terminal, and in tmux where that can run.
 - The printed text. Every round of a large election is compared with an independent count.

@@ -19,9 +19,13 @@ pub fn Paper.show(edit self, election: Election, judge: Judge) {
   ui.intercept_keys(event => event is :key(:char('z' | 'l'), :ctrl))
 
   ui.label("Ballot for {judge.name}: {election.title}", style: Style { bold: true })
+  var room = 0, is_cut_off = false
   ui.row(height: :fill, () => {
     ui.panel("Shortlist", width: :fill, () => @show_shortlist(election, judge))
-    ui.panel("Your ranking", width: :fill, () => @show_ranking(election))
+    ui.panel("Your ranking", width: :fill, () => ui.with_size((_, rows) => {
+      room = rows
+      is_cut_off = not @show_ranking(election, rows)
+    }))
   })
 
   if @ranking.size < election.places {
@@ -30,15 +34,23 @@ pub fn Paper.show(edit self, election: Election, judge: Judge) {
       @ranking.push(@selected)
     }
   } else {
+    // A row of its own for this would leave a short window none for the ranking.
+    how_to_scroll = if is_cut_off { " Up and Down scroll." } else { "" }
+    ui.text("Press y to cast this ballot. It can't be changed afterward.{how_to_scroll}")
+    if is_cut_off { scroll_by_keys(@ranking.size, room) }
+
     // This isn't Enter, so that one press too many can't cast a ballot.
-    ui.text("Press y to cast this ballot. It can't be changed afterward.")
     if ui.is_pressed(:char('y'), help: "cast") or ui.is_pressed(:char('Y')) {
       @is_confirmed = true
       ui.quit()
     }
   }
 
-  if ui.is_pressed(:backspace, help: "undo") { _ = @ranking.pop() }
+  if ui.is_pressed(:backspace, help: "undo") {
+    _ = @ranking.pop()
+    ui.scroll_to("ranking", @ranking.size)
+  }
+
   if ui.is_pressed(:escape, help: "leave without voting") { ui.quit() }
   ui.key_help()
 }
@@ -54,8 +66,33 @@ fn Paper.show_shortlist(edit self, election: Election, judge: Judge) {
   })
 }
 
-fn Paper.show_ranking(self, election: Election) {
+// Returns whether all of it is in view.
+fn Paper.show_ranking(self, election: Election, room: Size) -> Bool {
+  // A place counts as visible when only the end of its title is, so this adds up the rows too.
+  var rows_drawn = 0
   ui.scroll_list("ranking", @ranking.size, follows_end: true, takes_focus: false, place => {
-    ui.text("{place + 1}. {election.books[@ranking[place]]}")
+    ui.with_size(height: :fit, (_, rows) => {
+      rows_drawn += rows
+      ui.text("{place + 1}. {election.books[@ranking[place]]}")
+    })
+  })
+
+  rows_drawn <= room and ui.visible_items("ranking") == (0, @ranking.size)
+}
+
+// The shortlist has the focus, and would get these keys.
+fn scroll_by_keys(places: Size, page_rows: Int) {
+  ui.intercept_keys(event => {
+    match event {
+      :key(:up, _) => ui.scroll_by("ranking", -1)
+      :key(:down, _) => ui.scroll_by("ranking", 1)
+      :key(:page_up, _) => ui.scroll_by("ranking", -page_rows)
+      :key(:page_down, _) => ui.scroll_by("ranking", page_rows)
+      :key(:home, _) => ui.scroll_to("ranking", 0)
+      :key(:end, _) => ui.scroll_to("ranking", places)
+      else => return false
+    }
+
+    true
   })
 }

@@ -146,3 +146,25 @@ test "wherever the view is, y casts the ranking, Backspace undoes a place and Es
     }
   }
 }
+
+test "the paging keys scroll too, and the view follows the choices again after an undo" {
+  var desk = Desk.filled(List.filled(24, 0), 80, 12)
+  moves: List<(Key, Str)> = [
+    (:page_up, "11."),
+    (:home, "1."),
+    (:page_down, "8."),
+    (:end, "18."),
+    (:home, "1."),
+    (:backspace, "17."),
+    (:enter, "18."),
+  ]
+  for (key, top) in moves {
+    desk.send(key.bytes)
+    expect desk.in_view()[0] == top
+  }
+}
+
+test "while the ranking fits, the arrows still move in the shortlist" {
+  (paper, _) = after([:enter, :down, :enter, :down, :backspace, :enter])
+  expect paper.ranking == [0, 2]
+}
