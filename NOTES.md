@@ -1,23 +1,7 @@
 # Notes
 
 ## Open questions
-1. **What does a conflict of interest do, and how much secrecy may it cost?** Here the judge can't
-   rank that book, and it stays in the contest for the others. So a ballot that ranks the book is
-   plainly not that judge's, and if every other judge ranks it, the one left over is theirs. No way
-   of storing whole rankings avoids that, and the printed count can be enough: in the example, if the
-   other four put The Salt Road first, round 1 shows everyone Ben's first choice. To make it rarer,
-   every ballot ranks the same number of books, so that none stands out by being short. The reading
-   that leaks nothing is to withdraw the book for everyone, and a panel that wants that leaves it off
-   the shortlist.
-2. **Must the box be secret from the account that runs it?** Here it isn't. The spec asks for a
-   sorted collection and names no key holder, so the file is private but not encrypted. Whoever can
-   read it between two votes, or after only one, can work out a ballot. That takes no skill: closing a
-   copy of the folder with `--allow-absent` prints the tally so far, and the real box stays open.
-3. **Which tie rule?** The spec only says that it's fixed before voting. The election file has to
-   choose one of two, and give an order of the books that settles whatever is left.
-4. **May voting close while judges are absent?** Here it may, with `--allow-absent`, and there's no
-   quorum. If only one judge voted, the count shows that judge's first choice.
-5. **Should recovery zero a spare that has a hard link?** Here it does, since recovery has to work
+1. **Should recovery zero a spare that has a hard link?** Here it does, since recovery has to work
    "link or no link", and the link would keep an old version. But if someone has linked that spare into
    another folder as its `ballot-box`, that box is wiped, against rule 9. `cp -al` alone can't bring
    that about, except in the instant of saving.
@@ -40,6 +24,10 @@
    in the very instant of saving, and no save leaves the old version readable through a link.
 10. No `status`, `close` or `count` succeeds in silence while another file is beside the box.
 11. The ballot that's cast is the ranking that the judge chose, however they scrolled.
+12. A conflict bars only that judge from ranking the book, which stays in the contest for the others.
+13. The box's file is private, and isn't encrypted.
+14. There are two tie rules, `order` and `countback`, and the election file chooses one.
+15. There's no quorum. Voting closes without some judges only with `--allow-absent`.
 
 ## Other rules that a user would notice
 - Whoever types `vote` vouches for the judge. There are no passwords.
@@ -58,5 +46,7 @@
   shortlist. Backspace undoes the last place wherever the view is, and takes the view back to the end.
 - A damaged box is refused and left as it is, with any `ballot-box.spare` beside it. If that spare is
   all that's left, `init` refuses the folder too, unless the spare is unreadable, or is open and empty.
+- `count`, like the other commands, refuses if the folder can't be synced, since the closing might not
+  last.
 - On a file system that can't exchange two files, such as NFS, `vote` and `close` save nothing and
   say so.

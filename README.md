@@ -38,6 +38,15 @@ The [election file](example/election.json) has these fields, and only `conflicts
 | `tie_rule` | `order` settles a tie for last by `tie_order`. `countback` tries earlier rounds first, from the latest back. |
 | `tie_order` | Every book, in an order such as one drawn by lot. The latest of those tied goes out. |
 
+Three of the rules have a cost that a panel should know of:
+
+- **A conflict bars only that judge from ranking the book.** That can single out a ballot, as Deduction
+  explains below. A panel that can't accept it should leave the book off the shortlist.
+- **A tie always puts one book out,** under either rule, so the tie order can decide the prize. There are
+  no joint winners.
+- **There's no quorum.** With `--allow-absent`, one ballot can decide the prize, and the count then shows
+  that judge's first choice.
+
 ## What stays secret
 
 The box is one private file, with the rules, the attendance and the sorted ballots. Two versions of it
@@ -61,7 +70,9 @@ The box can't prevent these:
   judge should close the window. It also stays in a recorded session, and after a resize in a terminal
   that has no alternate screen and won't erase its scrollback.
 - **Deduction.** A ballot that ranks a book isn't from a judge who declared a conflict with it, which
-  on a small panel can single one out, even from the printed count. See [NOTES.md](NOTES.md).
+  on a small panel can single one out, even from the printed count. In the example, if the other four
+  put The Salt Road first, round 1 shows everyone Ben's first choice. To make that rarer, every ballot
+  ranks the same number of books, so that none stands out by being short.
 
 ## What's proved
 
