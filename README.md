@@ -101,8 +101,8 @@ Decoding the JSON, and refusing two names that differ only in case, are only tes
   given the box. That whole commands answer alike, on standard error too, is only tested.
 - Ballots only come out of a box that was already closed when it was read, or has been saved as closed.
   The compiler lets only the storage module get a box's bytes.
-- A judge isn't asked for a ranking until core dumps are limited, recovery has run, and the folder has
-  been found to hold no other file, and the box's file to have no other hard link.
+- A judge isn't asked for a ranking until core dumps are limited, recovery has run, and the box has
+  been found to have no other file beside it and no other hard link.
 - `status`, `close` and `count` don't succeed until they have listed the folder after recovery, and
   logged a warning for each name in it but the box's. The warnings' wording and order, and that they
   come before a refusal too, are only tested.

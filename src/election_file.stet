@@ -58,6 +58,8 @@ fn ElectionFile.election(self) -> Election {
   }
 
   judges = @judges.map(entry => @judge(entry))
+
+  // There's at least one judge, who can fill a ballot, so there are enough books for its places.
   prove @describes(@judges[0], judges[0]) and @places <= @shortlist.size
   books: List<Text> = @shortlist.map(title => "{title}")
   Election(@title, books, judges, @places, @tie_rule, tie_order)
