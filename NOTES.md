@@ -1,19 +1,20 @@
 # Notes
 
 ## Open questions
-1. **Should recovery zero a spare that has a hard link?** Here it does, since recovery has to work
-   "link or no link", and the link would keep an old version. But if someone has linked that spare into
-   another folder as its `ballot-box`, that box is wiped, against rule 9. `cp -al` alone can't bring
-   that about, except in the instant of saving.
+1. **Should a runoff in which nobody votes ever close?** Here it can't, since `close` only prints the
+   status until somebody has voted. So if every judge has left, there's no winner, and the first
+   vote's count is never shown.
 
 ## Rules that must always hold
-1. There are exactly as many ballots as judges marked as having voted, and nobody votes twice.
+1. Each vote, the first and any runoff, has exactly as many ballots as judges marked in it, and nobody
+   votes twice in one.
 2. A vote is saved whole or not at all, whatever interrupts it, and one that was confirmed is kept,
    as it was cast.
-3. After recovery, the names and contents of the box's files don't depend on the order of voting or
-   on who cast which ranking, and no other version of the box is left to compare with.
-4. No tally, nor anything else that depends on the ballots, appears before voting closes, and no vote
-   is taken after.
+3. After recovery, the names and contents of the box's files don't depend on the order of voting in
+   either vote, on who cast which ranking, or on which first and second ballots came from the same
+   judge. No other version of the box is left to compare with.
+4. No tally, nor anything else that depends on the ballots, appears before the box closes, and no vote
+   is taken after. A box is open while its runoff is, and then only the contenders' names are shown.
 5. A judge's vote never counts for a book with which they declared a conflict.
 6. Each round eliminates a book with the fewest votes, until one has a majority of the ballots that
    still count. If anyone voted, there's a winner.
@@ -21,13 +22,18 @@
    says truly which books were tied, and what settled it.
 8. Once a judge has left the booth, the next one can't read that paper on the terminal.
 9. A command run in one folder never destroys the ballots of a box in another, unless a link was made
-   in the very instant of saving, and no save leaves the old version readable through a link.
+   in the very instant of saving, or to a spare, which recovery zeroes under every name. No save leaves
+   the old version readable through a link.
 10. No `status`, `close` or `count` succeeds in silence while another file is beside the box.
 11. The ballot that's cast is the ranking that the judge chose, however they scrolled.
 12. A conflict bars only that judge from ranking the book, which stays in the contest for the others.
+    A judge who has a conflict with any contender sits out the runoff.
 13. The box's file is private, and isn't encrypted.
 14. There are two tie rules, `order` and `countback`, and the election file chooses one.
 15. There's no quorum. Voting closes without some judges only with `--allow-absent`.
+16. Where a runoff was chosen, no book wins without one unless it would win under every tie order, or
+    fewer than three judges could vote. The runoff has exactly the books that could have won.
+17. The runoff never changes the first vote's ballots or attendance, and there's never a second runoff.
 
 ## Other rules that a user would notice
 - Whoever types `vote` vouches for the judge. There are no passwords.
@@ -35,17 +41,21 @@
 - One book goes out in each round, even when several have no votes. There are no joint winners.
 - A round with a tie names every book that had the fewest votes. If earlier rounds saved only some of
   them, it also names those that the tie order then chose among.
-- Closing is final, and closing again just prints the count. With no ballots there's no winner.
+- Closing a vote is final, and closing a closed box just prints the count. With no ballots there's no
+  winner, and no runoff.
+- A runoff's `status` shows only the conflicts that are with contenders. The count lists them all.
 - Warnings of other files are in order of name, with capitals first, and an unusual name is quoted.
   If the folder can't be listed, the command fails, since it can't say what's there.
-- On an open box, a hard link is the first reason that `vote` or `close` gives for refusing. If it's
-  made while a judge is in the booth, that judge is told that they haven't voted, and has to start again.
+- On an open box, a hard link is the first reason that `vote` or `close` gives for refusing, even in a
+  runoff that has no ballots yet. If it's made while a judge is in the booth, that judge is told that
+  they haven't voted, and has to start again.
 - While a judge is in the booth, other commands wait three seconds and then give up. Ctrl-Z and
   Ctrl-L do nothing there, and the booth won't open if standard output is redirected.
 - The keys scroll the ranking only while it's full and doesn't fit. Otherwise they move in the
   shortlist. Backspace undoes the last place wherever the view is, and takes the view back to the end.
 - A damaged box is refused and left as it is, with any `ballot-box.spare` beside it. If that spare is
-  all that's left, `init` refuses the folder too, unless the spare is unreadable, or is open and empty.
+  all that's left, `init` refuses the folder too, unless the spare is unreadable, or is open and has
+  no ballot from either vote.
 - `count`, like the other commands, refuses if the folder can't be synced, since the closing might not
   last.
 - On a file system that can't exchange two files, such as NFS, `vote` and `close` save nothing and
