@@ -1,5 +1,5 @@
 // Counts ballots by successive elimination, one book in each round.
-part proofs/count
+part contenders, proofs/count
 
 import ./election { Book, Election, Ranking }
 

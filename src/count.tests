@@ -99,3 +99,58 @@ test "matches a count by hand in close contests" {
     }
   }
 }
+
+test "the contenders are the books that a tie order could make the winner" {
+  expect contenders(prize(), []).is_empty()
+  expect contenders(prize(), [[3, 0], [1, 0], [1, 2]]) == [1]
+  expect contenders(prize(), [[2, 3], [0, 1]]) == [0, 2]
+
+  // The order is asked twice here, but book 0 wins whatever it says.
+  expect contenders(prize(), [[0, 1], [0, 1], [1, 0], [2, 0]]) == [0]
+
+  // Countback settles this tie, so the order is only asked under the other rule.
+  ballots: List<Ranking> = [[0, 2], [1, 0], [1, 0], [1, 0], [2, 0], [2, 0]]
+  expect contenders(prize(:countback), ballots) == [1]
+  expect contenders(prize(:order), ballots) == [1, 2]
+}
+
+fn every_order(books: [Book]) -> List<List<Book>> {
+  if books.is_empty() { return [[]] }
+  books.flat_map(first => {
+    every_order(books.filter(book => book != first)).map(rest => [first] + rest)
+  })
+}
+
+fn election_with(tie_rule: TieRule, tie_order: [Book]) -> Election {
+  Election("Drawn", tie_order.map(book => "{book}"), [], 1, tie_rule, tie_order)
+}
+
+fn check_against_every_order(tie_rule: TieRule, ballots: [Ranking]) {
+  books: List<Book> = [0, 1, 2, 3, 4]
+  winners = every_order(books).filter_map(order => {
+    last = try rounds(election_with(tie_rule, order), ballots).last()
+    if last.outcome is :won(winner) { winner } else { none }
+  })
+
+  expect contenders(election_with(tie_rule, books), ballots) == Set.of(winners).keys().sorted()
+}
+
+type OneOfFive = Size where it < 5
+type Picks = List<[OneOfFive; 3]> where it.size <= 12
+
+test "they match a count under each of the 120 orders of five books" (
+  tie_rule: TieRule,
+  picks: Picks,
+) {
+  ballots = picks.map(pick => Set.of(pick.map(book => Size(book))).keys())
+  check_against_every_order(tie_rule, ballots)
+}
+
+// Level piles that drift apart and meet again are where countback's history matters.
+test "and they do when all five start level" (tie_rule: TieRule, picks: [[OneOfFive; 2]; 10]) {
+  ballots = List.filled_by(picks.size, at => {
+    Set.of([Size(at % 5)] + picks[at].map(book => Size(book))).keys()
+  })
+
+  check_against_every_order(tie_rule, ballots)
+}
