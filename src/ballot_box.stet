@@ -13,7 +13,7 @@ pub type BallotBox {
   // There are as many ballots as judges who have voted.
   claim @ballots.size == @has_voted.count(voted => voted)
   // allow(slow-guard): this is one pass over the shortlist for each ballot.
-  claim every ballot in @ballots { @election.is_whole(ballot) }
+  claim every ballot in @ballots { @election.is_whole(:first, ballot) }
   // A ballot's position says nothing of when it was cast.
   claim @ballots.is_sorted()
   // The rules, including the one for ties, never change, and nor does a closed box.
@@ -60,7 +60,7 @@ pub fn BallotBox.cast(edit self, seat: Seat, ranking: Ranking) {
   claim succeeds
     == (not old @is_closed
       and not (old @has_voted)[seat]
-      and @election.allows(@election.judges[seat], ranking))
+      and @election.allows(:first, @election.judges[seat], ranking))
   claim if fails { self == old self }
 
   // Just this judge is marked, and just this ranking is added.
@@ -75,7 +75,7 @@ pub fn BallotBox.cast(edit self, seat: Seat, ranking: Ranking) {
   }
 
   @check_may_vote(seat)
-  @election.check_ranking(@election.judges[seat], ranking)
+  @election.check_ranking(:first, @election.judges[seat], ranking)
   @has_voted[seat] = true
   @ballots.push(ranking)
   proof rankings_can_be_sorted(@ballots)
@@ -125,7 +125,7 @@ pub spec fn BallotBox.may_become(self, next: BallotBox) -> Bool {
 pub spec fn BallotBox.gains_vote(self, next: BallotBox, seat: Int, ranking: Ranking) -> Bool {
   0 <= seat < @has_voted.size
     and not @has_voted[seat]
-    and @election.allows(@election.judges[seat], ranking)
+    and @election.allows(:first, @election.judges[seat], ranking)
     and not @is_closed
     and not next.is_closed
     and next.election == @election

@@ -1,7 +1,7 @@
 // Counts ballots by successive elimination, one book in each round.
 part contenders, proofs/count
 
-import ./election { Book, Election, Ranking }
+import ./election { Book, Election, Ranking, Stage }
 
 pub data Round {
   standing: List<Book>,
@@ -20,9 +20,10 @@ pub type Tie =
   | by_both(tied: List<Book>, still_tied: List<Book>)
 
 // Returns every round, up to the one with a winner. There are none if nobody voted.
-pub fn rounds(election: Election, ballots: [Ranking]) -> List<Round> {
+pub fn rounds(election: Election, stage: Stage, ballots: [Ranking]) -> List<Round> {
   proved require every ballot in ballots {
-    not ballot.is_empty() and every book in ballot { book < election.books.size }
+    not ballot.is_empty()
+      and every book in ballot { book < election.books.size and stage.has(book) }
   }
 
   claim never panics
@@ -30,7 +31,7 @@ pub fn rounds(election: Election, ballots: [Ranking]) -> List<Round> {
   claim result.is_empty() == ballots.is_empty()
   claim every at, round in result {
     is_fair(round, election, ballots, result[..at])
-      and round.standing == standing_after(election, result[..at])
+      and round.standing == standing_after(election, stage, result[..at])
       and (round.outcome is :won(_)) == (at == result.size - 1)
   }
 
@@ -47,7 +48,7 @@ pub fn rounds(election: Election, ballots: [Ranking]) -> List<Round> {
   var earlier = List<Round>()
   if ballots.is_empty() { return earlier }
 
-  var standing = election.all_books()
+  var standing = election.books_in(stage)
   prove standing.has(ballots[0][0])
   loop {
     decreases standing.size
@@ -58,10 +59,10 @@ pub fn rounds(election: Election, ballots: [Ranking]) -> List<Round> {
       if is_most_judges_favorite(book, ballots) { standing.has(book) }
     }
 
-    invariant standing == standing_after(election, earlier)
+    invariant standing == standing_after(election, stage, earlier)
     invariant every at, round in earlier {
       is_fair(round, election, ballots, earlier[..at])
-        and round.standing == standing_after(election, earlier[..at])
+        and round.standing == standing_after(election, stage, earlier[..at])
         and round.outcome is not :won(_)
     }
 
@@ -256,8 +257,8 @@ spec fn has_majority(round: Round, ballots: [Ranking], book: Book) -> Bool {
   2 * (round.votes.get(book) else 0) > ballots.size - round.exhausted
 }
 
-spec fn standing_after(election: Election, earlier: [Round]) -> [Book] {
-  latest = earlier.last() else return election.all_books()
+spec fn standing_after(election: Election, stage: Stage, earlier: [Round]) -> [Book] {
+  latest = earlier.last() else return election.books_in(stage)
   :eliminated(loser, _) = latest.outcome else return []
   latest.standing.filter(book => book != loser)
 }

@@ -3,7 +3,7 @@ import ./samples { prize }
 
 // The sample's tie order is 2, 0, 3, 1.
 fn outcomes(tie_rule: TieRule, ballots: [Ranking]) -> List<Outcome> {
-  rounds(prize(tie_rule), ballots).map(round => round.outcome)
+  rounds(prize(tie_rule), :first, ballots).map(round => round.outcome)
 }
 
 test "a majority wins at once, and no ballots make no winner" {
@@ -12,7 +12,7 @@ test "a majority wins at once, and no ballots make no winner" {
 }
 
 test "half is no majority, and an exhausted ballot stops counting" {
-  counted = rounds(prize(), [[0, 1], [2, 3]])
+  counted = rounds(prize(), :first, [[0, 1], [2, 3]])
   expect counted.map(round => round.exhausted) == [0, 0, 0, 1]
   expect counted[2].outcome == :eliminated(0, :by_order([0, 2]))
   expect counted[3].outcome == :won(2)
@@ -36,8 +36,13 @@ test "a tie that earlier rounds only narrow names the books that the tie order c
 }
 
 // Counts as one would on paper, by crossing each loser off every ballot.
-fn count_by_hand(election: Election, take papers: List<Ranking>) -> List<Round> {
-  var sheet = List<Round>(), left = election.tie_order.reversed(), exhausted: Size = 0
+fn count_by_hand(
+  election: Election,
+  take papers: List<Ranking>,
+  left_off: [Book] = [],
+) -> List<Round> {
+  var left = election.tie_order.reversed().filter(book => not left_off.has(book))
+  var sheet = List<Round>(), exhausted: Size = 0
   var records = List.filled(4, List<Size>())
   while not papers.is_empty() {
     var votes = List.filled(4, Size(0))
@@ -75,9 +80,23 @@ type SampleBook = Size where it < 4
 test "matches a count by hand" (tie_rule: TieRule, picks: List<[SampleBook; 3]>) {
   election = prize(tie_rule)
   ballots = picks.map(pick => Set.of(pick.map(book => Size(book))).keys())
-  counted = rounds(election, ballots)
+  counted = rounds(election, :first, ballots)
   for round in counted { expect round.votes.sum() + round.exhausted == ballots.size }
   expect counted == count_by_hand(election, ballots)
+}
+
+test "a runoff matches a count by hand among its contenders" (
+  tie_rule: TieRule,
+  left_off: SampleBook,
+  picks: List<[SampleBook; 2]>,
+) {
+  election = prize(tie_rule)
+  books = election.all_books().filter(book => book != left_off)
+  ballots = picks.map(pick => {
+    Set.of(pick.map(book => Size(book)) + books).keys().filter(book => book != left_off)
+  })
+
+  expect rounds(election, :runoff(books), ballots) == count_by_hand(election, ballots, [left_off])
 }
 
 // Drawn ballots seldom tie three ways after a transfer, so this tries every way of moving book 3's
@@ -93,7 +112,7 @@ test "matches a count by hand in close contests" {
             + List<Ranking>.filled(second, [1, 3])
             + List<Ranking>.filled(third, [2, 0])
             + [[3, moves / 3], [3, moves % 3]]
-          expect rounds(election, ballots) == count_by_hand(election, ballots)
+          expect rounds(election, :first, ballots) == count_by_hand(election, ballots)
         }
       }
     }
@@ -128,7 +147,7 @@ fn election_with(tie_rule: TieRule, tie_order: [Book]) -> Election {
 fn check_against_every_order(tie_rule: TieRule, ballots: [Ranking]) {
   books: List<Book> = [0, 1, 2, 3, 4]
   winners = every_order(books).filter_map(order => {
-    last = try rounds(election_with(tie_rule, order), ballots).last()
+    last = try rounds(election_with(tie_rule, order), :first, ballots).last()
     if last.outcome is :won(winner) { winner } else { none }
   })
 

@@ -18,6 +18,10 @@ pub type TieRule =
   | order      // the one that's latest in the tie order goes out
   | countback  // earlier rounds decide, from the latest back, and then the tie order
 
+// Which of an election's votes is meant. A runoff's contenders keep their positions in the
+// shortlist.
+pub type Stage = first | runoff(contenders: List<Book>)
+
 pub type Election {
   pub readonly title: Text,
   pub readonly books: List<Text>,
@@ -77,6 +81,7 @@ pub fn Election.new(
 pub table BadRanking | message: LogLine {
   wrong_length       | "the ranking doesn't have one book for each place on the ballot"
   unknown_book       | "the ranking has something that isn't the number of a book"
+  not_contender      | "the ranking has a book that isn't in the runoff"
   repeated_book      | "the ranking has the same book twice"
   conflict           | "the ranking has a book with which this judge declared a conflict"
 }
@@ -85,26 +90,56 @@ pub BadRanking is Shown {
   fn text(self) -> LogLine { @message }
 }
 
-// Whether a ranking fills each place with a different book from the shortlist.
-pub spec fn Election.is_whole(self, ranking: [Book]) -> Bool {
-  ranking.size == @places and are_different_books(ranking, @books)
+// Whether a ranking fills each place with a different book that's in this vote.
+pub spec fn Election.is_whole(self, stage: Stage, ranking: [Book]) -> Bool {
+  are_different_books(ranking, @books) and match stage {
+    :first => ranking.size == @places
+    :runoff(contenders) => ranking.size == contenders.size
+      and every book in ranking { contenders.has(book) }
+  }
 }
 
-pub spec fn Election.allows(self, judge: Judge, ranking: [Book]) -> Bool {
-  ranking.size == @places
-    and ranking.all_distinct(book => book)
-    and every book in ranking { book < @books.size and not judge.conflicts.has(book) }
+pub spec fn Election.allows(self, stage: Stage, judge: Judge, ranking: [Book]) -> Bool {
+  ranking.all_distinct(book => book)
+    and (every book in ranking { book < @books.size and not judge.conflicts.has(book) })
+    and match stage {
+      :first => ranking.size == @places
+      :runoff(contenders) => ranking.size == contenders.size
+        and every book in ranking { contenders.has(book) }
+    }
 }
 
-pub fn Election.check_ranking(self, judge: Judge, ranking: [Book]) {
-  claim succeeds == @allows(judge, ranking)
+pub fn Election.check_ranking(self, stage: Stage, judge: Judge, ranking: [Book]) {
+  claim succeeds == @allows(stage, judge, ranking)
 
-  if ranking.size != @places { fail BadRanking.wrong_length }
+  if ranking.size != @places_in(stage) { fail BadRanking.wrong_length }
   for place, book in ranking {
     if book >= @books.size { fail BadRanking.unknown_book }
+    if not stage.has(book) { fail BadRanking.not_contender }
     if ranking[..place].has(book) { fail BadRanking.repeated_book }
     if judge.conflicts.has(book) { fail BadRanking.conflict }
   }
+}
+
+pub fn Stage.has(self, book: Book) -> Bool {
+  match self {
+    :first => true
+    :runoff(contenders) => contenders.has(book)
+  }
+}
+
+pub fn Election.places_in(self, stage: Stage) -> Size {
+  match stage {
+    :first => @places
+    :runoff(contenders) => contenders.size
+  }
+}
+
+// They're in the shortlist's order.
+pub fn Election.books_in(self, stage: Stage) -> List<Book> {
+  claim every book: Book { result.has(book) == (book < @books.size and stage.has(book)) }
+
+  @all_books().filter(book => stage.has(book))
 }
 
 pub fn Election.all_books(self) -> List<Book> {

@@ -45,7 +45,7 @@ NotSaved is Shown {
 
 // The only ballots that are ever counted are those that a closed box gave out, and by its own
 // rules.
-claim before count.rounds(election, ballots) {
+claim before count.rounds(election, _, ballots) {
   any BallotBox.ballots_to_count(box) returned given {
     given == ballots and box.election == election
   }
@@ -225,7 +225,7 @@ fn tally(box: BallotBox) -> Text {
     shown == box and BallotBox.ballots_to_count(box) returned _ and count.rounds returned rounds
   }
 
-  report.result(box, count.rounds(box.election, box.ballots_to_count()))
+  report.result(box, count.rounds(box.election, :first, box.ballots_to_count()))
 }
 
 // Stopping halfway would leave two versions on the disk until the next command.

@@ -45,7 +45,9 @@ test "keys that follow the confirmation don't change the ballot" {
 test "whatever is pressed, the box would accept a confirmed paper" (keys: List<Key>) {
   (paper, _) = after(keys.first_items(60))
   election = prize()
-  if paper.is_confirmed { election.check_ranking(election.judges[0], paper.ranking) }
+  if paper.is_confirmed {
+    election.check_ranking(:first, election.judges[0], paper.ranking)
+  }
 }
 
 test "on a short screen, the latest choice stays in view" {
