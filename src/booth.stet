@@ -4,7 +4,7 @@ import io
 import screen_io { ScreenIo }
 import terminal
 import extra/term_ui as ui
-import ./election { BadRanking, Book, Election, Judge, Ranking }
+import ./election { BadRanking, Book, Election, Judge, Ranking, Stage }
 import ./paper { Paper }
 
 // How long the booth has to clear its screen after a signal.
@@ -16,8 +16,8 @@ const erase_screen = "\x1b[2;1H\x1b[J\x1b[H\x1b[2K"
 const erase_scrollback = "\x1b[3J"
 
 // Returns none if the judge leaves without voting.
-pub fn ask(election: Election, judge: Judge) -> Ranking? {
-  if Terminal.is_terminal(:input) { return ask_on_screen(election, judge) }
+pub fn ask(election: Election, stage: Stage, judge: Judge) -> Ranking? {
+  if Terminal.is_terminal(:input) { return ask_on_screen(election, stage, judge) }
 
   line = io.read_stdin()
   if line.trim().is_empty() { return none }
@@ -25,11 +25,11 @@ pub fn ask(election: Election, judge: Judge) -> Ranking? {
 }
 
 // The alternate screen has no scrollback for the next judge to read.
-fn ask_on_screen(election: Election, judge: Judge) -> Ranking? {
+fn ask_on_screen(election: Election, stage: Stage, judge: Judge) -> Ranking? {
   var paper = Paper {}
   (_, received) = terminal.full_screen(time_to_stop, screen => with ScreenIo = screen.io() {
     _ = ui.run_without_undo((edit provider) => with ui.View = edit provider {
-      paper.show(election, judge)
+      paper.show(election, stage, judge)
     })
 
     // Some terminals have no alternate screen, and others keep its contents after it's left.

@@ -135,12 +135,12 @@ fn read_election(file: Path) -> Election {
 
 fn vote(folder: Path, name: Str) -> Text {
   // A judge only sits down once the box is recovered, and has no copy beside it.
-  claim before booth.ask(_, _) {
+  claim before booth.ask(_, _, _) {
     storage.open returned _ and storage.Session.check_no_copies returned _
   }
 
   // Nor while a hard link would keep the ballot from being saved.
-  claim before booth.ask(_, _) {
+  claim before booth.ask(_, _, _) {
     after storage.open(_) returned _ { storage.box_had_one_name() }
   }
 
@@ -149,7 +149,7 @@ fn vote(folder: Path, name: Str) -> Text {
   claim before storage.Session.replace(session, saved) {
     was = session.box
     was.election.find_judge(name) is some(seat)
-      and any booth.ask(election, judge) returned some(ranking) {
+      and any booth.ask(election, _, judge) returned some(ranking) {
         election == was.election
           and judge == election.judges[seat]
           and was.gains_vote(saved, seat, ranking)
@@ -162,7 +162,7 @@ fn vote(folder: Path, name: Str) -> Text {
   claim before report.receipt(named) { booth.ask(judge: named) returned _ }
 
   // A log or a core dump would keep the name and the ranking together.
-  claim before booth.ask(_, _) {
+  claim before booth.ask(_, _, _) {
     any ProcessControl.set_resource_limit(resource, soft, hard) returned :done {
       resource is :core and soft <= 1 and hard <= 1
     }
@@ -179,7 +179,7 @@ fn vote(folder: Path, name: Str) -> Text {
   box.check_may_vote(seat)
 
   judge = box.election.judges[seat]
-  ranking = booth.ask(box.election, judge) else fail NoVote.abandoned
+  ranking = booth.ask(box.election, :first, judge) else fail NoVote.abandoned
   box.cast(seat, ranking)
   save(session, box) catch storage.Failure.hard_link { fail NotSaved { cause: :hard_link } }
   report.receipt(judge)

@@ -1,11 +1,15 @@
 // The ballot paper on the screen: what it shows, and what each key does.
 import extra/term_ui as ui
 import extra/tui { Style }
-import ./election { Book, Election, Judge, Ranking }
+import ./election { Book, Election, Judge, Ranking, Stage }
 
-pub data Paper { ranking: Ranking = [], selected: Book = 0, is_confirmed: Bool = false }
+pub data Paper {
+  ranking: Ranking = [],
+  selected: Size = 0,  // a position among the books on offer
+  is_confirmed: Bool = false,
+}
 
-pub fn Paper.show(edit self, election: Election, judge: Judge) {
+pub fn Paper.show(edit self, election: Election, stage: Stage, judge: Judge) {
   // Looking over the ranking never changes it, or casts it.
   claim @ranking == old @ranking
     or ui.is_pressed(:enter) returned true
@@ -18,20 +22,27 @@ pub fn Paper.show(edit self, election: Election, judge: Judge) {
   // a way that may put it into the scrollback.
   ui.intercept_keys(event => event is :key(:char('z' | 'l'), :ctrl))
 
-  ui.label("Ballot for {judge.name}: {election.title}", style: Style { bold: true })
+  offered = election.books_in(stage)
+  places = election.places_in(stage)
+  (heading, list_title) = match stage {
+    :first => ("Ballot", "Shortlist")
+    :runoff(_) => ("Runoff ballot", "Runoff")
+  }
+
+  ui.label("{heading} for {judge.name}: {election.title}", style: Style { bold: true })
   var room = 0, is_cut_off = false
   ui.row(height: :fill, () => {
-    ui.panel("Shortlist", width: :fill, () => @show_shortlist(election, judge))
+    ui.panel(list_title, width: :fill, () => @show_books(election, offered, judge))
     ui.panel("Your ranking", width: :fill, () => ui.with_size((_, rows) => {
       room = rows
       is_cut_off = not @show_ranking(election, rows)
     }))
   })
 
-  if @ranking.size < election.places {
-    ui.text("Choose book {@ranking.size + 1} of {election.places} with the arrow keys and Enter.")
-    if ui.is_pressed(:enter, help: "choose") and @may_choose(judge, @selected) {
-      @ranking.push(@selected)
+  if @ranking.size < places {
+    ui.text("Choose book {@ranking.size + 1} of {places} with the arrow keys and Enter.")
+    if ui.is_pressed(:enter, help: "choose") and @may_choose(judge, offered[@selected]) {
+      @ranking.push(offered[@selected])
     }
   } else {
     // A row of its own for this would leave a short window none for the ranking.
@@ -59,8 +70,9 @@ fn Paper.may_choose(self, judge: Judge, book: Book) -> Bool {
   not @ranking.has(book) and not judge.conflicts.has(book)
 }
 
-fn Paper.show_shortlist(edit self, election: Election, judge: Judge) {
-  @selected = ui.list("shortlist", election.books.size, @selected, book => {
+fn Paper.show_books(edit self, election: Election, offered: [Book], judge: Judge) {
+  @selected = ui.list("shortlist", offered.size, @selected, at => {
+    book = offered[at]
     note = if judge.conflicts.has(book) { "(conflict) " } else { "" }
     ui.text("{note}{election.books[book]}", style: Style { dim: not @may_choose(judge, book) })
   })

@@ -14,12 +14,12 @@ table Key   | bytes: Str {
 }
 
 // Returns Ann's paper and the screen after these keys.
-fn after(keys: [Key], rows: Size = 12) -> (Paper, Text) {
+fn after(keys: [Key], rows: Size = 12, stage: Stage = :first) -> (Paper, Text) {
   election = prize()
   var paper = Paper {}, session = ui.Session.new((80, rows))
   session.send_keys(keys.map(key => key.bytes).join(""))
   frame = session.render((edit provider) => with ui.View = edit provider {
-    paper.show(election, election.judges[0])
+    paper.show(election, stage, election.judges[0])
   })
 
   (paper, frame.text())
@@ -47,6 +47,28 @@ test "whatever is pressed, the box would accept a confirmed paper" (keys: List<K
   election = prize()
   if paper.is_confirmed {
     election.check_ranking(:first, election.judges[0], paper.ranking)
+  }
+}
+
+test "a runoff's paper says so, and offers only the contenders" {
+  (paper, screen) = after([:down, :down, :enter, :up, :enter], stage: :runoff([0, 2]))
+  expect paper.ranking == [2, 0] and screen.contains("Press y")
+  expect screen.contains("Runoff ballot for Ann: The Prize")
+  expect screen.contains("1. Coast") and screen.contains("2. Amber")
+  expect not screen.contains("Birch") and not screen.contains("Dune")
+}
+
+test "it has a place for each contender, however many the first ballot had" {
+  (paper, screen) = after([:enter, :down, :enter, :yes], stage: :runoff([0, 1, 2]))
+  expect not paper.is_confirmed and screen.contains("Choose book 3 of 3")
+}
+
+test "whatever is pressed, the box would accept a runoff's confirmed paper" (keys: List<Key>) {
+  runoff: Stage = :runoff([1, 2])
+  (paper, _) = after(keys.first_items(60), stage: runoff)
+  election = prize()
+  if paper.is_confirmed {
+    election.check_ranking(runoff, election.judges[0], paper.ranking)
   }
 }
 
@@ -83,7 +105,7 @@ fn Desk.filled(lengths: Lengths, columns: Columns, rows: Rows) -> Desk {
 fn Desk.send(edit self, keys: Str) {
   @session.send_keys(keys)
   frame = @session.render((edit provider) => with ui.View = edit provider {
-    @paper.show(@election, @election.judges[0])
+    @paper.show(@election, :first, @election.judges[0])
   })
 
   @screen = frame.text()
