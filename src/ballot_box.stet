@@ -1,35 +1,60 @@
 // The box as a value. It knows who has voted and what was voted, but not who voted what, or when.
 import bytes { Bytes }
 import sha256
-import ./election { Election, Ranking, Seat }
+import ./count
+import ./election { Election, Ranking, Seat, Stage }
 
+// The attendance and the ballots are those of the current stage. When a runoff opens, the first
+// vote's are set aside, and the box stays open.
 pub type BallotBox {
   pub readonly election: Election,
   pub readonly has_voted: List<Bool>,  // by seat
   pub readonly is_closed: Bool,
   ballots: List<Ranking>,
+  pub readonly stage: Stage = :first,
+  pub readonly first_has_voted: List<Bool> = [],
+  first_ballots: List<Ranking> = [],
 }
   claim @has_voted.size == @election.judges.size
   // There are as many ballots as judges who have voted.
   claim @ballots.size == @has_voted.count(voted => voted)
   // allow(slow-guard): this is one pass over the shortlist for each ballot.
-  claim every ballot in @ballots { @election.is_whole(:first, ballot) }
+  claim every ballot in @ballots { @election.is_whole(@stage, ballot) }
   // A ballot's position says nothing of when it was cast.
   claim @ballots.is_sorted()
+  // All of that goes for a first vote that has been set aside, too.
+  claim @first_has_voted.size == if @stage is :first { 0 } else { @election.judges.size }
+  claim @first_ballots.size == @first_has_voted.count(voted => voted)
+  // allow(slow-guard): this is one pass over the shortlist for each ballot.
+  claim every ballot in @first_ballots { @election.is_whole(:first, ballot) }
+  claim @first_ballots.is_sorted()
+  claim if @stage is :runoff(contenders) {
+    @election.wants_runoff
+      and contenders.size >= 2
+      and every book in contenders { book < @election.books.size }
+  }
+  // allow(slow-guard): this is one pass over the contenders for each conflict.
+  claim every seat, voted in @has_voted { not voted or @stage.admits(@election.judges[seat]) }
   // The rules, including the one for ties, never change, and nor does a closed box.
   claim every method { @election == old @election }
   claim every method {
     if old @is_closed { self == old self }
   }
+  // There's never a second runoff, and the one that there is never changes the first vote.
+  claim every method {
+    if old @stage is :runoff(_) { (old self).is_in_same_vote_as(self) }
+  }
 
 BallotBox is Bytes { is_saved = true }
 
 const checksum_size = 32
+const min_runoff_voters = 3
 
 pub table Refusal | message: LogLine {
   closed          | "voting has closed"
   still_open      | "there's no count until voting has closed"
   already_voted   | "this judge has already voted"
+  sits_out        | "this judge declared a conflict with a book in the runoff, and sits it out"
   judges_absent   | "some judges haven't voted; to close without them, add --allow-absent"
 }
 
@@ -39,17 +64,32 @@ pub Refusal is Shown {
 
 pub fn BallotBox.new(take election: Election) -> BallotBox {
   claim result.election == election and result.ballots.is_empty() and not result.is_closed
+  claim result.stage is :first
 
   has_voted = List.filled(election.judges.size, false)
   BallotBox { election, has_voted, is_closed: false, ballots: [] }
 }
 
-pub fn BallotBox.is_unused(self) -> Bool { not @is_closed and not @has_voted.has(true) }
+pub fn BallotBox.is_unused(self) -> Bool {
+  claim if result {
+    @ballots.is_empty() and @first_ballots.is_empty() and not @is_closed
+  }
+
+  @stage is :first and not @is_closed and not @has_voted.has(true)
+}
+
+pub fn BallotBox.is_empty_runoff(self) -> Bool { @stage is :runoff(_) and not @has_voted.has(true) }
+
+// Whether some judge who could vote hasn't.
+pub fn BallotBox.has_absent_judge(self) -> Bool {
+  any seat, voted in @has_voted { not voted and @stage.admits(@election.judges[seat]) }
+}
 
 pub fn BallotBox.check_may_vote(self, seat: Seat) {
   require seat < @election.judges.size
 
   if @is_closed { fail Refusal.closed }
+  if not @stage.admits(@election.judges[seat]) { fail Refusal.sits_out }
   if @has_voted[seat] { fail Refusal.already_voted }
 }
 
@@ -60,7 +100,8 @@ pub fn BallotBox.cast(edit self, seat: Seat, ranking: Ranking) {
   claim succeeds
     == (not old @is_closed
       and not (old @has_voted)[seat]
-      and @election.allows(:first, @election.judges[seat], ranking))
+      and @stage.admits(@election.judges[seat])
+      and @election.allows(@stage, @election.judges[seat], ranking))
   claim if fails { self == old self }
 
   // Just this judge is marked, and just this ranking is added.
@@ -69,13 +110,13 @@ pub fn BallotBox.cast(edit self, seat: Seat, ranking: Ranking) {
   }
 
   claim if succeeds { is_permutation(@ballots, old @ballots + [ranking]) }
-  claim @is_closed == old @is_closed
+  claim @is_closed == old @is_closed and (old self).is_in_same_vote_as(self)
   claim if succeeds {
     (old self).gains_vote(self, seat, ranking) and (old self).may_become(self)
   }
 
   @check_may_vote(seat)
-  @election.check_ranking(:first, @election.judges[seat], ranking)
+  @election.check_ranking(@stage, @election.judges[seat], ranking)
   @has_voted[seat] = true
   @ballots.push(ranking)
   proof rankings_can_be_sorted(@ballots)
@@ -83,41 +124,101 @@ pub fn BallotBox.cast(edit self, seat: Seat, ranking: Ranking) {
   prove (old self).gains_vote(self, seat, ranking)
 }
 
-// Closing a closed box does nothing, so that an interrupted close can be run again.
+// Ends the current vote, which either closes the box or opens its runoff. So that an interrupted
+// close can be run again, this does nothing to a closed box, or to a runoff that has no ballots.
 pub fn BallotBox.close(edit self, allow_absent: Bool) {
-  claim succeeds == (old @is_closed or allow_absent or every voted in @has_voted { voted })
-  claim @is_closed == succeeds
-  claim @ballots == old @ballots and @has_voted == old @has_voted
+  spec was = old self
+  spec does_nothing = was.is_closed or was.is_empty_runoff()
+  claim succeeds == (does_nothing or allow_absent or not was.has_absent_judge())
+  claim if fails or does_nothing { self == was } else { was.ends_vote(self) }
 
-  if @is_closed { return }
-  if not allow_absent and @has_voted.has(false) { fail Refusal.judges_absent }
+  if @is_closed or @is_empty_runoff() { return }
+  if not allow_absent and @has_absent_judge() { fail Refusal.judges_absent }
+
+  if @stage is :first and @election.wants_runoff {
+    contenders = count.contenders(@election, @ballots)
+    if contenders.size >= 2 and @election.voters_in(:runoff(contenders)) >= min_runoff_voters {
+      @stage = :runoff(contenders)
+      @first_has_voted = replace(edit @has_voted, List.filled(@election.judges.size, false))
+      @first_ballots = replace(edit @ballots, [])
+      return
+    }
+  }
+
   @is_closed = true
 }
 
 // This is the only way for another module to see a ballot, apart from `to_file`, which package.stet
 // keeps for storage.
-pub fn BallotBox.ballots_to_count(self) -> List<Ranking> {
+pub fn BallotBox.ballots_to_count(self, stage: Stage = :first) -> List<Ranking> {
+  proved require stage is :first or stage == @stage
   claim succeeds == @is_closed
-  claim if succeeds { result == @ballots }
+  claim if succeeds {
+    result == if stage == @stage { @ballots } else { @first_ballots }
+  }
 
   if not @is_closed { fail Refusal.still_open }
-  @ballots
+  if stage == @stage { @ballots } else { @first_ballots }
 }
 
-// What every save has to keep: the rules, each judge's mark and each ballot. All that it may add is
-// one judge's vote. A save erases the old file, so a closed box is never saved again, even
-// unchanged.
+// What every save has to keep: the rules, each judge's mark and each ballot. All that it may do is
+// add one judge's vote, or end a vote. A save erases the old file, so a closed box is never saved
+// again, even unchanged.
 pub spec fn BallotBox.may_become(self, next: BallotBox) -> Bool {
   not @is_closed
     and next.election == @election
-    and (every seat, voted in @has_voted {
-      if voted { next.has_voted.get(seat) == true }
+    and (@sets_aside_vote(next)
+      or @is_in_same_vote_as(next)
+        and (every seat, voted in @has_voted {
+          if voted { next.has_voted.get(seat) == true }
+        })
+        and (every ballot in @ballots {
+          next.ballots.count_of(ballot) >= @ballots.count_of(ballot)
+        }))
+    and (@ends_vote(next) or any seat in 0..@has_voted.size {
+      any ranking in next.ballots { @gains_vote(next, seat, ranking) }
     })
-    and (every ballot in @ballots { next.ballots.count_of(ballot) >= @ballots.count_of(ballot) })
-    and (next.has_voted == @has_voted and next.ballots == @ballots
-      or any seat in 0..@has_voted.size {
-        any ranking in next.ballots { @gains_vote(next, seat, ranking) }
-      })
+}
+
+pub spec fn BallotBox.is_in_same_vote_as(self, next: BallotBox) -> Bool {
+  next.election == @election
+    and next.stage == @stage
+    and next.first_has_voted == @first_has_voted
+    and next.first_ballots == @first_ballots
+}
+
+// Whether `next` is this box with its vote ended, and no mark or ballot added or lost.
+pub spec fn BallotBox.ends_vote(self, next: BallotBox) -> Bool {
+  if @is_runoff_due() {
+    @sets_aside_vote(next)
+      and next.stage is :runoff(contenders)
+      and contenders == count.contenders(@election, @ballots)
+  } else {
+    @is_in_same_vote_as(next)
+      and next.is_closed
+      and next.has_voted == @has_voted
+      and next.ballots == @ballots
+      and (@stage is :first or not @ballots.is_empty())
+  }
+}
+
+spec fn BallotBox.is_runoff_due(self) -> Bool {
+  books = count.contenders(@election, @ballots)
+  @stage is :first
+    and @election.wants_runoff
+    and books.size >= 2
+    and @election.judges.count(judge => not judge.conflicts.any(book => books.has(book))) >= 3
+}
+
+// Whether `next` keeps this first vote as it is, and is open for a runoff in which nobody has
+// voted.
+spec fn BallotBox.sets_aside_vote(self, next: BallotBox) -> Bool {
+  @stage is :first
+    and next.election == @election
+    and next.first_has_voted == @has_voted
+    and next.first_ballots == @ballots
+    and next.is_empty_runoff()
+    and not next.is_closed
 }
 
 // Whether `next` is this box with just this judge's mark and this ranking added, which the judge
@@ -125,10 +226,11 @@ pub spec fn BallotBox.may_become(self, next: BallotBox) -> Bool {
 pub spec fn BallotBox.gains_vote(self, next: BallotBox, seat: Int, ranking: Ranking) -> Bool {
   0 <= seat < @has_voted.size
     and not @has_voted[seat]
-    and @election.allows(:first, @election.judges[seat], ranking)
+    and @stage.admits(@election.judges[seat])
+    and @election.allows(@stage, @election.judges[seat], ranking)
     and not @is_closed
     and not next.is_closed
-    and next.election == @election
+    and @is_in_same_vote_as(next)
     and next.has_voted == @has_voted.with_item_at(seat, true)
     and is_permutation(next.ballots, @ballots + [ranking])
 }
@@ -154,15 +256,20 @@ pub proof fn saved_box_reads_back(box: BallotBox) {
 }
 
 // Boxes in which the same judges have cast the same rankings are saved as the same bytes, whatever
-// the order of voting was and whoever cast which.
+// the order of voting was and whoever cast which. Each vote's ballots are shuffled separately here,
+// so nothing pairs a first ballot with a second.
 pub proof fn history_leaves_no_trace(one: BallotBox, other: BallotBox) {
   require one.election == other.election and one.is_closed == other.is_closed
+  require one.stage == other.stage and one.first_has_voted == other.first_has_voted
+  require is_permutation(one.first_ballots, other.first_ballots)
   require one.has_voted == other.has_voted and is_permutation(one.ballots, other.ballots)
   claim one == other
   claim one.to_file() == other.to_file()
 
   sorted_all_through(one.ballots)
   permutation_sorted(one.ballots, other.ballots, (a, b) => a < b)
+  sorted_all_through(one.first_ballots)
+  permutation_sorted(one.first_ballots, other.first_ballots, (a, b) => a < b)
 }
 
 proof fn rankings_can_be_sorted(ballots: [Ranking]) {

@@ -22,6 +22,9 @@ pub type TieRule =
 // shortlist.
 pub type Stage = first | runoff(contenders: List<Book>)
 
+// Finding the contenders takes more than twice as long with each further book.
+pub const max_books_for_runoff = 12
+
 pub type Election {
   pub readonly title: Text,
   pub readonly books: List<Text>,
@@ -31,12 +34,15 @@ pub type Election {
   pub readonly places: Size,
   pub readonly tie_rule: TieRule,
   pub readonly tie_order: List<Book>,
+  // Whether the judges vote again if the tie order could decide the prize.
+  pub readonly wants_runoff: Bool = false,
 }
   claim 1 <= @places <= @books.size
   // The tie order lists each book once, so it settles every tie.
   claim @tie_order.size == @books.size and are_different_books(@tie_order, @books)
   // allow(slow-guard): this is one pass over the shortlist for each judge.
   claim every judge in @judges { can_fill_ballot(judge, @places, @books) }
+  claim not @wants_runoff or @books.size <= max_books_for_runoff
 
 pub Election is Bytes
 
@@ -69,12 +75,14 @@ pub fn Election.new(
   places: Size,
   tie_rule: TieRule,
   take tie_order: List<Book>,
+  wants_runoff: Bool = false,
 ) -> Election {
   proved require 1 <= places <= books.size
   proved require tie_order.size == books.size and are_different_books(tie_order, books)
   proved require every judge in judges { can_fill_ballot(judge, places, books) }
+  proved require not wants_runoff or books.size <= max_books_for_runoff
 
-  Election { title, books, judges, places, tie_rule, tie_order }
+  Election { title, books, judges, places, tie_rule, tie_order, wants_runoff }
 }
 
 // These messages may end up in a log, so they say nothing of what the ranking holds.
@@ -126,6 +134,17 @@ pub fn Stage.has(self, book: Book) -> Bool {
     :first => true
     :runoff(contenders) => contenders.has(book)
   }
+}
+
+// A judge who has a conflict with any contender sits out the runoff.
+pub fn Stage.admits(self, judge: Judge) -> Bool {
+  claim result == (self is not :runoff(_) or every book in judge.conflicts { not @has(book) })
+
+  self is :first or not judge.conflicts.any(book => @has(book))
+}
+
+pub fn Election.voters_in(self, stage: Stage) -> Size {
+  @judges.count(judge => stage.admits(judge))
 }
 
 pub fn Election.places_in(self, stage: Stage) -> Size {
