@@ -2,7 +2,7 @@
 import json { Json }
 import system
 import unicode
-import ./election { Book, Election, Judge, TieRule }
+import ./election { Book, Election, Judge, TieRule, max_books_for_runoff }
 
 data ElectionFile is Json {
   title: Name,
@@ -11,6 +11,7 @@ data ElectionFile is Json {
   places: Places,
   tie_rule: TieRule,
   tie_order: List<Name>,
+  runoff: Bool = false,
 }
 
 data JudgeEntry { name: Name, conflicts: List<Name> = [] }
@@ -41,6 +42,7 @@ fn ElectionFile.election(self) -> Election {
   claim if succeeds {
     result.places == @places
       and result.tie_rule == @tie_rule
+      and result.wants_runoff == @runoff
       and result.books.size == @shortlist.size
       and (every book, title in result.books { title == @shortlist[book] })
       and @are_titles_of(@tie_order, result.tie_order)
@@ -52,6 +54,12 @@ fn ElectionFile.election(self) -> Election {
   check_names("judges", @judges.map(judge => judge.name))
   check_names("tie_order", @tie_order)
 
+  if @runoff and @shortlist.size > max_books_for_runoff {
+    fail Invalid {
+      message: "with a runoff, the shortlist can have {max_books_for_runoff} books at most",
+    }
+  }
+
   tie_order = @find_books(@tie_order)
   if tie_order.size != @shortlist.size {
     fail Invalid { message: "tie_order has to list every book on the shortlist" }
@@ -62,7 +70,7 @@ fn ElectionFile.election(self) -> Election {
   // There's at least one judge, who can fill a ballot, so there are enough books for its places.
   prove @describes(@judges[0], judges[0]) and @places <= @shortlist.size
   books: List<Text> = @shortlist.map(title => "{title}")
-  Election(@title, books, judges, @places, @tie_rule, tie_order)
+  Election(@title, books, judges, @places, @tie_rule, tie_order, @runoff)
 }
 
 fn ElectionFile.judge(self, entry: JudgeEntry) -> Judge {

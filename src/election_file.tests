@@ -32,3 +32,22 @@ test "names are distinct, and safe to print" {
   expect refusal(`"Amber", "Birch", "Coast", "Dune"`, "") == "shortlist is empty"
   expect refusal(`"Bo"`, each(`" "`, `"B\u001bo"`)).contains("can't be blank")
 }
+
+fn file_with(books: Size, runoff: Str) -> Text {
+  titles = List.filled_by(books, book => "\"Book {book}\"").join(", ")
+  """
+    \{"title": "Long", "shortlist": [{titles}], "judges": [\{"name": "Bo"}], "places": 1,
+     "tie_rule": "order", "tie_order": [{titles}], "runoff": {runoff}}
+    """
+}
+
+test "a runoff has to be asked for, and allows 12 books" {
+  expect parse(prize_file.replace(`"places"`, `"runoff": false, "places"`)) == prize()
+  expect parse(file_with(12, "true")).wants_runoff
+  expect not parse(file_with(13, "false")).wants_runoff
+  expect parse(file_with(13, "true")) fails Invalid {
+    message: "with a runoff, the shortlist can have 12 books at most",
+  }
+
+  expect parse(file_with(3, each(`"true"`, "1"))) fails Invalid { .. }
+}

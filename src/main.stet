@@ -16,7 +16,7 @@ type Command =
   | init(box: cli.File, election: cli.File)  // make a box in a new folder, and fix its rules
   | vote(box: cli.File, judge: Text)         // take one judge's ranking
   | status(box: cli.File)                    // settle any interrupted vote, and show who has voted
-  | close(box: cli.File, Close)              // end the voting for good, and print the count
+  | close(box: cli.File, Close)              // end the vote, and print the count or open a runoff
   | count(box: cli.File)                     // print a closed box's count again
 
 data Close {
@@ -45,14 +45,14 @@ NotSaved is Shown {
 
 // The only ballots that are ever counted are those that a closed box gave out, and by its own
 // rules.
-claim before count.rounds(election, _, ballots) {
-  any BallotBox.ballots_to_count(box) returned given {
-    given == ballots and box.election == election
+claim before count.rounds(election, stage, ballots) {
+  any BallotBox.ballots_to_count(box, asked) returned given {
+    given == ballots and box.election == election and asked == stage
   }
 }
 
 // The box has to be closed on the disk. Closing a copy in memory gives no way to peek.
-claim before BallotBox.ballots_to_count(box) {
+claim before BallotBox.ballots_to_count(box, _) {
   storage.Session.replace(box: box) returned _
     or any storage.open(_) returned session { session.box == box }
 }
@@ -69,9 +69,11 @@ claim never uses files except [
   storage.Session.replace,
 ]
 
-// The attendance that's shown is that of the box on the disk.
+// The attendance that's shown is that of the box on the disk. So contenders aren't named while the
+// first vote could still go on.
 claim before report.status(shown) {
   storage.create(box: shown) returned _
+    or storage.Session.replace(box: shown) returned _
     or any storage.open(_) returned session { session.box == shown }
 }
 
@@ -88,7 +90,8 @@ fn run(command: Command) -> Text {
     match command {
       :init(_, _) | :status(_) => report.status returned result
       :vote(_, _) => report.receipt returned result
-      :close(_, _) | :count(_) => report.result returned result
+      :close(_, _) => report.result returned result or report.status returned result
+      :count(_) => report.result returned result
     }
   }
 
@@ -144,13 +147,17 @@ fn vote(folder: Path, name: Str) -> Text {
     after storage.open(_) returned _ { storage.box_had_one_name() }
   }
 
+  // A judge who sits out never gets a paper.
+  claim before booth.ask(_, stage, judge) { stage.admits(judge) }
+
   // What's saved is the box that was opened, with the named judge's mark and the ranking that this
   // judge gave in the booth.
   claim before storage.Session.replace(session, saved) {
     was = session.box
     was.election.find_judge(name) is some(seat)
-      and any booth.ask(election, _, judge) returned some(ranking) {
+      and any booth.ask(election, stage, judge) returned some(ranking) {
         election == was.election
+          and stage == was.stage
           and judge == election.judges[seat]
           and was.gains_vote(saved, seat, ranking)
       }
@@ -179,7 +186,7 @@ fn vote(folder: Path, name: Str) -> Text {
   box.check_may_vote(seat)
 
   judge = box.election.judges[seat]
-  ranking = booth.ask(box.election, :first, judge) else fail NoVote.abandoned
+  ranking = booth.ask(box.election, box.stage, judge) else fail NoVote.abandoned
   box.cast(seat, ranking)
   save(session, box) catch storage.Failure.hard_link { fail NotSaved { cause: :hard_link } }
   report.receipt(judge)
@@ -205,27 +212,45 @@ fn close(folder: Path, options: Close) -> Text {
 
   // Closing adds no vote, and leaves nobody out unless that was asked for.
   claim before storage.Session.replace(session, saved) {
-    saved.is_closed
-      and saved.has_voted == session.box.has_voted
-      and (options.allow_absent or not saved.has_voted.has(false))
+    session.box.ends_vote(saved) and (options.allow_absent or not session.box.has_absent_judge())
   }
+
+  // It only stops short of the count for a runoff that nobody has voted in.
+  claim before report.status(shown) { shown.is_empty_runoff() }
 
   session = open_and_warn(folder)
   if session.box.is_closed { return tally(session.box) }
 
   session.check_no_links()
+  if session.box.is_empty_runoff() { return report.status(session.box) }
+
   var box = copy session.box
   box.close(options.allow_absent)
   save(session, box)
-  tally(box)
+  if box.is_closed { tally(box) } else { report.status(box) }
 }
 
 fn tally(box: BallotBox) -> Text {
-  claim before report.result(shown, rounds) {
-    shown == box and BallotBox.ballots_to_count(box) returned _ and count.rounds returned rounds
+  claim before report.result(shown, first, sequel) {
+    shown == box
+      and BallotBox.ballots_to_count(box) returned _
+      and count.rounds(stage: :first) returned first
+      and (sequel is :runoff(_)) == (box.stage is :runoff(_))
+      and if sequel is :runoff(second) { count.rounds(stage: box.stage) returned second }
   }
 
-  report.result(box, count.rounds(box.election, :first, box.ballots_to_count()))
+  election = box.election
+  ballots = box.ballots_to_count(:first)
+  var sequel: report.Sequel = :nothing
+  if box.stage is :runoff(_) {
+    sequel = :runoff(count.rounds(election, box.stage, box.ballots_to_count(box.stage)))
+  } else if election.wants_runoff {
+    // Only a lack of judges lets such a box close with two contenders and no runoff.
+    contenders = count.contenders(election, ballots)
+    if contenders.size >= 2 { sequel = :too_few_judges(contenders) }
+  }
+
+  report.result(box, count.rounds(election, :first, ballots), sequel)
 }
 
 // Stopping halfway would leave two versions on the disk until the next command.

@@ -732,3 +732,170 @@ test "nor after Ctrl-L or a resize, which redraw the paper" with scenarios {
     expect not names_a_book(left_on_terminal(kind, [action], :cast))
   })
 }
+
+const moor_file = """
+  \{
+    "title": "The Moor Prize",
+    "shortlist": ["Amber", "Birch", "Coast"],
+    "judges": [\{"name": "Ann"}, \{"name": "Bo"}, \{"name": "Cy", "conflicts": ["Amber"]}, \{"name": "Di"}],
+    "places": 1,
+    "tie_rule": "order",
+    "tie_order": ["Coast", "Amber", "Birch"],
+    "runoff": true
+  }
+  """
+
+const moor_rules = """
+  Each ballot ranks 1 book.
+  In a tie for last, the book that's latest in this order goes out:
+    Coast
+    Amber
+    Birch
+  If that order could decide the prize, there's a runoff.
+  """
+
+const runoff_status = """
+  The Moor Prize
+  The runoff is open. Judges who have voted: 0 of 3.
+
+  Runoff
+    1  Amber
+    3  Coast
+
+  Judges
+    Ann  not voted
+    Bo   not voted
+    Cy   sits out   conflict: Amber
+    Di   not voted
+
+  Each ballot ranks 2 books.
+  In a tie for last, the book that's latest in this order goes out:
+    Coast
+    Amber
+
+  """
+
+test "a runoff is held when the tie order could decide the prize" with scenarios {
+  made = """
+    The Moor Prize
+    Voting is open. Judges who have voted: 0 of 4.
+
+    Shortlist
+      1  Amber
+      2  Birch
+      3  Coast
+
+    Judges
+      Ann  not voted
+      Bo   not voted
+      Cy   not voted  conflict: Amber
+      Di   not voted
+
+    {moor_rules}
+
+    """
+  counted = """
+    The Moor Prize
+    Voting is closed. Judges who have voted: 2 of 4.
+
+    {moor_rules}
+    Cy declared a conflict, so couldn't rank Amber.
+
+    Round 1
+      1  Amber
+      1  Coast
+      0  Birch
+    Out: Birch
+
+    Round 2
+      1  Amber
+      1  Coast
+    Out: Amber, by the tie order (tied: Amber; Coast)
+
+    Round 3
+      1  Coast
+      1  (no book left on the ballot)
+    Ahead: Coast
+
+    Runoff: Amber; Coast
+    Judges who have voted: 1 of 3.
+    Cy sat out.
+
+    Runoff round 1
+      1  Amber
+      0  Coast
+    Winner: Amber
+
+    """
+  with_machine(() => {
+    scenarios.write_file("moor.json", moor_file)
+    expect run_command("init box moor.json") == CommandResult { stdout: made }
+    expect vote_as("Ann", "1\n") == CommandResult { stdout: "Ann's ballot is in the box.\n" }
+    expect vote_as("Bo", "3\n") == CommandResult { stdout: "Bo's ballot is in the box.\n" }
+    for command in [
+      "close box --allow-absent",
+      "close box --allow-absent",
+      "close box",
+      "status box",
+    ] {
+      expect run_command(command) == CommandResult { stdout: runoff_status }
+    }
+
+    expect vote_as("Cy", "3 1\n")
+      == refused("this judge declared a conflict with a book in the runoff, and sits it out")
+    expect vote_as("Di", "1 2\n") == refused("the ranking has a book that isn't in the runoff")
+    expect vote_as("Di", "1 3\n") == CommandResult { stdout: "Di's ballot is in the box.\n" }
+    expect run_command("count box") == refused("there's no count until voting has closed")
+    expect run_command("close box")
+      == refused("some judges haven't voted; to close without them, add --allow-absent")
+
+    for command in ["close box --allow-absent", "close box", "count box"] {
+      expect run_command(command) == CommandResult { stdout: counted }
+    }
+
+    expect vote_as("Ann", "1 3") == refused("voting has closed")
+    expect run_command("status box").stdout
+      == runoff_status
+        .replace("open. Judges who have voted: 0", "closed. Judges who have voted: 1")
+        .replace("Di   not voted", "Di   voted")
+  })
+}
+
+// Ann and Bo have voted, and the first vote is still open.
+fn with_moor_box(file: Str = moor_file, choice_of_bo: Str = "3", scene: fn()) {
+  with_machine(() => {
+    scenarios.write_file("moor.json", file)
+    expect run_command("init box moor.json").exit_code == 0
+    expect vote_as("Ann", "1").exit_code == 0 and vote_as("Bo", choice_of_bo).exit_code == 0
+    scene()
+  })
+}
+
+test "with one contender, the count is printed at once" with scenarios {
+  with_moor_box(choice_of_bo: "1", () => {
+    closed = run_command("close box --allow-absent")
+    expect closed.stdout.ends_with("  0  Coast\nWinner: Amber\n")
+      and run_command("count box") == closed
+  })
+}
+
+test "with too few judges for a runoff, the tie order stands" with scenarios {
+  with_moor_box(moor_file.replace(`"Di"`, `"Di", "conflicts": ["Coast"]`), () => {
+    closed = run_command("close box --allow-absent")
+    expect closed.stdout.ends_with("Winner: Coast\n\nToo few judges for a runoff: Amber; Coast\n")
+    expect run_command("count box") == closed and run_command("close box") == closed
+    expect run_command("status box").stdout.contains("Voting is closed.")
+    expect vote_as("Ann", "1 3") == refused("voting has closed")
+  })
+}
+
+test "a conflict with a book that's out keeps nobody from the runoff, and isn't shown"
+    with scenarios {
+  file = moor_file
+    .replace(`["Amber"]`, `["Birch", "Amber"]`)
+    .replace(`"Di"`, `"Di", "conflicts": ["Birch"]`)
+  with_moor_box(file, () => {
+    expect run_command("close box --allow-absent").stdout == runoff_status
+    expect vote_as("Di", "3 1").exit_code == 0
+  })
+}

@@ -2,35 +2,48 @@
 import unicode
 import ./ballot_box { BallotBox }
 import ./count { Outcome, Round }
-import ./election { Book, Election, Judge }
+import ./election { Book, Election, Judge, Stage }
+
+// What came after the first vote's count.
+pub type Sequel = nothing | too_few_judges(contenders: List<Book>) | runoff(List<Round>)
 
 pub fn status(box: BallotBox) -> Text {
-  election = box.election
+  (election, stage) = (box.election, box.stage)
   state = if box.is_closed { "closed" } else { "open" }
-  shortlist = election.all_books().map(book => row(["{book + 1}", election.books[book]]))
+  (subject, heading) = match stage {
+    :first => ("Voting", "Shortlist")
+    :runoff(_) => ("The runoff", "Runoff")
+  }
+
+  books = election.books_in(stage).map(book => row(["{book + 1}", election.books[book]]))
   var panel = List<List<Text>>()
   for seat, judge in election.judges {
-    var cells = row([judge.name, if box.has_voted[seat] { "voted" } else { "not voted" }])
-    if not judge.conflicts.is_empty() {
-      cells.push("conflict: {titles(election, judge.conflicts)}")
-    }
+    var cells = row([judge.name, attendance(stage, judge, box.has_voted[seat])])
+    conflicts = judge.conflicts.filter(book => stage.has(book))
+    if not conflicts.is_empty() { cells.push("conflict: {titles(election, conflicts)}") }
 
     panel.push(cells)
   }
 
   [
-    "{election.title}\nVoting is {state}. {turnout(box)}\n",
-    "Shortlist\n{unicode.format_table(shortlist, [:left, :right])}",
+    "{election.title}\n{subject} is {state}. {turnout(election, stage, box.has_voted)}\n",
+    "{heading}\n{unicode.format_table(books, [:left, :right])}",
     "Judges\n{unicode.format_table(panel, [])}",
-    rules(election),
+    rules(election, stage),
   ].join("\n")
+}
+
+fn attendance(stage: Stage, judge: Judge, has_voted: Bool) -> Str {
+  if not stage.admits(judge) { "sits out" } else if has_voted { "voted" } else { "not voted" }
 }
 
 pub fn receipt(judge: Judge) -> Text { "{judge.name}'s ballot is in the box.\n" }
 
-pub fn result(box: BallotBox, rounds: [Round]) -> Text {
+pub fn result(box: BallotBox, first: [Round], sequel: Sequel) -> Text {
   election = box.election
-  var text = "{election.title}\nVoting is closed. {turnout(box)}\n\n{rules(election)}"
+  has_voted = if box.stage is :first { box.has_voted } else { box.first_has_voted }
+  var text = "{election.title}\nVoting is closed. {turnout(election, :first, has_voted)}\n\n"
+  text.add(rules(election, :first))
   for judge in election.judges {
     if judge.conflicts.is_empty() { continue }
     text.add(
@@ -38,9 +51,33 @@ pub fn result(box: BallotBox, rounds: [Round]) -> Text {
     )
   }
 
-  if rounds.is_empty() { text.add("\nNobody voted, so there's no winner.\n") }
+  if first.is_empty() { text.add("\nNobody voted, so there's no winner.\n") }
+  text.add(
+    each_round(election, first, "Round", if sequel is :runoff(_) { "Ahead" } else { "Winner" })
+  )
+  text + match sequel {
+    :nothing => ""
+    :too_few_judges(contenders) => "\nToo few judges for a runoff: {titles(election, contenders)}\n"
+    :runoff(rounds) => runoff_result(box, rounds)
+  }
+}
+
+fn runoff_result(box: BallotBox, rounds: [Round]) -> Text {
+  (election, stage) = (box.election, box.stage)
+  var text = "\nRunoff: {titles(election, election.books_in(stage))}\n"
+  text.add("{turnout(election, stage, box.has_voted)}\n")
+  for judge in election.judges {
+    if not stage.admits(judge) { text.add("{judge.name} sat out.\n") }
+  }
+
+  text + each_round(election, rounds, "Runoff round", "Winner")
+}
+
+fn each_round(election: Election, rounds: [Round], heading: Str, top_label: Str) -> Text {
+  var text = ""
   for index, round in rounds {
-    text.add("\nRound {index + 1}\n{scores(election, round)}{verdict(election, round.outcome)}\n")
+    text.add("\n{heading} {index + 1}\n{scores(election, round)}")
+    text.add("{verdict(election, round.outcome, top_label)}\n")
   }
 
   text
@@ -56,9 +93,9 @@ fn scores(election: Election, round: Round) -> Text {
   unicode.format_table(rows, [:left, :right])
 }
 
-fn verdict(election: Election, outcome: Outcome) -> Text {
+fn verdict(election: Election, outcome: Outcome, top_label: Str) -> Text {
   match outcome {
-    :won(book) => "Winner: {election.books[book]}"
+    :won(book) => "{top_label}: {election.books[book]}"
     :eliminated(book, tie) => "Out: {election.books[book]}" + match tie {
       none => ""
       some(:by_countback(tied)) => ", by earlier rounds (tied: {titles(election, tied)})"
@@ -69,20 +106,27 @@ fn verdict(election: Election, outcome: Outcome) -> Text {
   }
 }
 
-fn turnout(box: BallotBox) -> Text {
-  "Judges who have voted: {box.has_voted.count(voted => voted)} of {box.has_voted.size}."
+fn turnout(election: Election, stage: Stage, has_voted: [Bool]) -> Text {
+  "Judges who have voted: {has_voted.count(voted => voted)} of {election.voters_in(stage)}."
 }
 
-fn rules(election: Election) -> Text {
+fn rules(election: Election, stage: Stage) -> Text {
   tie_rule = match election.tie_rule {
     :order => "the book that's latest in this order goes out"
     :countback => "the book with fewer votes in the latest round where they differed\n"
       + "goes out. If they never differed, the one that's latest in this order does"
   }
 
-  order = election.tie_order.map(book => "  {election.books[book]}\n").join("")
-  "Each ballot ranks {election.places.with_noun("book", "books")}.\n"
-    + "In a tie for last, {tie_rule}:\n{order}"
+  listed = election.tie_order.filter(book => stage.has(book))
+  order = listed.map(book => "  {election.books[book]}\n").join("")
+  promise = if election.wants_runoff and stage is :first {
+    "If that order could decide the prize, there's a runoff.\n"
+  } else {
+    ""
+  }
+
+  "Each ballot ranks {election.places_in(stage).with_noun("book", "books")}.\n"
+    + "In a tie for last, {tie_rule}:\n{order}{promise}"
 }
 
 // Titles often have commas in them.
