@@ -899,3 +899,142 @@ test "a conflict with a book that's out keeps nobody from the runoff, and isn't 
     expect vote_as("Di", "3 1").exit_code == 0
   })
 }
+
+fn with_runoff(scene: fn()) {
+  with_moor_box(() => {
+    expect run_command("close box --allow-absent").stdout == runoff_status
+    scene()
+  })
+}
+
+test "whatever fails, a runoff opens, takes a vote and closes whole or not at all" with scenarios {
+  commands = ["close box --allow-absent", "vote box Di", "close box --allow-absent"]
+  at = each(0..3)
+  with_moor_box(() => {
+    for done in commands[..at] { expect run_command(done, input: "3 1").exit_code == 0 }
+    check_all_or_nothing(commands[at], input: "3 1", reads: ["status box", "count box"])
+  })
+}
+
+test "repeating an interrupted close never skips the runoff" with scenarios {
+  with_moor_box(() => {
+    _ = simulate(() => run_command("close box --allow-absent"))
+    expect run_command("close box --allow-absent").stdout == runoff_status
+
+    scenarios.main_host().edit_disk(disk => { disk.free_bytes = 0 })
+    expect run_command("close box --allow-absent") == CommandResult { stdout: runoff_status }
+  })
+}
+
+test "once the contenders have been seen, a power cut can't reopen the first vote" with scenarios {
+  with_moor_box(() => {
+    seen = simulate(() => run_command("close box --allow-absent")).stdout
+    scenarios.power_loss()
+    if not seen.is_empty() { expect run_command("status box").stdout == runoff_status }
+  })
+}
+
+test "commands at once act as if they took turns, as a runoff opens and during it" with scenarios {
+  (is_open, ranking) = each((false, "1"), (true, "1 3"))
+  other = each("vote box Ann", "vote box Di", "close box --allow-absent")
+  with_moor_box(() => {
+    if is_open { _ = run_command("close box --allow-absent") }
+    check_concurrent(
+      "vote box Di",
+      other,
+      busy: ["another command"],
+      first_input: ranking,
+      second_input: "3 1",
+    )
+  })
+}
+
+// Holds a first vote in the folder "other", and opens its runoff.
+fn open_other_runoff(votes: [(Str, Str)]) -> CommandResult {
+  _ = run_command("init other moor.json")
+  for (judge, ranking) in votes { expect vote_as(judge, ranking, "other").exit_code == 0 }
+  run_command("close other --allow-absent")
+}
+
+test "the files don't show the order of either vote, or which two ballots are one judge's"
+    with scenarios {
+  with_runoff(() => {
+    _ = vote_as("Ann", "1 3")
+    _ = simulate(() => vote_as("Bo", "3 1"))
+    _ = vote_as("Bo", "3 1")
+
+    // In that box both judges kept to their first choices, and in this one both change their minds.
+    _ = open_other_runoff([("Bo", "1"), ("Ann", "3")])
+    _ = vote_as("Bo", "3 1", "other")
+    _ = vote_as("Ann", "1 3", "other")
+    expect files_in("box").size == 1 and files_in("box") == files_in("other")
+  })
+}
+
+test "until the runoff closes, nothing shows how its books stood, or how they stand"
+    with scenarios {
+  // Amber and Coast start level in one box. In the other, Amber has to catch up by a transfer.
+  file = moor_file.replace(`"places": 1`, `"places": 2`)
+  with_machine(() => {
+    scenarios.write_file("moor.json", file)
+    _ = run_command("init box moor.json")
+    for (judge, ranking) in [("Ann", "1 2"), ("Bo", "1 3"), ("Cy", "3 2"), ("Di", "3 1")] {
+      _ = vote_as(judge, ranking)
+    }
+
+    opened = open_other_runoff([("Ann", "1 3"), ("Bo", "2 1"), ("Cy", "3 2"), ("Di", "3 2")])
+    expect opened.stdout.contains("The runoff is open")
+    expect run_command("close box") == opened
+    expect vote_as("Di", "1 3") == vote_as("Di", "3 1", "other")
+    for step in [Step.status, :count, :close(false)] {
+      expect run_command(step.command("box")) == run_command(step.command("other"))
+    }
+  })
+}
+
+test "an open runoff is guarded from links and copies, as an open box is" with scenarios {
+  has_a_ballot = each(false, true)
+  with_runoff(() => {
+    if has_a_ballot { _ = vote_as("Ann", "1 3") }
+    before = files_in("box")
+    copy_box("box", "other", is_link: true)
+    for command in ["vote box Di", "vote other Di", "close box", "close box --allow-absent"] {
+      expect run_command(command, input: "1 3") == refused(hard_link)
+    }
+
+    expect files_in("box") == before and files_in("other") == before
+    scenarios.main_host().run_function(() => io.remove_tree("other"))
+    scenarios.write_file("box/old", before[0].1)
+    expect vote_as("Di", "1 3")
+      == refused("the box needs a folder to itself, with no copies, but old is in it")
+    expect run_command("close box --allow-absent").stderr == warning("old")
+  })
+}
+
+test "init doesn't take a runoff that has no ballots yet for an unused box" with scenarios {
+  with_runoff(() => {
+    scenarios.write_file("box/ballot-box.spare", files_in("box")[0].1)
+    scenarios.remove_file("box/ballot-box")
+    before = files_in("box")
+    expect run_command("init box moor.json").exit_code == 1 and files_in("box") == before
+  })
+}
+
+test "the booth takes a runoff ballot, and doesn't open for a judge who sits out" with scenarios {
+  with_runoff(() => {
+    turned_away = scenarios.start_command("vote box Cy", has_terminal: true)
+    expect turned_away.wait_for_exit(1m) == 1
+    expect turned_away.terminal_output().trim().lines()
+      == ["ballotbox: this judge declared a conflict with a book in the runoff, and sits it out"]
+
+    process = scenarios.start_command("vote box Di", has_terminal: true)
+    expect scenarios.becomes_true(1s, () => process.terminal_output().contains("Runoff ballot"))
+    expect screen_after(process, "\x1b[B\r\x1b[A\r").contains("1. Coast")
+    process.type_text("y")
+    expect process.wait_for_exit(1m) == 0 and not process.terminal_output().contains("Birch")
+
+    _ = open_other_runoff([("Ann", "1"), ("Bo", "3")])
+    _ = vote_as("Di", "3 1", "other")
+    expect files_in("box") == files_in("other")
+  })
+}
