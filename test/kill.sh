@@ -113,3 +113,17 @@ echo 1 2 3 | "$PROGRAM" vote before Ben
 try_faults vote box Dev
 
 try_faults close box --allow-absent
+
+# These three ballots leave books 1, 2 and 3 level, so closing opens a runoff among them.
+rm -r before
+sed 's/"places"/"runoff": true, &/' "$election" > runoff.json
+"$PROGRAM" init before runoff.json > /dev/null
+echo 1 2 3 | "$PROGRAM" vote before Amara
+echo 2 3 1 | "$PROGRAM" vote before Ben
+echo 3 1 2 | "$PROGRAM" vote before Chloé
+try_faults close box --allow-absent
+
+"$PROGRAM" close before --allow-absent | grep 'The runoff is open'
+echo 3 2 1 | "$PROGRAM" vote before Amara
+try_faults vote box Dev
+try_faults close box --allow-absent
