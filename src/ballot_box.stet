@@ -2,7 +2,7 @@
 import bytes { Bytes }
 import sha256
 import ./count
-import ./election { Election, Ranking, Seat, Stage }
+import ./election { Election, Ranking, Seat, Stage, are_different_books }
 
 // The attendance and the ballots are those of the current stage. When a runoff opens, the first
 // vote's are set aside, and the box stays open.
@@ -31,7 +31,7 @@ pub type BallotBox {
   claim if @stage is :runoff(contenders) {
     @election.wants_runoff
       and contenders.size >= 2
-      and every book in contenders { book < @election.books.size }
+      and are_different_books(contenders, @election.books)
   }
   // allow(slow-guard): this is one pass over the contenders for each conflict.
   claim every seat, voted in @has_voted { not voted or @stage.admits(@election.judges[seat]) }
@@ -78,10 +78,19 @@ pub fn BallotBox.is_unused(self) -> Bool {
   @stage is :first and not @is_closed and not @has_voted.has(true)
 }
 
-pub fn BallotBox.is_empty_runoff(self) -> Bool { @stage is :runoff(_) and not @has_voted.has(true) }
+pub fn BallotBox.is_empty_runoff(self) -> Bool {
+  claim result == (@stage is :runoff(_) and @ballots.is_empty())
+
+  @stage is :runoff(_) and not @has_voted.has(true)
+}
 
 // Whether some judge who could vote hasn't.
 pub fn BallotBox.has_absent_judge(self) -> Bool {
+  claim result == not every seat, judge in @election.judges {
+    @has_voted[seat]
+      or (@stage is :runoff(contenders) and any book in contenders { judge.conflicts.has(book) })
+  }
+
   any seat, voted in @has_voted { not voted and @stage.admits(@election.judges[seat]) }
 }
 
@@ -192,7 +201,7 @@ pub spec fn BallotBox.ends_vote(self, next: BallotBox) -> Bool {
   if @is_runoff_due() {
     @sets_aside_vote(next)
       and next.stage is :runoff(contenders)
-      and contenders == count.contenders(@election, @ballots)
+      and contenders == count.possible_winners(@election, @ballots)
   } else {
     @is_in_same_vote_as(next)
       and next.is_closed
@@ -203,7 +212,7 @@ pub spec fn BallotBox.ends_vote(self, next: BallotBox) -> Bool {
 }
 
 spec fn BallotBox.is_runoff_due(self) -> Bool {
-  books = count.contenders(@election, @ballots)
+  books = count.possible_winners(@election, @ballots)
   @stage is :first
     and @election.wants_runoff
     and books.size >= 2
@@ -233,6 +242,33 @@ pub spec fn BallotBox.gains_vote(self, next: BallotBox, seat: Int, ranking: Rank
     and @is_in_same_vote_as(next)
     and next.has_voted == @has_voted.with_item_at(seat, true)
     and is_permutation(next.ballots, @ballots + [ranking])
+}
+
+pub spec fn BallotBox.would_name_other_contenders_than(self, other: BallotBox) -> Bool {
+  @election.wants_runoff
+    and @stage is :first
+    and count.possible_winners(@election, @ballots)
+      != count.possible_winners(@election, other.ballots)
+}
+
+// If a save closes the box without the runoff that was chosen, then any other tie order would have
+// given the same winner, or fewer than three judges were clear of the books that could have won.
+pub proof fn lot_never_decides(box: BallotBox, saved: BallotBox, redrawn: Election) {
+  spec election = box.election
+
+  require election.wants_runoff
+    and box.may_become(saved)
+    and saved.is_closed
+    and saved.stage is :first
+  require redrawn.books == election.books and redrawn.tie_rule == election.tie_rule
+
+  spec books = count.possible_winners(election, saved.ballots)
+  claim election.judges.count(judge => not judge.conflicts.any(book => books.has(book))) < 3
+    or count.rounds(election, :first, saved.ballots).last()?.outcome
+      == count.rounds(redrawn, :first, saved.ballots).last()?.outcome
+
+  count.winner_under_is_counted(election, election, saved.ballots)
+  count.winner_under_is_counted(election, redrawn, saved.ballots)
 }
 
 // The checksum comes first. Without it, one flipped bit could turn a ballot into another valid one.

@@ -181,6 +181,7 @@ test "so is a runoff that breaks one" {
     LooseBox { ..sound, election: LooseElection { wants_runoff: false } },
     LooseBox { ..sound, stage: :runoff([0]), ballots: [[0]] },
     LooseBox { ..sound, stage: :runoff([0, 3]), has_voted: [false, false], ballots: [] },
+    LooseBox { ..sound, stage: :runoff([0, 0]), has_voted: [false, false], ballots: [] },
     LooseBox { ..sound, stage: :runoff([0, 2]), ballots: [[0, 2]] },
     LooseBox { ..sound, ballots: [[1, 2]] },
     LooseBox { ..sound, first_has_voted: [true, false] },

@@ -1,7 +1,7 @@
 // Counts ballots by successive elimination, one book in each round.
-part contenders, proofs/count
+part contenders, proofs/contenders, proofs/count
 
-import ./election { Book, Election, Ranking, Stage }
+import ./election { Book, Election, Ranking, Stage, TieRule }
 
 pub data Round {
   standing: List<Book>,

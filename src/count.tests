@@ -1,4 +1,3 @@
-import ./election { TieRule }
 import ./samples { prize }
 
 // The sample's tie order is 2, 0, 3, 1.

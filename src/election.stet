@@ -138,7 +138,10 @@ pub fn Stage.has(self, book: Book) -> Bool {
 
 // A judge who has a conflict with any contender sits out the runoff.
 pub fn Stage.admits(self, judge: Judge) -> Bool {
-  claim result == (self is not :runoff(_) or every book in judge.conflicts { not @has(book) })
+  claim result == match self {
+    :first => true
+    :runoff(contenders) => every book in contenders { not judge.conflicts.has(book) }
+  }
 
   self is :first or not judge.conflicts.any(book => @has(book))
 }
@@ -156,7 +159,10 @@ pub fn Election.places_in(self, stage: Stage) -> Size {
 
 // They're in the shortlist's order.
 pub fn Election.books_in(self, stage: Stage) -> List<Book> {
-  claim every book: Book { result.has(book) == (book < @books.size and stage.has(book)) }
+  claim match stage {
+    :first => result == @all_books()
+    :runoff(contenders) => result == @all_books().filter(book => contenders.has(book))
+  }
 
   @all_books().filter(book => stage.has(book))
 }

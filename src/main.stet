@@ -239,6 +239,19 @@ fn tally(box: BallotBox) -> Text {
       and if sequel is :runoff(second) { count.rounds(stage: box.stage) returned second }
   }
 
+  // The count ends by naming the contenders just when their runoff wasn't held.
+  claim before report.result(_, _, sequel) {
+    any BallotBox.ballots_to_count(_, asked) returned first_ballots {
+      books = count.possible_winners(box.election, first_ballots)
+      asked is :first
+        and if box.election.wants_runoff and box.stage is :first and books.size >= 2 {
+          sequel is :too_few_judges(named) and named == books
+        } else {
+          sequel is not :too_few_judges(_)
+        }
+    }
+  }
+
   election = box.election
   ballots = box.ballots_to_count(:first)
   var sequel: report.Sequel = :nothing

@@ -4,11 +4,12 @@ import ./ballot_box { BallotBox, Refusal }
 import ./election { BadRanking, Ranking, Seat }
 import ./report
 
-// They may hold any ballots at all.
+// They may hold any ballots at all, from either vote.
 spec fn look_alike(one: BallotBox, other: BallotBox) -> Bool {
   one.election == other.election
     and one.has_voted == other.has_voted
     and one.is_closed == other.is_closed
+    and one.stage == other.stage
 }
 
 pub proof fn status_hides_ballots(one: BallotBox, other: BallotBox) {
@@ -19,15 +20,19 @@ pub proof fn status_hides_ballots(one: BallotBox, other: BallotBox) {
 type Step = vote(Seat, Ranking) | close(allow_absent: Bool) | count
 type Reply = done | refused(Refusal) | bad_ranking(BadRanking)
 
-// A refusal could give a ballot away too, as "that ranking is already in the box" would.
-pub fn refusals_hide_ballots(take one: BallotBox, take other: BallotBox, step: Step) -> Bool
-    fails nothing {
+// A refusal could give a ballot away too, as "that ranking is already in the box" would. All that
+// may ever set the boxes apart is which books are contenders, once their first votes have closed.
+pub fn refusals_hide_ballots(
+  take one: BallotBox,
+  take other: BallotBox,
+  step: Step,
+) -> ProofOnly<Bool> fails nothing {
   proved require look_alike(one, other)
   claim result
 
-  reply(edit one, step) == reply(edit other, step)
-    and one.has_voted == other.has_voted
-    and one.is_closed == other.is_closed
+  spec may_part = step is :close(_) and one.would_name_other_contenders_than(other)
+  (first, second) = (reply(edit one, step), reply(edit other, step))
+  proof_only(first == second and (look_alike(one, other) or (may_part and first is :done)))
 }
 
 fn reply(edit box: BallotBox, step: Step) -> Reply {
