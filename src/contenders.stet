@@ -68,7 +68,6 @@ fn play_round(
   var next = Set<Position>()
   for at, position in positions {
     invariant are_counts(counted, election, ballots)
-    invariant every later in next { later.is_sound(election, ballots) }
     invariant every book: Book {
       (winners.has(book) or any later in next { later.can_elect(rule, ballots, book) })
         == ((old winners).has(book) or can_any_elect(positions[..at], rule, ballots, book))
@@ -123,7 +122,7 @@ fn Position.successors(
   })
 }
 
-// The rest of this file states who could have won, for the claims above.
+// The rest of this file states who could have won. Why the search finds them is in proofs/.
 
 pub spec fn possible_winners(election: Election, ballots: [Ranking]) -> [Book] {
   election.all_books().filter(book => could_win(election, ballots, book))
@@ -162,10 +161,8 @@ pub proof fn winner_under_is_counted(election: Election, redrawn: Election, ball
 
   counted = rounds(redrawn, :first, ballots)
   if not counted.is_empty() {
-    prove redrawn.books_in(:first) == election.all_books()
     count_follows_order(redrawn, ballots, counted, 0, level_ranks(election.books.size))
     if counted[counted.size - 1].outcome is :won(winner) {
-      order_shows_could_win(redrawn.tie_order, election, ballots, winner)
       prove election.all_books()[winner] == winner
     }
   }

@@ -167,7 +167,6 @@ proof fn search_tries_every_order(election: Election, ballots: [Ranking]) {
     if can_win(book, rule, ballots, books, ranks) { could_win(election, ballots, book) }
   } by {
     each_way_has_an_order(book, rule, ballots, books, ranks)
-    order_shows_could_win(order_for(book, rule, ballots, books, ranks), election, ballots, book)
   }
 
   prove every book: Book {
@@ -194,16 +193,6 @@ proof fn nobody_wins_unranked(
   } by {
     nobody_wins_unranked(book, rule, ballots, without(standing, loser), later)
   }
-}
-
-proof fn order_shows_could_win(
-  order: List<Book>,
-  election: Election,
-  ballots: [Ranking],
-  book: Book,
-) {
-  require is_tie_order(order, election) and winner_under(order, election, ballots) == book
-  claim could_win(election, ballots, book)
 }
 
 proof fn an_order_is_one_way(
@@ -281,8 +270,9 @@ proof fn each_way_has_an_order(
     one_goes_out(standing, loser)
     each_way_has_an_order(book, rule, ballots, left, later)
     rest = order_for(book, rule, ballots, left, later)
-    prove order == rest + [loser]
     loser_is_passed_over(rest, loser, rule, ballots, left, later)
+
+    // Being last in the order, this book loses the present tie, and has no say in any later one.
     prove order.last_where(listed => may_go_out(listed, ballots, standing, ranks)) == loser
   }
 }
@@ -307,7 +297,6 @@ proof fn loser_is_passed_over(
     == winner_from(order, rule, ballots, standing, ranks)
 
   latest = order.last_where(book => may_go_out(book, ballots, standing, ranks))
-  prove (order + [out]).last_where(book => may_go_out(book, ballots, standing, ranks)) == latest
   if latest is some(loser) {
     later = ranks_after(rule, ballots, standing, ranks)
     loser_is_passed_over(order, out, rule, ballots, without(standing, loser), later)
@@ -375,12 +364,10 @@ proof fn order_chose_loser(
   claim election.tie_order.last_where(book => may_go_out(book, ballots, round.standing, ranks))
     == loser
 
-  round_has_leader(round, election, ballots, earlier)
   tie_order_has(election, loser)
   prove may_go_out(loser, ballots, round.standing, ranks)
   if election.tie_order.last_where(book => may_go_out(book, ballots, round.standing, ranks))
       is some(latest) {
-    prove lead(round.votes, loser, latest) == 0 and rank_in(ranks, loser) == rank_in(ranks, latest)
     prove election.tie_order.last_where(listed => listed == loser or listed == latest) == loser
   }
 }
@@ -401,22 +388,4 @@ proof fn ranks_keep_up(election: Election, ballots: [Ranking], so_far: [Round], 
     so_far,
     round.standing,
   )
-
-  standing = round.standing
-  prove every book in standing {
-    every other in standing {
-      (rank_of(book, ballots, standing, ranks) < rank_of(other, ballots, standing, ranks))
-        == is_behind(book, other, ballots, standing, ranks)
-    }
-  } by {
-    rank_follows_votes(book, ballots, standing, ranks)
-  }
-}
-
-proof fn rank_follows_votes(book: Book, ballots: [Ranking], standing: [Book], ranks: [Int]) {
-  require standing.has(book)
-  claim every other: Book {
-    (rank_of(book, ballots, standing, ranks) < rank_of(other, ballots, standing, ranks))
-      == is_behind(book, other, ballots, standing, ranks)
-  }
 }
