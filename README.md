@@ -28,7 +28,8 @@ carry on. None of them reads, changes or removes it.
 The exit code is 1 for a refusal or a failure, 2 for a wrong command line, and 3 if the command worked
 but its output was lost.
 
-The [election file](example/election.json) has these fields, and only `conflicts` is optional.
+The [election file](example/election.json) has these fields, and only `conflicts` and `runoff` are
+optional.
 
 | Field | Meaning |
 |-|-|
@@ -37,15 +38,63 @@ The [election file](example/election.json) has these fields, and only `conflicts
 | `places` | How many books every ballot ranks. Fewer places hide a judge with a conflict better. |
 | `tie_rule` | `order` settles a tie for last by `tie_order`. `countback` tries earlier rounds first, from the latest back. |
 | `tie_order` | Every book, in an order such as one drawn by lot. The latest of those tied goes out. |
+| `runoff` | If `true`, the judges vote again when `tie_order` could decide the prize. It allows 12 books at most. |
 
 Three of the rules have a cost that a panel should know of:
 
 - **A conflict bars only that judge from ranking the book.** That can single out a ballot, as Deduction
   explains below. A panel that can't accept it should leave the book off the shortlist.
-- **A tie always puts one book out,** under either rule, so the tie order can decide the prize. There are
-  no joint winners.
+- **A tie always puts one book out,** under either rule, so the tie order can decide the prize. A runoff
+  makes that rarer. There are no joint winners.
 - **There's no quorum.** With `--allow-absent`, one ballot can decide the prize, and the count then shows
   that judge's first choice.
+
+## Holding a runoff
+
+This is the example election with `"runoff": true`, and four ballots that leave two books level.
+
+    sed 's/"places"/"runoff": true, &/' example/election.json > tmp/runoff.json
+    tmp/ballotbox init tmp/tied tmp/runoff.json
+    echo 5 3 1 | tmp/ballotbox vote tmp/tied Amara
+    echo 3 6 2 | tmp/ballotbox vote tmp/tied Ben
+    echo 3 2 5 | tmp/ballotbox vote tmp/tied Chloé
+    echo 5 1 4 | tmp/ballotbox vote tmp/tied Dev
+    tmp/ballotbox close tmp/tied --allow-absent
+
+The *contenders* are the books that would win under at least one tie order. Here there are two, so
+`close` ends the first vote for good, opens the runoff, and prints its status in place of a count:
+
+    The runoff is open. Judges who have voted: 0 of 4.
+
+    Runoff
+      3  Small Hours
+      5  The Salt Road
+
+    Judges
+      Amara  not voted
+      Ben    sits out   conflict: The Salt Road
+      Chloé  not voted
+      Dev    not voted
+      Elin   not voted
+
+A judge who has a conflict with any contender sits out. All the others may vote, even Elin, who was absent.
+A ballot ranks every contender, in the booth or by the same numbers as before.
+
+    echo 5 3 | tmp/ballotbox vote tmp/tied Elin
+    tmp/ballotbox close tmp/tied --allow-absent        # leave out the flag if all four have voted
+
+That prints the first vote's count, ending in "Ahead: Small Hours", and then the runoff's, which The Salt
+Road wins. Until then the box is open, and `count` refuses.
+
+- With one contender, there's no runoff. Nor is there if fewer than three judges could vote in it. The
+  tie order then stands, and the count ends "Too few judges for a runoff", with the contenders.
+- Until somebody has voted in the runoff, `close` only prints its status again, so it's safe to repeat an
+  interrupted close. It also means that there's no count at all unless one judge votes.
+- A runoff is counted by the same tie rule and order, and countback looks only at its own rounds. There's
+  never a second one, so the tie order settles a level runoff.
+
+A box that was made before there were runoffs still works. But once this version has saved any box, an
+earlier version takes it for damaged.
 
 ## What stays secret
 
@@ -73,34 +122,52 @@ The box can't prevent these:
   on a small panel can single one out, even from the printed count. In the example, if the other four
   put The Salt Road first, round 1 shows everyone Ben's first choice. To make that rarer, every ballot
   ranks the same number of books, so that none stands out by being short.
+- **What the contenders tell.** Naming them tells something of the first ballots, before the runoff is
+  voted: each contender was ranked by somebody, and no book had a majority of first choices. If only two
+  judges voted, the contenders are their first choices. Their votes, and which was ahead, aren't shown.
 
 ## What's proved
 
-**The rules.** A box is made open and empty, with the shortlist, judges, conflicts and tie rule that
-were read from the election file. The tie order lists each book once, and every judge can fill a ballot.
-Decoding the JSON, and refusing two names that differ only in case, are only tested.
+**The rules.** A box is made open and empty, with the shortlist, judges, conflicts, tie rule and choice of
+a runoff that were read from the election file. The tie order lists each book once, every judge can fill
+a ballot, and an election with a runoff has 12 books at most. Decoding the JSON, and refusing two names
+that differ only in case, are only tested.
 
 **Voting.**
-- A box has as many ballots as judges marked as having voted, and each ballot fills every place with a
-  different book from the shortlist.
-- The box accepts a vote exactly when it's open, the judge hasn't voted, and the ranking is such a
-  ballot, with no book that the judge has a conflict with.
+- Each vote has as many ballots as judges marked in it. A first ballot fills every place with a different
+  book from the shortlist, and a runoff ballot ranks every contender and nothing else.
+- The box accepts a vote exactly when it's open, the judge hasn't voted in this one and doesn't sit it
+  out, and the ranking is such a ballot, with no book that the judge has a conflict with.
 - What `vote` saves is the box that it opened, with just the named judge's mark and just the ranking
   that the booth returned. The receipt is for that judge. That the booth returns what the judge chose is
   only tested.
 - On the paper, only Enter and Backspace change the ranking, and only `y` confirms it, so scrolling does
   neither.
-- No save changes the rules, unmarks a judge, or drops or alters a ballot. It adds at most one vote.
-  `close` adds none, and leaves no judge out without `--allow-absent`. A closed box is never saved again.
+- No save changes the rules, unmarks a judge, or drops or alters a ballot, in either vote. It adds at
+  most one ballot. `close` adds none, and without `--allow-absent` it leaves out no judge who could vote.
+  A closed box is never saved again.
+
+**The runoff.**
+- The contenders are exactly the books that would win the count under some tie order, in the shortlist's
+  order. That the search for them ends, and soon, is only tested.
+- Ending the first vote opens a runoff among just those books exactly when one was chosen, there are two
+  or more, and at least three judges have no conflict with any. So where a runoff was chosen, no book
+  wins without one unless it would win under every tie order, or too few judges could vote.
+- A runoff opens empty, and isn't closed until it has a ballot. It never changes the first vote's ballots
+  or attendance, and there's never a second.
+- A judge who sits out is never asked for a ranking.
 
 **Secrecy.**
-- Boxes in which the same judges cast the same rankings are encoded as the same bytes, whatever the
-  order was and whoever cast which.
-- `status` is the same whatever the ballots are, and so is the box's answer to a vote, to closing and to
-  a request for the count, including which refusal it gives. The booth and a vote's receipt are never
-  given the box. That whole commands answer alike, on standard error too, is only tested.
+- Boxes in which the same judges cast the same rankings in each vote, with the same contenders, are
+  encoded as the same bytes. That's whatever the order was, whoever cast which, and whichever first and
+  second ballots were one judge's.
+- Apart from the contenders, `status` is the same whatever the ballots are, and so is the box's answer to
+  a vote, to closing and to a request for the count, including which refusal it gives. The booth and a
+  vote's receipt are never given the box. That whole commands answer alike, on standard error too, is
+  only tested.
 - Ballots only come out of a box that was already closed when it was read, or has been saved as closed.
-  The compiler lets only the storage module get a box's bytes.
+  That goes for the first vote's too, while its runoff is open. A status is only shown for a box that was
+  read or has been saved. The compiler lets only the storage module get a box's bytes.
 - A judge isn't asked for a ranking until core dumps are limited, recovery has run, and the box has
   been found to have no other file beside it and no other hard link.
 - `status`, `close` and `count` don't succeed until they have listed the folder after recovery, and
@@ -110,7 +177,8 @@ Decoding the JSON, and refusing two names that differ only in case, are only tes
 **The count.** These are about the rounds that are handed to the report. Their wording is only tested.
 - It uses the closed box's own ballots and rules. In each round, a ballot counts for its highest book
   that's still standing. A book with more than half of the ballots that still count wins. Otherwise one
-  with the fewest goes out, chosen by the tie rule.
+  with the fewest goes out, chosen by the tie rule. A runoff starts from its contenders, with no earlier
+  rounds.
 - A round names exactly the books that were tied, and whether earlier rounds, the tie order or both
   settled it. Of the books that it says the tie order chose among, the latest in that order goes out.
 - If anyone voted, the count ends with one winner, and never panics. The winner is on some ballot, and
@@ -131,8 +199,9 @@ tested.
 - That those steps leave one whole file and no copy, and keep what was confirmed. On a simulated disk, a
   vote or a close meets a kill, a power cut or a disk error at each step, and then so does its recovery.
 - The same for the built program, with a kill, a SIGTERM or a disk error at each call that changes the
-  disk, and a kill at each such call of the recovery. That covers a first vote, a later one and `close`,
-  and is skipped where strace can't run. No real power cut has been tried.
+  disk, and a kill at each such call of the recovery. That covers a first ballot, a later one and `close`,
+  and a runoff's opening, ballot and closing. It's skipped where strace can't run. No real power cut has
+  been tried.
 - That a hard link stops `vote` and `close` on an open box and nothing else, and that both folders keep
   their ballots.
 - Reading the command line, and that each command works on the folder and the file that it names.
@@ -140,9 +209,12 @@ tested.
 - That all of a finished ranking can be scrolled into view, in windows from 40 by 9 to 120 by 30.
 - That the booth leaves nothing on the screen or in the scrollback, on models of three kinds of
   terminal, and in tmux where that can run.
-- The printed text. Every round of a large election is compared with an independent count.
+- The printed text. Every round of a large election is compared with an independent count, and the
+  contenders and winners of drawn elections with a count under all 720 orders of their six books.
+- That closing takes under three seconds with 12 level books. With 3,000 judges it took 0.1 s by hand.
 
 ## What's checked at run time
 
-Reading a box checks its checksum, the number and order of its ballots, that each is whole,
-the tie order, and that every judge can fill a ballot. That catches damage, but not deliberate tampering.
+Reading a box checks its checksum, the number and order of each vote's ballots, that each is whole, the
+tie order, that every judge can fill a ballot, and that nobody who sits out is marked. That catches
+damage, but not deliberate tampering.
