@@ -1,9 +1,13 @@
 # Notes
 
 ## Open questions
-1. **Should a runoff in which nobody votes ever close?** Here it can't, since `close` only prints the
-   status until somebody has voted. So if every judge has left, there's no winner, and the first
-   vote's count is never shown.
+1. **What should happen when a judge learns of a conflict after voting?** The ticket has `declare` work
+   at any time until the first vote closes, but here it refuses a new conflict for a judge who has
+   voted. Their ballot may rank that book, and it can't be found (rule 3) or changed (rule 19), so it
+   would go on counting for it, against rule 5. Refusing only if some ballot ranks the book would tell
+   of the ballots, against rule 4. The cost is that the conflict goes unrecorded, so that judge may
+   also vote in a runoff that has the book. To allow it, rule 5 would have to spare ballots already
+   cast, and the count's "couldn't rank" would need other words.
 
 ## Rules that must always hold
 1. Each vote, the first and any runoff, has exactly as many ballots as judges marked in it, and nobody
@@ -15,7 +19,8 @@
    judge. No other version of the box is left to compare with.
 4. No tally, nor anything else that depends on the ballots, appears before the box closes, and no vote
    is taken after. A box is open while its runoff is, and then only the contenders' names are shown.
-5. A judge's vote never counts for a book with which they declared a conflict.
+5. A judge's vote never counts for a book with which they declared a conflict. So once a judge has
+   voted, their conflicts are fixed.
 6. Each round eliminates a book with the fewest votes, until one has a majority of the ballots that
    still count. If anyone voted, there's a winner.
 7. Ties follow the rule that was fixed before voting, and nothing changes that rule. Each round
@@ -34,29 +39,39 @@
 16. Where a runoff was chosen, no book wins without one unless it would win under every tie order, or
     fewer than three judges could vote. The runoff has exactly the books that could have won.
 17. The runoff never changes the first vote's ballots or attendance, and there's never a second runoff.
+18. A declaration is saved whole or not at all, whatever interrupts it, and one that was confirmed is
+    kept. No conflict is ever taken back, and none is added once the first vote has closed.
+19. A declaration adds just that conflict for just that judge, who can still fill a ballot. The
+    attendance, the ballots and every other rule of the election stay as they were.
 
 ## Other rules that a user would notice
-- Whoever types `vote` vouches for the judge. There are no passwords.
-- A judge's name is matched without regard to case. Titles in the election file have to match exactly.
+- Whoever types `vote` or `declare` vouches for the judge. There are no passwords.
+- A judge's name is matched without regard to case. Titles have to match exactly, in the election file
+  and for `declare`.
+- Where `declare` has several reasons to refuse, it gives the first of these: a hard link, another file,
+  an unknown judge, an unknown title, a closed first vote, too few books left, a judge who has voted.
+  Only the last two let a conflict that's already recorded through.
 - One book goes out in each round, even when several have no votes. There are no joint winners.
 - A round with a tie names every book that had the fewest votes. If earlier rounds saved only some of
   them, it also names those that the tie order then chose among.
 - Closing a vote is final, and closing a closed box just prints the count. With no ballots there's no
   winner, and no runoff.
+- A runoff in which nobody votes can't close, so there's no winner, and the first vote's count is never
+  shown. The owner has accepted that limit.
 - A runoff's `status` shows only the conflicts that are with contenders. The count lists them all.
 - Warnings of other files are in order of name, with capitals first, and an unusual name is quoted.
   If the folder can't be listed, the command fails, since it can't say what's there.
-- On an open box, a hard link is the first reason that `vote` or `close` gives for refusing, even in a
-  runoff that has no ballots yet. If it's made while a judge is in the booth, that judge is told that
-  they haven't voted, and has to start again.
+- On an open box, a hard link is the first reason that `vote`, `declare` or `close` gives for refusing,
+  even in a runoff that has no ballots yet. If it's made while a judge is in the booth, that judge is
+  told that they haven't voted, and has to start again.
 - While a judge is in the booth, other commands wait three seconds and then give up. Ctrl-Z and
   Ctrl-L do nothing there, and the booth won't open if standard output is redirected.
 - The keys scroll the ranking only while it's full and doesn't fit. Otherwise they move in the
   shortlist. Backspace undoes the last place wherever the view is, and takes the view back to the end.
 - A damaged box is refused and left as it is, with any `ballot-box.spare` beside it. If that spare is
   all that's left, `init` refuses the folder too, unless the spare is unreadable, or is open and has
-  no ballot from either vote.
+  no ballot from either vote. A declared conflict doesn't save it, as it looks like the election file's.
 - `count`, like the other commands, refuses if the folder can't be synced, since the closing might not
   last.
-- On a file system that can't exchange two files, such as NFS, `vote` and `close` save nothing and
-  say so.
+- On a file system that can't exchange two files, such as NFS, `vote`, `declare` and `close` save
+  nothing and say so.
