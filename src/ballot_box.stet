@@ -2,7 +2,7 @@
 import bytes { Bytes }
 import sha256
 import ./count
-import ./election { Election, Ranking, Seat, Stage, are_different_books }
+import ./election { Book, Election, Ranking, Seat, Stage, are_different_books }
 
 // The attendance and the ballots are those of the current stage. When a runoff opens, the first
 // vote's are set aside, and the box stays open.
@@ -35,8 +35,10 @@ pub type BallotBox {
   }
   // allow(slow-guard): this is one pass over the contenders for each conflict.
   claim every seat, voted in @has_voted { not voted or @stage.admits(@election.judges[seat]) }
-  // The rules, including the one for ties, never change, and nor does a closed box.
-  claim every method { @election == old @election }
+  // The rules, including the one for ties, never change, and nor does a closed box. All that the
+  // election may gain is a conflict, by a declaration.
+  claim every method except [declare] { @election == old @election }
+  claim every method { (old @election).has_same_rules_as(@election) }
   claim every method {
     if old @is_closed { self == old self }
   }
@@ -56,6 +58,8 @@ pub table Refusal | message: LogLine {
   already_voted   | "this judge has already voted"
   sits_out        | "this judge declared a conflict with a book in the runoff, and sits it out"
   judges_absent   | "some judges haven't voted; to close without them, add --allow-absent"
+  in_runoff       | "the first vote has closed, so it's too late to declare a conflict"
+  ballot_is_cast  | "this judge has already voted, so it's too late to declare a conflict"
 }
 
 pub Refusal is Shown {
@@ -131,6 +135,31 @@ pub fn BallotBox.cast(edit self, seat: Seat, ranking: Ranking) {
   proof rankings_can_be_sorted(@ballots)
   @ballots.sort()
   prove (old self).gains_vote(self, seat, ranking)
+}
+
+// So that an interrupted declaration can be made again, this does nothing if it's already recorded.
+pub fn BallotBox.declare(edit self, seat: Seat, book: Book) {
+  proved require seat < @election.judges.size and book < @election.books.size
+
+  spec was = old self
+  spec is_recorded = was.election.judges[seat].conflicts.has(book)
+  claim succeeds
+    == (not was.is_closed
+      and was.stage is :first
+      and (is_recorded or (was.election.can_spare_a_book(seat) and not was.has_voted[seat])))
+  claim if fails or is_recorded { self == was } else { was.gains_conflict(self, seat, book) }
+
+  if @is_closed { fail Refusal.closed }
+  if @stage is :runoff(_) { fail Refusal.in_runoff }
+  if @election.judges[seat].conflicts.has(book) { return }
+
+  var amended = copy @election
+  amended.add_conflict(seat, book)
+
+  // This judge's ballot may rank the book, and can't be found to stop it from counting. Refusing
+  // only if some ballot does would tell of the ballots.
+  if @has_voted[seat] { fail Refusal.ballot_is_cast }
+  @election = amended
 }
 
 // Ends the current vote, which either closes the box or opens its runoff. So that an interrupted
@@ -242,6 +271,19 @@ pub spec fn BallotBox.gains_vote(self, next: BallotBox, seat: Int, ranking: Rank
     and @is_in_same_vote_as(next)
     and next.has_voted == @has_voted.with_item_at(seat, true)
     and is_permutation(next.ballots, @ballots + [ranking])
+}
+
+// Whether `next` is this box with just this conflict added, in the first vote and before this judge
+// has voted.
+pub spec fn BallotBox.gains_conflict(self, next: BallotBox, seat: Int, book: Book) -> Bool {
+  @election.gains_conflict(next.election, seat, book)
+    and not @has_voted[seat]
+    and @stage is :first
+    and next.stage is :first
+    and not @is_closed
+    and not next.is_closed
+    and next.has_voted == @has_voted
+    and next.ballots == @ballots
 }
 
 pub spec fn BallotBox.would_name_other_contenders_than(self, other: BallotBox) -> Bool {

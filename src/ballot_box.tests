@@ -1,5 +1,5 @@
 import codec
-import ./election { BadRanking, Book, Judge, TieRule }
+import ./election { BadRanking, Book, Judge, TieRule, TooFewBooksLeft }
 import ./samples { moor_prize, prize }
 
 fn box_after(votes: [(Seat, Ranking)]) -> BallotBox {
@@ -86,6 +86,50 @@ test "a runoff doesn't close until it has a ballot, and a level one has no seque
   box.cast(1, [2, 0])
   box.close(allow_absent: true)
   expect box.is_closed and box.ballots_to_count(box.stage).size == 2
+}
+
+test "a declaration makes the box that the election would have made with that conflict" {
+  var box = BallotBox.new(moor_prize([2]))
+  box.cast(0, [1])
+  box.declare(3, 1)
+
+  var expected = BallotBox.new(moor_prize([2, 1]))
+  expected.cast(0, [1])
+  expect box == expected
+  expect box.cast(3, [1]) fails BadRanking.conflict
+}
+
+test "a judge has to be left with enough books to fill a ballot" {
+  var box = box_after([])
+  box.declare(0, 1)
+  before = copy box
+  expect box.declare(0, 2) fails TooFewBooksLeft {}
+  expect box == before
+  box.cast(0, [2, 0])
+  expect box.declare(0, 2) fails TooFewBooksLeft {}
+}
+
+test "a conflict that's recorded can be declared again, even with a vote cast or no book to spare" {
+  var box = box_after([])
+  box.declare(0, 1)
+  if each(true, false) { box.cast(0, [2, 0]) }
+  before = copy box
+  box.declare(0, each(1, 3))
+  expect box == before
+}
+
+test "a judge who has voted can't declare a new conflict, whether or not a ballot has that book" {
+  var box = box_after([(1, [0, 1])])
+  expect box.declare(1, each(0..4)) fails Refusal.ballot_is_cast
+  expect box == box_after([(1, [0, 1])])
+}
+
+test "nothing is declared once the first vote has closed, not even a conflict that's recorded" {
+  (seat, book) = each((3, 1), (2, 0))
+  var closed = first_vote_closed([]), in_runoff = first_vote_closed(level_votes)
+  expect closed.declare(seat, book) fails Refusal.closed
+  expect in_runoff.declare(seat, book) fails Refusal.in_runoff
+  expect closed == first_vote_closed([]) and in_runoff == first_vote_closed(level_votes)
 }
 
 test "a saved box reads back, unless it's cut short or any bit has flipped" {

@@ -1,4 +1,5 @@
-// What is fixed before anyone votes: the shortlist, the panel and the rules of the count.
+// What is fixed before anyone votes: the shortlist, the panel and the rules of the count. All that
+// can be added later is a judge's conflict.
 import bytes { Bytes }
 import unicode
 
@@ -83,6 +84,49 @@ pub fn Election.new(
   proved require not wants_runoff or books.size <= max_books_for_runoff
 
   Election { title, books, judges, places, tie_rule, tie_order, wants_runoff }
+}
+
+pub type TooFewBooksLeft {}
+
+pub TooFewBooksLeft is Shown {
+  fn text(self) -> LogLine { "this judge would have too few books left to fill a ballot" }
+}
+
+pub fn Election.add_conflict(edit self, seat: Seat, book: Book) {
+  proved require seat < @judges.size and book < @books.size
+  proved require not @judges[seat].conflicts.has(book)
+
+  spec was = old self
+  claim succeeds == was.can_spare_a_book(seat)
+  claim if succeeds { was.gains_conflict(self, seat, book) } else { self == was }
+
+  if @books.size - @judges[seat].conflicts.size <= @places { fail TooFewBooksLeft {} }
+  @judges[seat].conflicts.push(book)
+}
+
+// Whether this judge could still fill a ballot with one more conflict.
+pub spec fn Election.can_spare_a_book(self, seat: Seat) -> Bool {
+  seat < @judges.size and @judges[seat].conflicts.size + 1 + @places <= @books.size
+}
+
+// Whether `next` is this election with just this book added, at the end of this judge's conflicts.
+pub spec fn Election.gains_conflict(self, next: Election, seat: Int, book: Book) -> Bool {
+  0 <= seat < @judges.size and @has_same_rules_as(next) and every other, judge in @judges {
+    next.judges[other].conflicts
+      == if other == seat { judge.conflicts + [book] } else { judge.conflicts }
+  }
+}
+
+// Whether the two differ in nothing but their judges' conflicts.
+pub spec fn Election.has_same_rules_as(self, next: Election) -> Bool {
+  next.title == @title
+    and next.books == @books
+    and next.places == @places
+    and next.tie_rule == @tie_rule
+    and next.tie_order == @tie_order
+    and next.wants_runoff == @wants_runoff
+    and next.judges.size == @judges.size
+    and every seat, judge in @judges { next.judges[seat].name == judge.name }
 }
 
 // These messages may end up in a log, so they say nothing of what the ranking holds.
