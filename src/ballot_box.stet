@@ -200,9 +200,15 @@ pub fn BallotBox.ballots_to_count(self, stage: Stage = :first) -> List<Ranking> 
 }
 
 // What every save has to keep: the rules, each judge's mark and each ballot. All that it may do is
-// add one judge's vote, or end a vote. A save erases the old file, so a closed box is never saved
-// again, even unchanged.
+// add one judge's vote, end a vote, or add one conflict. A save erases the old file, so a closed
+// box is never saved again, even unchanged.
 pub spec fn BallotBox.may_become(self, next: BallotBox) -> Bool {
+  @may_vote_or_close_to(next) or any seat, _ in @election.judges {
+    any book, _ in @election.books { @gains_conflict(next, seat, book) }
+  }
+}
+
+spec fn BallotBox.may_vote_or_close_to(self, next: BallotBox) -> Bool {
   not @is_closed
     and next.election == @election
     and (@sets_aside_vote(next)

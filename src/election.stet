@@ -227,6 +227,15 @@ pub fn Election.find_judge(self, name: Str) -> Seat? {
   @judges.find_where(judge => unicode.name_key(judge.name) == key)
 }
 
+pub fn Election.find_book(self, title: Str) -> Book? {
+  claim match result {
+    some(book) => book < @books.size and @books[book] == title
+    none => every listed in @books { listed != title }
+  }
+
+  @books.find_where(listed => listed == title)
+}
+
 pub spec fn is_named(judge: Judge, name: Str) -> Bool {
   unicode.name_key(judge.name) == unicode.name_key(name)
 }

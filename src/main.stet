@@ -14,10 +14,11 @@ import ./storage
 // A ballot box that saves who voted and what was voted, but not who voted what.
 type Command =
   | init(box: cli.File, election: cli.File)  // make a box in a new folder, and fix its rules
-  | vote(box: cli.File, judge: Text)         // take one judge's ranking
-  | status(box: cli.File)                    // settle any interrupted vote, and show who has voted
-  | close(box: cli.File, Close)              // end the vote, and print the count or open a runoff
-  | count(box: cli.File)                     // print a closed box's count again
+  | vote(box: cli.File, judge: Text)  // take one judge's ranking
+  | declare(box: cli.File, judge: Text, title: Text)  // record a judge's conflict with a book
+  | status(box: cli.File)  // settle any interrupted vote, and show who has voted
+  | close(box: cli.File, Close)  // end the vote, and print the count or open a runoff
+  | count(box: cli.File)  // print a closed box's count again
 
 data Close {
   allow_absent: Bool,  // close even though some judges haven't voted
@@ -26,8 +27,16 @@ data Close {
 Command is cli.Cli
 Close is cli.Cli
 
+table Unknown | message: LogLine {
+  judge       | "no judge has that name; status lists them"
+  title       | "no book on the shortlist has exactly that title; status lists them"
+}
+
+Unknown is Shown {
+  fn text(self) -> LogLine { @message }
+}
+
 table NoVote    | message: LogLine {
-  unknown_judge | "no judge has that name; status lists them"
   abandoned     | "no ballot was cast"
   may_dump_core | "core dumps can't be turned off, and one would show how a judge voted"
 }
@@ -90,24 +99,30 @@ fn run(command: Command) -> Text {
     match command {
       :init(_, _) | :status(_) => report.status returned result
       :vote(_, _) => report.receipt returned result
+      :declare(_, _, _) => report.declaration returned result
       :close(_, _) => report.result returned result or report.status returned result
       :count(_) => report.result returned result
     }
   }
 
-  // No command that opens a box succeeds in silence while another file is beside it. Only `vote`,
-  // which would refuse, needn't warn.
-  claim if succeeds and command is not :vote(_, _) {
+  // No command that opens a box succeeds in silence while another file is beside it. Only `vote`
+  // and `declare`, which would refuse, needn't warn.
+  claim if succeeds and command is not :vote(_, _) and command is not :declare(_, _, _) {
     after storage.open(_) returned _ { storage.strays_were_named() }
   }
 
-  // The judge and `--allow-absent` are the ones that were typed.
+  // The judge, the title and `--allow-absent` are the ones that were typed.
   claim before vote(_, name) { command is :vote(_, typed) and name == typed }
+  claim before declare(_, name, title) {
+    command is :declare(_, typed_name, typed_title) and name == typed_name and title == typed_title
+  }
+
   claim before close(_, options) { command is :close(_, typed) and options == typed }
 
   match command {
     :init(folder, file) => init(folder.path(), file.path())
     :vote(folder, judge) => vote(folder.path(), judge)
+    :declare(folder, judge, title) => declare(folder.path(), judge, title)
     :status(folder) => report.status(open_and_warn(folder.path()).box)
     :close(folder, options) => close(folder.path(), options)
     :count(folder) => tally(open_and_warn(folder.path()).box)
@@ -182,7 +197,7 @@ fn vote(folder: Path, name: Str) -> Text {
   session.check_no_links()
   session.check_no_copies()
   var box = copy session.box
-  seat = box.election.find_judge(name) else fail NoVote.unknown_judge
+  seat = box.election.find_judge(name) else fail Unknown.judge
   box.check_may_vote(seat)
 
   judge = box.election.judges[seat]
@@ -201,6 +216,47 @@ fn forbid_core_dumps() {
   }
 
   fail NoVote.may_dump_core
+}
+
+fn declare(folder: Path, name: Str, title: Str) -> Text {
+  // As for a vote, the box is recovered, and has no copy beside it and no hard link.
+  claim before BallotBox.declare(_, _, _) {
+    storage.Session.check_no_copies returned _ and storage.Session.check_no_links returned _
+  }
+
+  // What's saved is the box that was opened, with the named book added to the named judge's
+  // conflicts.
+  claim before storage.Session.replace(session, saved) {
+    was = session.box
+    was.election.find_judge(name) is some(seat)
+      and was.election.find_book(title) is some(book)
+      and was.gains_conflict(saved, seat, book)
+  }
+
+  // A conflict is only confirmed if it has been saved, or was already in the box that was opened.
+  claim before report.declaration(judge, named) {
+    named == title and any storage.open(_) returned session {
+      election = session.box.election
+      election.find_judge(name) is some(seat)
+        and election.find_book(title) is some(book)
+        and judge.name == election.judges[seat].name
+        and (storage.Session.replace returned _ or election.judges[seat].conflicts.has(book))
+    }
+  }
+
+  claim before storage.open(path) { identical(path, folder) }
+  claim storage.open.calls.size <= 1
+
+  session = storage.open(folder)
+  session.check_no_links()
+  session.check_no_copies()
+  var box = copy session.box
+  seat = box.election.find_judge(name) else fail Unknown.judge
+  book = box.election.find_book(title) else fail Unknown.title
+
+  box.declare(seat, book)
+  if box.election != session.box.election { save(session, box) }
+  report.declaration(box.election.judges[seat], title)
 }
 
 fn close(folder: Path, options: Close) -> Text {

@@ -1038,3 +1038,172 @@ test "the booth takes a runoff ballot, and doesn't open for a judge who sits out
     expect files_in("box") == files_in("other")
   })
 }
+
+const dale_file = """
+  \{
+    "title": "The Dale Prize",
+    "shortlist": ["Amber", "Birch", "Coast", "Dry Stone"],
+    "judges": [\{"name": "Ann"}, \{"name": "Bo"}, \{"name": "Cy", "conflicts": ["Coast"]}],
+    "places": 2,
+    "tie_rule": "order",
+    "tie_order": ["Coast", "Amber", "Dry Stone", "Birch"]
+  }
+  """
+
+const too_few_books = "this judge would have too few books left to fill a ballot"
+
+fn declared(judge: Str, title: Str) -> CommandResult {
+  CommandResult { stdout: "{judge} has declared a conflict with {title}.\n" }
+}
+
+test "a judge declares a conflict after the box is made" with scenarios {
+  rules = """
+    Each ballot ranks 2 books.
+    In a tie for last, the book that's latest in this order goes out:
+      Coast
+      Amber
+      Dry Stone
+      Birch
+    """
+  made = """
+    The Dale Prize
+    Voting is open. Judges who have voted: 0 of 3.
+
+    Shortlist
+      1  Amber
+      2  Birch
+      3  Coast
+      4  Dry Stone
+
+    Judges
+      Ann  not voted
+      Bo   not voted
+      Cy   not voted  conflict: Coast
+
+    {rules}
+
+    """
+  counted = """
+    The Dale Prize
+    Voting is closed. Judges who have voted: 1 of 3.
+
+    {rules}
+    Cy declared a conflict, so couldn't rank Coast; Birch.
+
+    Round 1
+      1  Birch
+      0  Amber
+      0  Coast
+      0  Dry Stone
+    Winner: Birch
+
+    """
+  with_machine(() => {
+    scenarios.write_file("dale.json", dale_file)
+    expect run_command("init box dale.json") == CommandResult { stdout: made }
+    expect vote_as("Ann", "2 1\n") == CommandResult { stdout: "Ann's ballot is in the box.\n" }
+    expect run_command("declare box cy Birch") == declared("Cy", "Birch")
+    expect run_command("declare box Cy 'Dry Stone'") == refused(too_few_books)
+    expect vote_as("Cy", "2 1\n")
+      == refused("the ranking has a book with which this judge declared a conflict")
+    expect run_command("status box") == CommandResult {
+      stdout: made
+        .replace("0 of 3", "1 of 3")
+        .replace("Ann  not voted", "Ann  voted")
+        .replace("conflict: Coast", "conflict: Coast; Birch"),
+    }
+
+    expect run_command("close box --allow-absent") == CommandResult { stdout: counted }
+    expect run_command("declare box Bo Amber") == refused("voting has closed")
+  })
+}
+
+test "a declaration needs a known judge and an exact title" with scenarios {
+  with_box(() => {
+    before = files_in("box")
+    expect run_command("declare box Zed Amber")
+      == refused("no judge has that name; status lists them")
+    for title in ["Zinc", "amber", "'Amber '", "Amb", "1", "''"] {
+      expect run_command("declare box Bo {title}")
+        == refused("no book on the shortlist has exactly that title; status lists them")
+    }
+
+    expect run_command("declare box Bo").exit_code == 2
+    expect run_command("declare box Bo Amber Birch").exit_code == 2
+    expect files_in("box") == before
+  })
+}
+
+test "a title that looks like an option can be declared after --" with scenarios {
+  with_machine(() => {
+    scenarios.write_file("prize.json", prize_file.replace("Amber", "-Amber-"))
+    _ = run_command("init box prize.json")
+    expect run_command("declare box Bo -- -Amber-") == declared("Bo", "-Amber-")
+  })
+}
+
+test "declaring again saves nothing, so it works on a full disk" with scenarios {
+  has_voted = each(false, true)
+  with_box(() => {
+    expect run_command("declare box Ann Amber") == declared("Ann", "Amber")
+    if has_voted { expect vote_as("Ann", "3 2").exit_code == 0 }
+    before = files_in("box")
+    scenarios.main_host().edit_disk(disk => { disk.free_bytes = 0 })
+    for title in ["Amber", "Dune"] {
+      expect run_command("declare box Ann {title}") == declared("Ann", title)
+    }
+
+    expect files_in("box") == before
+  })
+}
+
+test "a judge who has voted is refused a new conflict, whatever their ballot says" with scenarios {
+  ranking = each("1 2", "2 1", "3 4")
+  with_box(() => {
+    _ = vote_as("Bo", ranking)
+    before = files_in("box")
+    expect run_command("declare box Bo Amber")
+      == refused("this judge has already voted, so it's too late to declare a conflict")
+    expect files_in("box") == before
+  })
+}
+
+test "nothing can be declared during a runoff or after it" with scenarios {
+  command = each("declare box Di Amber", "declare box Di Birch", "declare box Cy Amber")
+  with_runoff(() => {
+    before = files_in("box")
+    expect run_command(command)
+      == refused("the first vote has closed, so it's too late to declare a conflict")
+    expect files_in("box") == before
+
+    _ = vote_as("Di", "1 3")
+    _ = run_command("close box --allow-absent")
+    expect run_command(command) == refused("voting has closed")
+  })
+}
+
+test "a declared conflict keeps a judge from the runoff, and may leave too few for one"
+    with scenarios {
+  with_moor_box(moor_file.replace(`, "conflicts": ["Amber"]`, ""), () => {
+    expect run_command("declare box Cy Amber") == declared("Cy", "Amber")
+    copy_box("box", "other", is_link: false)
+    expect run_command("close box --allow-absent").stdout == runoff_status
+
+    expect run_command("declare other Di Coast") == declared("Di", "Coast")
+    expect run_command("close other --allow-absent").stdout
+      .ends_with("Too few judges for a runoff: Amber; Coast\n")
+  })
+}
+
+test "the booth marks a declared conflict, and won't take that book" with scenarios {
+  with_box(() => {
+    _ = run_command("declare box Bo Amber")
+    process = scenarios.start_command("vote box Bo", has_terminal: true)
+    expect scenarios.becomes_true(1s, () => process.terminal_output().contains("Shortlist"))
+    screen = screen_after(process, "\r\x1b[B\r\x1b[B\r")
+    expect screen.contains("(conflict) Amber")
+    expect screen.contains("1. Birch") and screen.contains("2. Coast")
+    process.type_text("y")
+    expect process.wait_for_exit(1m) == 0
+  })
+}

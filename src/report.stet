@@ -39,6 +39,10 @@ fn attendance(stage: Stage, judge: Judge, has_voted: Bool) -> Str {
 
 pub fn receipt(judge: Judge) -> Text { "{judge.name}'s ballot is in the box.\n" }
 
+pub fn declaration(judge: Judge, title: Str) -> Text {
+  "{judge.name} has declared a conflict with {title}.\n"
+}
+
 pub fn result(box: BallotBox, first: [Round], sequel: Sequel) -> Text {
   election = box.election
   has_voted = if box.stage is :first { box.has_voted } else { box.first_has_voted }
