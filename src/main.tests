@@ -263,6 +263,7 @@ test "whatever is beside the box is named once, and nothing else changes" (
 
 const commands_on_a_box: List<Text> = [
   "vote box Ann",
+  "declare box Ann Amber",
   "status box",
   "close box --allow-absent",
   "count box",
@@ -1205,5 +1206,113 @@ test "the booth marks a declared conflict, and won't take that book" with scenar
     expect screen.contains("1. Birch") and screen.contains("2. Coast")
     process.type_text("y")
     expect process.wait_for_exit(1m) == 0
+  })
+}
+
+test "a copy, a hard link or a judge in the booth stops a declaration, even a repeated one"
+    with scenarios {
+  command = each("declare box Ann Amber", "declare box Ann Dune")
+  with_box(() => {
+    before = files_in("box")
+    process = fill_in_paper()
+    expect run_command(command) == refused("another command is using the box")
+    process.type_text("\x1b")
+    expect process.wait_for_exit(1m) == 1
+
+    copy_box("box", "other", is_link: true)
+    scenarios.write_file("box/old", before[0].1)
+    expect run_command(command) == refused(hard_link) and files_in("other") == before
+    scenarios.main_host().run_function(() => io.remove_tree("other"))
+    expect run_command(command)
+      == refused("the box needs a folder to itself, with no copies, but old is in it")
+
+    scenarios.remove_file("box/old")
+    expect files_in("box") == before and run_command(command).exit_code == 0
+  })
+}
+
+test "whatever fails, a declaration is saved whole or not at all" with scenarios {
+  with_box(() => {
+    _ = vote_as("Ann", "3 2")
+    check_all_or_nothing("declare box Bo Amber", reads: ["status box"])
+  })
+}
+
+test "a confirmed declaration outlasts a power cut, and the files don't show when it was made"
+    with scenarios {
+  with_box(() => {
+    _ = vote_as("Ann", "3 2")
+    is_confirmed = simulate(() => run_command("declare box Bo Amber")) == declared("Bo", "Amber")
+    if not is_confirmed { expect run_command("declare box Bo Amber").exit_code == 0 }
+    scenarios.power_loss()
+    expect run_command("status box").exit_code == 0
+
+    _ = run_command("init other prize.json")
+    _ = run_command("declare other Bo Amber")
+    _ = vote_as("Ann", "3 2", "other")
+    expect files_in("box").size == 1 and files_in("box") == files_in("other")
+  })
+}
+
+test "a declaration and another command at once act as if they took turns" with scenarios {
+  other = each(
+    "vote box Ann",
+    "vote box Bo",
+    "declare box Ann Amber",
+    "declare box Ann Birch",  // She can only spare one of the two.
+    "declare box Bo Birch",
+    "close box --allow-absent",
+  )
+  with_box(() => {
+    check_concurrent("declare box Ann Amber", other, busy: ["another command"], second_input: "1 2")
+  })
+}
+
+const prize_titles: List<Text> = ["Amber", "Birch", "Coast", "Dune"]
+
+type PrizeBook = Int where 0 <= it <= 3
+type Act = vote(pick: u8) | declare(PrizeBook)
+type Acts = List<(Voter, Act)> where it.size <= 10
+
+// The election file, with these conflicts for each seat.
+fn prize_file_with(conflicts: [List<Int>]) -> Text {
+  var file = prize_file.replace(`, "conflicts": ["Dune"]`, "")
+  for voter in Voter.all {
+    titles = conflicts[Int(voter)].map(book => "\"{prize_titles[book]}\"").join(", ")
+    file = file.replace("\"{voter.typed}\"", "\"{voter.typed}\", \"conflicts\": [{titles}]")
+  }
+
+  file
+}
+
+test "votes and declarations leave the box that a file with those conflicts would have" (acts: Acts)
+    with scenarios {
+  with_box(() => {
+    var conflicts: List<List<Int>> = [[3], [], []], votes = List<(Voter, Text)>()
+    for (voter, act) in acts {
+      edit barred = conflicts[Int(voter)]
+      has_voted = votes.any(((earlier, _)) => earlier == voter)
+      match act {
+        :vote(pick) => {
+          (first, second) = voter.ranking(pick)
+          ranking = "{first + 1} {second + 1}"
+          is_accepted = not has_voted and not barred.has(first) and not barred.has(second)
+          expect (vote_as(voter.typed, ranking).exit_code == 0) == is_accepted
+          if is_accepted { votes.push((voter, ranking)) }
+        }
+        :declare(book) => {
+          is_accepted = barred.has(book) or (barred.size < 2 and not has_voted)
+          reply = run_command("declare box {voter.typed} {prize_titles[book]}")
+          expect (reply == declared(voter.typed, prize_titles[book])) == is_accepted
+          if is_accepted { barred.push_unique(book) }
+        }
+      }
+    }
+
+    // This box would refuse any of those ballots that ranked a book against a later declaration.
+    scenarios.write_file("amended.json", prize_file_with(conflicts))
+    expect run_command("init other amended.json").exit_code == 0
+    for (voter, ranking) in votes { expect vote_as(voter.typed, ranking, "other").exit_code == 0 }
+    expect files_in("box") == files_in("other")
   })
 }
