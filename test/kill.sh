@@ -1,6 +1,6 @@
 #!/bin/sh
-# Stops a real vote or close at each call that changes the disk, then stops the recovery in the same
-# way, and checks what's left.
+# Stops a real vote, declaration or close at each call that changes the disk, then stops the recovery
+# in the same way, and checks what's left.
 set -eu
 election=$(dirname "$0")/../example/election.json
 
@@ -112,6 +112,7 @@ echo 1 2 4 | "$PROGRAM" vote before Chloé
 echo 1 2 3 | "$PROGRAM" vote before Ben
 try_faults vote box Dev
 
+try_faults declare box Dev "Small Hours"
 try_faults close box --allow-absent
 
 # These three ballots leave books 1, 2 and 3 level, so closing opens a runoff among them.

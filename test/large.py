@@ -69,12 +69,17 @@ Path("election.json").write_text(json.dumps({
 }))
 run("init", "box", "election.json")
 
-ballots = []
+ballots, declared = [], {}
 for name, conflict in conflicts.items():
     ballots.append(random.sample([book for book in books if book != conflict], PLACES))
+    declared[name] = next(book for book in books if book != conflict and book not in ballots[-1])
+    run("declare", "box", name, f"Book {declared[name]}")
     run("vote", "box", name, ranking=" ".join(map(str, ballots[-1])))
 
 result = run("close", "box")
+for name, conflict in conflicts.items():
+    barred = f"Book {conflict}; Book {declared[name]}"
+    assert f"{name} declared a conflict, so couldn't rank {barred}.\n" in result, name
 printed = [" ".join(line.split()) for line in result[result.index("Round 1"):].splitlines() if line]
 for line, expected in zip_longest(printed, plain_count(ballots, tie_order)):
     assert line == expected, f"{line!r} should be {expected!r}"

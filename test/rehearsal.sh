@@ -25,6 +25,7 @@ cp -al box rehearsal
 
 for folder in rehearsal box; do
   refused vote "$folder" Dev
+  refused declare "$folder" Dev Undertow
   refused close "$folder"
   refused close "$folder" --allow-absent
   "$PROGRAM" status "$folder" 2>&1 | diff attendance -
