@@ -319,6 +319,22 @@ pub proof fn lot_never_decides(box: BallotBox, saved: BallotBox, redrawn: Electi
   count.winner_under_is_counted(election, redrawn, saved.ballots)
 }
 
+// A ballot is checked against its judge's conflicts only as it's cast. So if a save could give that
+// judge another, their vote might count for a book that they had declared. Nor does any save take a
+// conflict back, change who sits out a runoff, or touch any other rule.
+pub proof fn conflicts_never_come_too_late(box: BallotBox, saved: BallotBox, seat: Seat) {
+  require box.may_become(saved) and seat < box.election.judges.size
+
+  claim box.election.has_same_rules_as(saved.election)
+  claim every book in box.election.judges[seat].conflicts {
+    saved.election.judges[seat].conflicts.has(book)
+  }
+
+  claim if saved.has_voted[seat] or saved.is_closed or saved.stage is :runoff(_) {
+    saved.election.judges[seat] == box.election.judges[seat]
+  }
+}
+
 // The checksum comes first. Without it, one flipped bit could turn a ballot into another valid one.
 pub fn BallotBox.to_file(self) -> List<u8> {
   body = bytes.encode(self)

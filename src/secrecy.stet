@@ -1,7 +1,7 @@
 // Proofs that an open box tells nothing of its ballots. Each takes two boxes that look alike, and
 // does the same to both. Nothing calls these.
 import ./ballot_box { BallotBox, Refusal }
-import ./election { BadRanking, Ranking, Seat }
+import ./election { BadRanking, Book, Ranking, Seat, TooFewBooksLeft }
 import ./report
 
 // They may hold any ballots at all, from either vote.
@@ -17,8 +17,8 @@ pub proof fn status_hides_ballots(one: BallotBox, other: BallotBox) {
   claim report.status(one) == report.status(other)
 }
 
-type Step = vote(Seat, Ranking) | close(allow_absent: Bool) | count
-type Reply = done | refused(Refusal) | bad_ranking(BadRanking)
+type Step = vote(Seat, Ranking) | declare(Seat, Book) | close(allow_absent: Bool) | count
+type Reply = done | refused(Refusal) | bad_ranking(BadRanking) | too_few_books
 
 // A refusal could give a ballot away too, as "that ranking is already in the box" would. All that
 // may ever set the boxes apart is which books are contenders, once their first votes have closed.
@@ -39,6 +39,9 @@ fn reply(edit box: BallotBox, step: Step) -> Reply {
   {
     match step {
       :vote(seat, ranking) => if seat < box.has_voted.size { box.cast(seat, ranking) }
+      :declare(seat, book) => if seat < box.has_voted.size and book < box.election.books.size {
+        box.declare(seat, book)
+      }
       :close(allow_absent) => box.close(allow_absent)
       :count => _ = box.ballots_to_count()
     }
@@ -46,6 +49,7 @@ fn reply(edit box: BallotBox, step: Step) -> Reply {
     return match failure {
       Refusal(refusal) => :refused(refusal)
       BadRanking(fault) => :bad_ranking(fault)
+      TooFewBooksLeft(_) => :too_few_books
     }
   }
 
