@@ -50,7 +50,7 @@
   and for `declare`.
 - Where `declare` has several reasons to refuse, it gives the first of these: a hard link, another file,
   an unknown judge, an unknown title, a closed first vote, too few books left, a judge who has voted.
-  Only the last two let a conflict that's already recorded through.
+  The last two don't apply to a conflict that's already recorded.
 - One book goes out in each round, even when several have no votes. There are no joint winners.
 - A round with a tie names every book that had the fewest votes. If earlier rounds saved only some of
   them, it also names those that the tie order then chose among.

@@ -10,6 +10,7 @@ elimination and prints each round.
     tmp/ballotbox init tmp/box example/election.json   # fixes the rules, and prints them
     tmp/ballotbox vote tmp/box Amara                   # then hand Amara the laptop
     echo 3 6 2 | tmp/ballotbox vote tmp/box Ben        # for rehearsals: a shell remembers this
+    tmp/ballotbox declare tmp/box Dev "Small Hours"    # a conflict that Dev learned of on the day
     tmp/ballotbox status tmp/box                       # who has voted, and the books' numbers
     tmp/ballotbox close tmp/box --allow-absent         # leave out the flag if everyone has voted
     tmp/ballotbox count tmp/box                        # prints the rounds again
@@ -19,11 +20,11 @@ terminal's scrollback are then erased. If the finished ranking doesn't fit, Up a
 Page Up, Page Down, Home and End.
 
 After a crash, run `status`: it settles the interrupted vote, and shows whether that judge has to vote
-again. `vote`, `close` and `count` recover in the same way before they do anything else.
+again. `vote`, `declare`, `close` and `count` recover in the same way before they do anything else.
 
-A box needs a folder to itself, since any other file may be a copy that gives a vote away. `init` and
-`vote` refuse a folder that has one. `status`, `close` and `count` name each one on standard error and
-carry on. None of them reads, changes or removes it.
+A box needs a folder to itself, since any other file may be a copy that gives a vote away. `init`, `vote`
+and `declare` refuse a folder that has one. `status`, `close` and `count` name each one on standard error
+and carry on. None of them reads, changes or removes it.
 
 The exit code is 1 for a refusal or a failure, 2 for a wrong command line, and 3 if the command worked
 but its output was lost.
@@ -48,6 +49,19 @@ Three of the rules have a cost that a panel should know of:
   makes that rarer. There are no joint winners.
 - **There's no quorum.** With `--allow-absent`, one ballot can decide the prize, and the count then shows
   that judge's first choice.
+
+## Declaring a conflict
+
+`declare BOX JUDGE TITLE` prints, for example, "Dev has declared a conflict with Small Hours." From then
+on, it's as if the election file had that book at the end of the judge's conflicts. The title has to match
+the shortlist exactly, and one that begins with a dash goes after `--`.
+
+- A conflict can't be taken back. Declaring one that's already recorded prints the same line and changes
+  nothing, so it's safe to repeat an interrupted command.
+- It's refused if the judge would have too few books left to fill a ballot, and always once the first
+  vote has closed, even during a runoff.
+- **A judge has to declare before voting.** Afterward a new conflict is refused, since their ballot may
+  rank that book, and nobody can find it to stop it from counting. So ask each judge before they sit down.
 
 ## Holding a runoff
 
@@ -101,8 +115,8 @@ earlier version takes it for damaged.
 The box is one private file, with the rules, the attendance and the sorted ballots. Two versions of it
 would give a vote away, so a vote writes the new version, exchanges it with the old in one step, and
 overwrites the old with zeros. That would wipe a hard link to it too, such as `cp -al` makes, so while
-an open box has one, `vote` and `close` refuse in both folders. Rehearse in a box of its own, made by
-`init`. A closed box may have links.
+an open box has one, `vote`, `declare` and `close` refuse in both folders. Rehearse in a box of its own,
+made by `init`. A closed box may have links.
 
 A link that's made in the very instant of saving can't be seen in time, and then one folder's box can
 be wiped from the other. Recovery also zeroes `ballot-box.spare` under every name that it has, so to
@@ -143,9 +157,17 @@ that differ only in case, are only tested.
   only tested.
 - On the paper, only Enter and Backspace change the ranking, and only `y` confirms it, so scrolling does
   neither.
-- No save changes the rules, unmarks a judge, or drops or alters a ballot, in either vote. It adds at
-  most one ballot. `close` adds none, and without `--allow-absent` it leaves out no judge who could vote.
-  A closed box is never saved again.
+- No save unmarks a judge, drops or alters a ballot, in either vote, or changes the rules, except to add
+  a conflict. It adds at most one ballot. `close` adds none, and without `--allow-absent` it leaves out no
+  judge who could vote. A closed box is never saved again.
+
+**Declaring.**
+- The box accepts a declaration exactly when its first vote is open, and either the conflict is already
+  recorded, or the judge hasn't voted and could still fill a ballot.
+- What `declare` saves is the box that it opened, with just the named book added at the end of just the
+  named judge's conflicts. It only confirms a conflict that it has saved or found already recorded, and
+  only in a box with no other file beside it and no other hard link.
+- No save takes a conflict back, or adds one for a judge who has voted, or once the first vote has closed.
 
 **The runoff.**
 - The contenders are exactly the books that would win the count under some tie order, in the shortlist's
@@ -162,9 +184,9 @@ that differ only in case, are only tested.
   encoded as the same bytes. That's whatever the order was, whoever cast which, and whichever first and
   second ballots were one judge's.
 - Apart from the contenders, `status` is the same whatever the ballots are, and so is the box's answer to
-  a vote, to closing and to a request for the count, including which refusal it gives. The booth and a
-  vote's receipt are never given the box. That whole commands answer alike, on standard error too, is
-  only tested.
+  a vote, a declaration, closing and a request for the count, including which refusal it gives. The booth
+  and a vote's receipt are never given the box. That whole commands answer alike, on standard error too,
+  is only tested.
 - Ballots only come out of a box that was already closed when it was read, or has been saved as closed.
   That goes for the first vote's too, while its runoff is open. A status is only shown for a box that was
   read or has been saved. The compiler lets only the storage module get a box's bytes.
@@ -192,18 +214,20 @@ tested.
 - Between that writing and the exchange, the box's file has been found to have no other hard link.
 - A spare that an earlier command left is only erased beside a sound box, or by `init` if it can't be
   read as a box that has a vote or was closed.
-- A vote isn't confirmed until the exchange and the erasing have both returned.
+- A vote or a new conflict isn't confirmed until the exchange and the erasing have both returned.
 
 ## What's only tested
 
 - That those steps leave one whole file and no copy, and keep what was confirmed. On a simulated disk, a
-  vote or a close meets a kill, a power cut or a disk error at each step, and then so does its recovery.
+  vote, a declaration or a close meets a kill, a power cut or a disk error at each step, and then so does
+  its recovery.
 - The same for the built program, with a kill, a SIGTERM or a disk error at each call that changes the
-  disk, and a kill at each such call of the recovery. That covers a first ballot, a later one and `close`,
-  and a runoff's opening, ballot and closing. It's skipped where strace can't run. No real power cut has
-  been tried.
-- That a hard link stops `vote` and `close` on an open box and nothing else, and that both folders keep
-  their ballots.
+  disk, and a kill at each such call of the recovery. That covers a first ballot, a later one, `declare`
+  and `close`, and a runoff's opening, ballot and closing. It's skipped where strace can't run. No real
+  power cut has been tried.
+- That a hard link stops `vote`, `declare` and `close` on an open box and nothing else, and that both
+  folders keep their ballots.
+- That drawn votes and declarations leave the same files as an election file with those conflicts would.
 - Reading the command line, and that each command works on the folder and the file that it names.
 - Simultaneous commands, the judge's screen, and that the limit on core dumps is in force.
 - That all of a finished ranking can be scrolled into view, in windows from 40 by 9 to 120 by 30.
