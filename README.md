@@ -142,61 +142,73 @@ The box can't prevent these:
 
 ## What's proved
 
+Here the *booth* is whatever takes a judge's ranking, from the screen or a pipe. The *spare* is
+`ballot-box.spare`, which holds the new version before a save's exchange, and the old one after it.
+
+Three limits apply to all of these rules:
+
+- **They're about the box and its folder as the command found them.** That other commands are kept out
+  meanwhile is only tested, and nothing keeps other programs out. A box that's put in the folder while a
+  judge is in the booth is overwritten without warning, and its ballots are lost ([REVIEWS.md](REVIEWS.md)).
+- **They don't promise that a command goes ahead.** What the box accepts is proved, but a command can
+  refuse for other reasons, such as a hard link. That it works when it should is only tested.
+- **They stop short of the printed text.** That it shows the right names, votes and winner is only tested.
+
 **The rules.** A box is made open and empty, with the shortlist, judges, conflicts, tie rule and choice of
 a runoff that were read from the election file. The tie order lists each book once, every judge can fill
 a ballot, and an election with a runoff has 12 books at most. Decoding the JSON, and refusing two names
 that differ only in case, are only tested.
 
 **Voting.**
-- Each vote has as many ballots as judges marked in it. A first ballot fills every place with a different
-  book from the shortlist, and a runoff ballot ranks every contender and nothing else.
-- The box accepts a vote exactly when it's open, the judge hasn't voted in this one and doesn't sit it
-  out, and the ranking is such a ballot, with no book that the judge has a conflict with.
-- What `vote` saves is the box that it opened, with just the named judge's mark and just the ranking
-  that the booth returned. The receipt is for that judge. That the booth returns what the judge chose is
-  only tested.
-- On the paper, only Enter and Backspace change the ranking, and only `y` confirms it, so scrolling does
+- The first vote and the runoff each have as many ballots as judges marked as having voted. A first
+  ballot fills every place with a different book from the shortlist, and a runoff ballot ranks every
+  contender and nothing else.
+- The box accepts a ballot exactly when it's open, the judge hasn't yet voted in the current vote and
+  doesn't sit it out, and the ballot is filled in that way, with none of the judge's conflicts on it.
+- `vote` marks just the named judge, and adds just the ranking that the booth returned. The receipt is
+  for that judge. That the booth returns what the judge chose is only tested.
+- On the screen, only Enter and Backspace change the ranking, and only `y` confirms it, so scrolling does
   neither.
-- No save unmarks a judge, drops or alters a ballot, in either vote, or changes the rules, except to add
-  a conflict. It adds at most one ballot. `close` adds none, and without `--allow-absent` it leaves out no
-  judge who could vote. A closed box is never saved again.
+- A save keeps every ballot that the command read, and the record of who has voted. It adds at most one
+  ballot, and changes no rule, except to add a conflict. A closed box is never saved again.
+- `close` adds no ballot, and without `--allow-absent` it leaves out no judge who could vote.
 
 **Declaring.**
 - The box accepts a declaration exactly when its first vote is open, and either the conflict is already
   recorded, or the judge hasn't voted and could still fill a ballot.
-- What `declare` saves is the box that it opened, with just the named book added at the end of just the
-  named judge's conflicts. It only confirms a conflict that it has saved or found already recorded, and
-  only in a box with no other file beside it and no other hard link.
+- `declare` adds the named book at the end of the named judge's conflicts, and changes nothing else.
+- It only confirms a conflict that it has saved or found already recorded, and only after finding that
+  the box has no other file beside it and no other hard link.
 - No save takes a conflict back, or adds one for a judge who has voted, or once the first vote has closed.
 
 **The runoff.**
 - The contenders are exactly the books that would win the count under some tie order, in the shortlist's
   order. That the search for them ends, and soon, is only tested.
-- Ending the first vote opens a runoff among just those books exactly when one was chosen, there are two
-  or more, and at least three judges have no conflict with any. So where a runoff was chosen, no book
-  wins without one unless it would win under every tie order, or too few judges could vote.
+- Closing the first vote opens a runoff among the contenders exactly when the election file asked for
+  one, there are two or more contenders, and at least three judges have no conflict with any of them.
+- So where a runoff was asked for, no book wins without one unless it would win under every tie order,
+  or too few judges could vote.
 - A runoff opens empty, and isn't closed until it has a ballot. It never changes the first vote's ballots
   or attendance, and there's never a second.
 - A judge who sits out is never asked for a ranking.
 
 **Secrecy.**
-- Boxes in which the same judges cast the same rankings in each vote, with the same contenders, are
-  encoded as the same bytes. That's whatever the order was, whoever cast which, and whichever first and
-  second ballots were one judge's.
-- Apart from the contenders, `status` is the same whatever the ballots are, and so is the box's answer to
-  a vote, a declaration, closing and a request for the count, including which refusal it gives. The booth
-  and a vote's receipt are never given the box. That whole commands answer alike, on standard error too,
-  is only tested.
-- Ballots only come out of a box that was already closed when it was read, or has been saved as closed.
-  That goes for the first vote's too, while its runoff is open. A status is only shown for a box that was
-  read or has been saved. The compiler lets only the storage module get a box's bytes.
+- The bytes that are saved don't depend on the order of voting, on who cast which ranking, or on which
+  first and runoff ballots came from the same judge.
+- Apart from the contenders, `status` is the same whatever the ballots are. So is whether the box accepts
+  a vote, a declaration, a close or a request for the count, and its reason if it refuses. The booth and
+  a vote's receipt are never given the box. That nothing else in a command's output gives a ballot away,
+  on standard error too, is only tested.
+- No count is shown until the box has been saved as closed, so the first vote's stays hidden while its
+  runoff is open. Nor are the contenders named until the end of the first vote has been saved.
+- Only the storage module can get a box's bytes.
 - A judge isn't asked for a ranking until core dumps are limited, recovery has run, and the box has
   been found to have no other file beside it and no other hard link.
 - `status`, `close` and `count` don't succeed until they have listed the folder after recovery, and
   logged a warning for each name in it but the box's. The warnings' wording and order, and that they
   come before a refusal too, are only tested.
 
-**The count.** These are about the rounds that are handed to the report. Their wording is only tested.
+**The count.**
 - It uses the closed box's own ballots and rules. In each round, a ballot counts for its highest book
   that's still standing. A book with more than half of the ballots that still count wins. Otherwise one
   with the fewest goes out, chosen by the tie rule. A runoff starts from its contenders, with no earlier
