@@ -59,3 +59,54 @@ I saw each of these. The first two aren't documented, and README.md or NOTES.md 
   byte order mark, a repeated key or a huge number; and malformed rankings.
 - **The booth, in tmux.** Bursts of keys, keys after `y`, a paste, Tab, the mouse, long titles, a window
   of 30 by 6, variants of Ctrl-Z, closing the window, and a runoff ballot.
+
+## 2027-01-09, a second review, of 032bb9d
+
+I looked where the review above didn't, and found no new bug. The code hasn't changed since, and **its bug
+is still there**: a box that was moved in during a vote lost its confirmed ballot without warning.
+
+### For the owner to decide
+
+I saw each of these, and none is in the list above. The first two can lose ballots or change a result.
+
+1. **Restoring an old backup destroys a good spare.** After two votes I killed a third just before its
+   exchange, and damaged `ballot-box`, so the spare was the only sound copy. `status` said that the box
+   was damaged, and didn't mention the spare. I copied in a backup from before the voting. `status` then
+   zeroed the spare, said that it had "settled an interrupted change", and showed 0 of 5. Recovery is
+   meant to erase the spare, but should it when the two are more than one save apart?
+2. **A repeated piped vote can become a runoff ballot.** In the example with `"places": 2` and a runoff,
+   Amara votes `5 3`, Ben votes `3 6`, and the first vote is closed. Running `echo 5 3 | tmp/ballotbox
+   vote tmp/box Amara` again isn't refused as a repeat. It's cast in the runoff, with the same receipt as
+   before, and the next `close --allow-absent` gives that book the prize. Only the screen names the vote.
+3. **Ctrl-Z after `y` suspends the save,** though Ctrl-C is ignored then. With each sync slowed to 0.4 s,
+   I got a prompt while both versions were in the folder, which gives that vote away. `status` couldn't
+   recover, and said "another command is using the box" until I typed `fg`.
+4. **`init` accepts a file system that can't exchange two files** (simulated with strace). Nobody is told
+   until the first judge has cast a ballot, which isn't saved. NOTES.md names the limit, but not `init`.
+5. **A closed box can't be counted where syncing fails as read-only** (also simulated), so an archive
+   there has to be copied first. NOTES.md says so.
+6. **Some names that look right are refused.** "İpek Işık" isn't found as "ipek ışık" or "İPEK IŞIK",
+   though NOTES.md says that case doesn't matter. Nor is a name that has a no-break space, typed with a
+   plain one. `declare` refuses "Undertow" if the file had a space after it, and "Café" if its accent was
+   a separate character. Each message points to `status`, where the difference can't be seen.
+7. **A folder that anyone can write to** gets one warning from `init`, and none from `vote` or `status`,
+   though another user could replace the box there.
+8. **Two limits that the documents state are real.** `cp -al` in the instant of saving (held open with
+   strace) left the copy's box zeroed. A runoff with no ballots can't be closed or counted.
+
+### What else I tried, and found right
+
+- **Earlier boxes.** 240 drawn elections were begun by the builds of 9167847, 4d02af1 or 0b51b4b, and
+  taken over by this one at a random step. From there on, each printed the same as a box that this build
+  had made, including 25 with runoffs. An early box takes a declaration, and `init` keeps its lone spare.
+- **The booth against the saved ballot.** 24 sessions of random keys and resizes in tmux, with up to 30
+  books, wrapped titles, wide characters and conflicts. Enter always took the highlighted book if it was
+  allowed, and each box matched, byte for byte, one given that ranking by pipe, or no vote if unfinished.
+- **The booth otherwise.** Keys typed before it opens, two booths in a row, `TERM=dumb`, `NO_COLOR`, a
+  window shrunk to 1 by 1, Ctrl-S, Ctrl-D, Ctrl-\, Alt-Y, and a hang-up with SIGHUP ignored. SIGHUP,
+  SIGINT and SIGQUIT clear the paper on a terminal with no alternate screen.
+- **The system.** `..` after a symbolic link, a folder name that isn't UTF-8, an election file from a
+  pipe, closed standard input and error, a file size limit of 0, a box that another program has open for
+  writing, and 30 pairs of `init` at once.
+- **Input.** Misspelled, null and mistyped JSON fields, near misses of `--allow-absent`, and 300 MB piped
+  to `vote`. Closing took 0.03 s at most with 12 level books, up to 144 judges and 2 to 12 places.
