@@ -615,6 +615,30 @@ test "a link that's made while a judge is in the booth stops the save, until it'
   })
 }
 
+const changed = "the box has changed since this command read it, so nothing was saved; run status"
+
+// The folder "other" gets a box of the same election, in which Ann and Chloé have voted.
+fn fill_other_box() {
+  expect run_command("init other prize.json").exit_code == 0
+  for judge in ["Ann", "Chloé"] { expect vote_as(judge, "3 2", "other").exit_code == 0 }
+}
+
+test "a box that's put in place while a judge is in the booth is left as it is" with scenarios {
+  is_closed = each(false, true)
+  with_box(() => {
+    fill_other_box()
+    if is_closed {
+      expect run_command("close other --allow-absent").exit_code == 0
+    }
+
+    process = fill_in_paper()
+    copy_box("other", "box", is_link: false)
+    process.type_text("y")
+    expect process.wait_for_exit(1m) == 1 and files_in("box") == files_in("other")
+    expect process.terminal_output().contains("this judge hasn't voted: {changed}")
+  })
+}
+
 test "Esc or Ctrl-C leaves the booth without a vote" with scenarios {
   key = each("\x1b", "\x03")
   with_box(() => {
