@@ -23,7 +23,12 @@ const spare_name = "ballot-box.spare"
 const lock_wait = 3s
 
 // A recovered box. Other commands are kept out until this is dropped.
-pub type Session { folder: io.Folder, lock: io.Lock, pub readonly box: BallotBox }
+pub type Session {
+  folder: io.Folder,
+  lock: io.Lock,
+  contents: List<u8>,  // the bytes that the box was read from
+  pub readonly box: BallotBox,
+}
 
 pub type Failure =
   | in_use
@@ -108,7 +113,9 @@ pub fn open(path: Path) -> Session {
   claim before io.Folder.read(_, name, _) { name == box_name and take_turn returned _ }
   claim if succeeds {
     any BallotBox.from_file(contents) returned some(box) {
-      box == result.box and io.Folder.read returned contents
+      box == result.box
+        and contents == result.contents
+        and io.Folder.read(_, box_name, _) returned contents
     }
   }
 
@@ -121,13 +128,14 @@ pub fn open(path: Path) -> Session {
   if not folder.exists(box_name) { fail Failure.no_box }
 
   // This comes before recovery, because beside a damaged box the spare may be the only good copy.
-  box = BallotBox.from_file(folder.read(box_name)) else fail Failure.damaged
+  contents = folder.read(box_name)
+  box = BallotBox.from_file(contents) else fail Failure.damaged
   if folder.exists(spare_name) {
     erase_spare(folder) catch cause { fail Failure.not_erased(cause) }
     Log.line("ballotbox: settled an interrupted change, and erased the copy that it left")
   }
 
-  Session { folder, lock, box }
+  Session { folder, lock, contents, box }
 }
 
 // Any other file may be someone's copy of the box. It isn't ours to delete, so this only fails.
@@ -174,10 +182,20 @@ pub fn Session.replace(edit self, box: BallotBox) {
       and erase_spare never called
   }
 
-  // What's exchanged gets erased, so it mustn't be another folder's box too. That's looked at after
-  // the slow part, to leave as little time as can be for a new link.
+  // What's exchanged gets erased, so it has to be the box that the new one was made from, and
+  // mustn't be another folder's box too. That's looked at after the slow part, to leave as little
+  // time as can be for a new box or a new link.
   claim before io.Folder.swap(_, _, _, _) {
-    after write_spare(_, _) returned _ { box_had_one_name() }
+    after write_spare(_, _) returned _ {
+      box_had_one_name() and any io.Folder.read(_, name, _) returned found {
+        name == box_name and found == old @contents
+      }
+    }
+  }
+
+  // Nor is a spare erased that was there before this save made its own.
+  claim before erase_spare(_) {
+    every io.Folder.create_new(_, _, _, _, _) failed error { error.reason is not :exists }
   }
 
   claim io.Folder.swap.calls.size <= 1
