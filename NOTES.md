@@ -43,6 +43,7 @@
     kept. No conflict is ever taken back, and none is added once the first vote has closed.
 19. A declaration adds just that conflict for just that judge, who can still fill a ballot. The
     attendance, the ballots and every other rule of the election stay as they were.
+20. Outside README.md's limits, no save or recovery destroys a confirmed ballot, or reopens a closed box.
 
 ## Other rules that a user would notice
 - Whoever types `vote` or `declare` vouches for the judge. There are no passwords.
@@ -64,6 +65,9 @@
 - On an open box, a hard link is the first reason that `vote`, `declare` or `close` gives for refusing,
   even in a runoff that has no ballots yet. If it's made while a judge is in the booth, that judge is
   told that they haven't voted, and has to start again.
+- A box has also "changed" if its folder has been moved or replaced, or someone has put a
+  `ballot-box.spare` in it, which is then left there. That reason comes before a hard link to the new box.
+  `vote` says that the judge hasn't voted. The same bytes in a new file are no change.
 - While a judge is in the booth, other commands wait three seconds and then give up. Ctrl-Z and
   Ctrl-L do nothing there, and the booth won't open if standard output is redirected.
 - The keys scroll the ranking only while it's full and doesn't fit. Otherwise they move in the

@@ -26,6 +26,9 @@ A box needs a folder to itself, since any other file may be a copy that gives a 
 and `declare` refuse a folder that has one. `status`, `close` and `count` name each one on standard error
 and carry on. None of them reads, changes or removes it.
 
+If the box is replaced, altered or removed after `vote`, `declare` or `close` has read it, as while a judge
+is in the booth, the command saves nothing, says that the box has changed, and leaves it as it finds it.
+
 The exit code is 1 for a refusal or a failure, 2 for a wrong command line, and 3 if the command worked
 but its output was lost.
 
@@ -110,6 +113,11 @@ Road wins. Until then the box is open, and `count` refuses.
 A box that was made before there were runoffs still works. But once this version has saved any box, an
 earlier version takes it for damaged.
 
+## Limits
+
+- **A box that's replaced in the very instant of saving** can't be seen in time. It's overwritten, and its
+  ballots are lost. So only move or copy a box while no command is running.
+
 ## What stays secret
 
 The box is one private file, with the rules, the attendance and the sorted ballots. Two versions of it
@@ -148,8 +156,8 @@ Here the *booth* is whatever takes a judge's ranking, from the screen or a pipe.
 Three limits apply to all of these rules:
 
 - **They're about the box and its folder as the command found them.** That other commands are kept out
-  meanwhile is only tested, and nothing keeps other programs out. A box that's put in the folder while a
-  judge is in the booth is overwritten without warning, and its ballots are lost ([REVIEWS.md](REVIEWS.md)).
+  meanwhile is only tested, and nothing keeps other programs out. A save looks at the box again just
+  before its exchange, but can't see what happens after that look.
 - **They don't promise that a command goes ahead.** What the box accepts is proved, but a command can
   refuse for other reasons, such as a hard link. That it works when it should is only tested.
 - **They stop short of the printed text.** That it shows the right names, votes and winner is only tested.
@@ -223,7 +231,9 @@ tested.
 - The bytes that are written are the box's, and they read back as the same box.
 - The new version is written and synced before the exchange. The spare is overwritten with zeros and
   synced before it's removed, unless it turns out to be a second name for the box.
-- Between that writing and the exchange, the box's file has been found to have no other hard link.
+- Between that writing and the exchange, the box's file has been found to hold the bytes that the command
+  read, and to have no other hard link.
+- A save that finds the spare's name taken doesn't erase that file.
 - A spare that an earlier command left is only erased beside a sound box, or by `init` if it can't be
   read as a box that has a vote or was closed.
 - A vote or a new conflict isn't confirmed until the exchange and the erasing have both returned.
@@ -239,6 +249,8 @@ tested.
   power cut has been tried.
 - That a hard link stops `vote`, `declare` and `close` on an open box and nothing else, and that both
   folders keep their ballots.
+- That a box or a folder which is replaced, damaged or removed during a vote is left so, and that a box
+  which comes at any step of `vote`, `declare` or `close` is kept, but for the last few before the exchange.
 - That drawn votes and declarations leave the same files as an election file with those conflicts would.
 - Reading the command line, and that each command works on the folder and the file that it names.
 - Simultaneous commands, the judge's screen, and that the limit on core dumps is in force.

@@ -203,7 +203,11 @@ fn vote(folder: Path, name: Str) -> Text {
   judge = box.election.judges[seat]
   ranking = booth.ask(box.election, box.stage, judge) else fail NoVote.abandoned
   box.cast(seat, ranking)
-  save(session, box) catch storage.Failure.hard_link { fail NotSaved { cause: :hard_link } }
+  save(session, box) catch storage.Failure(cause) {
+    if cause is :changed | :hard_link { fail NotSaved { cause } }
+    fail cause
+  }
+
   report.receipt(judge)
 }
 

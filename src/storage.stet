@@ -10,8 +10,8 @@
 // Wherever that stops, the box's name has a whole version and the spare has one that mustn't be
 // kept. So recovery is just step 3, and needs no record of what was going on.
 //
-// Step 3 would also wipe a hard link to the old version, which may be another folder's box. So
-// while there is one, step 2 is refused.
+// Step 3 would also wipe a box that another program has put in place, or a hard link to the old
+// version, which may be another folder's box. So step 2 is refused if there is either.
 import file_details
 import io
 import ./ballot_box { BallotBox }
@@ -24,9 +24,10 @@ const lock_wait = 3s
 
 // A recovered box. Other commands are kept out until this is dropped.
 pub type Session {
+  path: Path,
   folder: io.Folder,
   lock: io.Lock,
-  contents: List<u8>,  // the bytes that the box was read from
+  contents: List<u8>,  // the box's file, as it was last read or saved
   pub readonly box: BallotBox,
 }
 
@@ -37,6 +38,7 @@ pub type Failure =
   | already_a_box
   | lone_spare
   | stray_file(Text)
+  | changed
   | hard_link
   | cannot_exchange
   | not_erased(io.Error)
@@ -52,6 +54,7 @@ pub Failure is Shown {
       :lone_spare =>
         "ballot-box.spare may be the only copy of an earlier box, and has been left as it is"
       :stray_file(name) => "the box needs a folder to itself, with no copies, but {name} is in it"
+      :changed => "the box has changed since this command read it, so nothing was saved; run status"
       :hard_link => "the box's file has a hard link, which a save would wipe; remove the other one"
       :cannot_exchange => "nothing was saved, as this file system can't exchange two files"
       :not_erased(cause) => "a second version of the box couldn't be erased ({cause}); run status"
@@ -99,7 +102,7 @@ pub fn create(path: Path, box: BallotBox) {
     erase_spare(folder)
   }
 
-  write_spare(folder, box)
+  _ = write_spare(folder, box)
   folder.rename_new(spare_name, box_name)
 }
 
@@ -135,7 +138,7 @@ pub fn open(path: Path) -> Session {
     Log.line("ballotbox: settled an interrupted change, and erased the copy that it left")
   }
 
-  Session { folder, lock, contents, box }
+  Session { path, folder, lock, contents, box }
 }
 
 // Any other file may be someone's copy of the box. It isn't ours to delete, so this only fails.
@@ -185,8 +188,8 @@ pub fn Session.replace(edit self, box: BallotBox) {
   // What's exchanged gets erased, so it has to be the box that the new one was made from, and
   // mustn't be another folder's box too. That's looked at after the slow part, to leave as little
   // time as can be for a new box or a new link.
-  claim before io.Folder.swap(_, _, _, _) {
-    after write_spare(_, _) returned _ {
+  claim before io.Folder.swap(_, _, _, is_durable) {
+    not is_durable and after write_spare(_, _) returned _ {
       box_had_one_name() and any io.Folder.read(_, name, _) returned found {
         name == box_name and found == old @contents
       }
@@ -199,23 +202,65 @@ pub fn Session.replace(edit self, box: BallotBox) {
   }
 
   claim io.Folder.swap.calls.size <= 1
-  claim never uses files except [write_spare, has_hard_link, io.Folder.swap, erase_spare]
+  claim never uses files except [
+    files.read,
+    write_spare,
+    io.Folder.swap,
+    io.Folder.sync,
+    erase_spare,
+  ]
 
-  var is_linked = false
-  is_exchanged = {
-    write_spare(@folder, box)
-    is_linked = has_hard_link(@folder)
-    not is_linked and @folder.swap(spare_name, box_name)
-  } catch cause {
-    // If this fails too, the next command erases the spare, or reports that it can't.
-    erase_spare(@folder) catch _ {}
-    fail Failure.unsettled(cause)
+  @check_replaceable()
+  written = write_spare(@folder, box) catch cause {
+    // A spare that's already there is someone else's, and may hold ballots.
+    if cause.reason is :exists { fail Failure.changed }
+    fail give_up(@folder, :unsettled(cause))
+  }
+
+  {
+    // A durable swap would first sync both files, which is long enough for this look to go stale.
+    @check_replaceable()
+    if not @folder.swap(spare_name, box_name, durable: false) { fail Failure.cannot_exchange }
+    @folder.sync()
+  } catch failure {
+    fail give_up(@folder, match failure {
+      Failure(refusal) => refusal
+      io.Error(cause) => :unsettled(cause)
+    })
   }
 
   erase_spare(@folder) catch cause { fail Failure.not_erased(cause) }
-  if is_linked { fail Failure.hard_link }
-  if not is_exchanged { fail Failure.cannot_exchange }
+  @contents = written
   @box = box
+}
+
+// Erases the spare of a save that has failed, and returns what to report.
+fn give_up(folder: io.Folder, failure: Failure) -> Failure {
+  erase_spare(folder) catch cause {
+    // Whatever removed the box may have removed the spare too. After a disk error, the next command
+    // erases it, or reports that it can't.
+    if cause.reason is not :missing and failure is not :unsettled(_) { return :not_erased(cause) }
+  }
+
+  failure
+}
+
+// The lock only keeps other commands out, and not `mv`, `cp` or `ln`.
+fn Session.check_replaceable(self) {
+  if not @is_unchanged() { fail Failure.changed }
+  @check_no_links()
+}
+
+fn Session.is_unchanged(self) -> Bool {
+  place = file_details.metadata(@path, follow: true) else return false
+  if not place.is_same_file(file_details.metadata_of(@folder)) { return false }
+
+  found = @folder.read(box_name) catch e {
+    if e.reason is :missing | :changed | :link | :is_folder | :not_file { return false }
+    fail e
+  }
+
+  found == @contents
 }
 
 // Whether the system has been asked about the box's file, and showed no other hard link to it.
@@ -267,7 +312,8 @@ fn stray_warning(name: Str) -> LogLine {
   "ballotbox: {name} is beside the box, and a copy of the box can give a vote away"
 }
 
-fn write_spare(folder: io.Folder, box: BallotBox) {
+// Returns what it wrote.
+fn write_spare(folder: io.Folder, box: BallotBox) -> List<u8> {
   // The spare is a new, private file that holds the box's bytes and nothing else.
   claim before io.Folder.create_new(_, name, _, mode, _) { name == spare_name and mode == 0o600 }
   claim before io.File.add(_, contents) { BallotBox.to_file(box) returned contents }
@@ -277,9 +323,11 @@ fn write_spare(folder: io.Folder, box: BallotBox) {
   claim never uses files except [io.Folder.create_new, io.File.add, io.File.sync, io.File.close]
 
   spare = folder.create_new(spare_name, replacing: none, mode: 0o600)
-  spare.add(box.to_file())
+  saved = box.to_file()
+  spare.add(saved)
   spare.sync()
   spare.close()
+  saved
 }
 
 fn erase_spare(folder: io.Folder) {

@@ -65,16 +65,22 @@ fn interrupt(fault: Fault, changes: Int, work: fn() -> BallotBox?) -> (FakeDisk,
   (disk, if was_stopped { none } else { reported })
 }
 
-// The next look at the box misses its hard link, as if that had been made just afterward.
-fn overlook_link() {
-  file = file_details.metadata("box/ballot-box", follow: false) else panic("the box is missing")
-  FileInfo.stat.answer_next(:ok(unix.Metadata { ..file, links: 1 }))
-}
-
+// Both of the save's looks at the box miss its hard link, as if that had been made afterward.
 fn try_to_save(box: BallotBox) -> BallotBox? {
   var session = open("box") catch _ { return none }
-  overlook_link() catch _ { return none }
-  session.replace(box) catch _ { return none }
+  folder = file_details.metadata("box", follow: true) catch _ { return none }
+  file = file_details.metadata("box/ballot-box", follow: false) catch _ { return none }
+  look = [try folder, unix.Metadata { ..try file, links: 1 }]
+  for _ in 0..2 {
+    for answer in look { FileInfo.stat.answer_next(:ok(answer)) }
+  }
+
+  session.replace(box) catch _ {
+    // A save that stops early leaves some of those answers, which mustn't go to the recovery.
+    while (file_details.metadata("nothing", follow: false) catch _ { none }) is not none {}
+    return none
+  }
+
   box
 }
 
