@@ -328,6 +328,29 @@ test "with no sound box beside it, no command touches a spare that was in use" w
   })
 }
 
+const only_good_copy = "ballot-box.spare may be the only good copy, and has been left as it is"
+
+const unrelated_spare = "ballot-box.spare is a sound box that's more than one save from ballot-box,"
+  + " so both have been left; keep one of them, as README.md describes"
+
+test "restoring an old backup doesn't erase the only good copy" with scenarios {
+  command = each(commands_on_a_box)
+  with_box(() => {
+    backup = files_in("box")[0].1
+    for judge in ["Ann", "Bo", "Chloé"] { expect vote_as(judge, "1 2").exit_code == 0 }
+    spare = files_in("box")[0].1
+    scenarios.write_file("box/ballot-box.spare", spare)
+    scenarios.write_file("box/ballot-box", "damaged")
+    of_damage = run_command(command, input: "1 2")
+
+    scenarios.write_file("box/ballot-box", backup)
+    expect run_command(command, input: "1 2") == refused(unrelated_spare)
+    expect files_in("box") == [("ballot-box", backup), ("ballot-box.spare", spare)]
+    expect of_damage
+      == refused("the box's file is damaged, and has been left as it is; {only_good_copy}")
+  })
+}
+
 test "whatever fails, a vote is saved whole or not at all" with scenarios {
   is_first = each(true, false)
   with_box(() => {
