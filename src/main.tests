@@ -333,6 +333,36 @@ const only_good_copy = "ballot-box.spare may be the only good copy, and has been
 const unrelated_spare = "ballot-box.spare is a sound box that's more than one save from ballot-box,"
   + " so both have been left; keep one of them, as README.md describes"
 
+type Harm = removed | emptied | unreadable | folder | symlink
+
+test "however the box is lost, every refusal names the spare, and only if there is one"
+    with scenarios {
+  (command, harm) = (each(commands_on_a_box + ["init box prize.json"]), each(Harm.all))
+  with_box(() => {
+    _ = vote_as("Bo", "4 1")
+    saved = files_in("box")[0].1
+    scenarios.remove_file("box/ballot-box")
+    scenarios.main_host().run_function(() => match harm {
+      :removed => {}
+      :emptied => io.save("box/ballot-box", "")
+      :unreadable => {
+        io.save("box/ballot-box", saved)
+        file_details.chmod("box/ballot-box", 0)
+      }
+      :folder => io.make_folders("box/ballot-box")
+      :symlink => file_details.make_symlink("nowhere", "box/ballot-box")
+    })
+
+    scenarios.write_file("box/ballot-box.spare", saved)
+    reply = run_command(command, input: "1 2")
+    expect reply.exit_code == 1 and reply.stderr.contains(only_good_copy)
+    expect scenarios.read_file_bytes("box/ballot-box.spare") == saved
+
+    scenarios.remove_file("box/ballot-box.spare")
+    expect not run_command(command, input: "1 2").stderr.contains("spare")
+  })
+}
+
 test "restoring an old backup doesn't erase the only good copy" with scenarios {
   command = each(commands_on_a_box)
   with_box(() => {

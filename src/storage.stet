@@ -122,8 +122,20 @@ pub fn open(path: Path) -> Session {
     }
   }
 
-  // All that recovery does is erase the spare, and only beside a sound box.
-  claim before erase_spare(_) { BallotBox.from_file returned some(_) }
+  // All that recovery does is erase the spare, and only beside a sound box. If the spare is sound
+  // too, then a save could have left the pair.
+  claim before erase_spare(_) {
+    any BallotBox.from_file(kept) returned some(box) {
+      io.Folder.read(_, box_name, _) returned kept
+        and any BallotBox.from_file(left) returned found {
+          io.Folder.read(_, spare_name, _) returned left
+            and if found is some(spare) {
+              spare == box or box.may_become(spare) or spare.may_become(box)
+            }
+        }
+    }
+  }
+
   claim never uses files except [files.read, io.Folder.open_to_edit, take_turn, erase_spare]
 
   folder = io.Folder.open_to_edit(path)

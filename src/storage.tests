@@ -1,8 +1,8 @@
 import file_details
 import system { FakeDisk, FakeLog }
 import unix
-import ./election { Election }
-import ./samples { prize }
+import ./election { Election, Ranking }
+import ./samples { moor_prize, prize }
 
 with Fs, Disk, FileInfo, FileControl = FakeDisk.new(), Log = FakeLog.new()
 
@@ -168,6 +168,108 @@ test "recovery erases the spare, whether it's the newer version or the older" {
   file_details.make_hard_link("box/ballot-box.spare", "link")
   expect open("box").box == kept
   expect io.list_names("box") == [box_name] and io.read("link").all(byte => byte == 0)
+}
+
+// Every box that one command could save in place of this one, for an election of three books.
+fn next_versions(box: BallotBox) -> List<BallotBox> {
+  rankings: List<Ranking> = [
+    [0],
+    [1],
+    [2],
+    [0, 1],
+    [0, 2],
+    [1, 0],
+    [1, 2],
+    [2, 0],
+    [2, 1],
+    [0, 1, 2],
+    [0, 2, 1],
+    [1, 0, 2],
+    [1, 2, 0],
+    [2, 0, 1],
+    [2, 1, 0],
+  ]
+
+  var versions: List<BallotBox> = [changed_by(box, (edit next) => next.close(allow_absent: true))]
+  for seat, _ in box.has_voted {
+    for book in 0..3 {
+      versions.push(changed_by(box, (edit next) => next.declare(seat, book)))
+    }
+
+    for ranking in rankings {
+      versions.push(changed_by(box, (edit next) => next.cast(seat, ranking)))
+    }
+  }
+
+  versions.filter(version => version != box)
+}
+
+fn changed_by<E>(take box: BallotBox, change: fn(edit BallotBox) fails E) -> BallotBox {
+  change(edit box) catch _ {}
+  box
+}
+
+// Each number picks one of the saves that could come next.
+fn after_saves(take box: BallotBox, picks: [u8]) -> BallotBox {
+  for pick in picks {
+    versions = next_versions(box)
+    if not versions.is_empty() { box = versions[Int(pick) % versions.size] }
+  }
+
+  box
+}
+
+// The first vote is empty or level, or else its runoff is open.
+fn moor_box(steps: Int) -> BallotBox {
+  var box = BallotBox.new(moor_prize())
+  if steps >= 1 {
+    box.cast(0, [0])
+    box.cast(1, [2])
+  }
+
+  if steps >= 2 { box.close(allow_absent: true) }
+  box
+}
+
+// A sound spare has to be erased just if some command could have made either box from the other.
+fn check_recovery(box: BallotBox, spare: BallotBox) {
+  io.make_folders("box")
+  io.save("box/ballot-box", box.to_file())
+  io.save("box/ballot-box.spare", spare.to_file())
+  recovered = try_to_recover()
+  if spare == box or next_versions(box).has(spare) or next_versions(spare).has(box) {
+    expect recovered == box and io.list_names("box") == [box_name]
+  } else {
+    expect recovered is none and io.read("box/ballot-box.spare") == spare.to_file()
+  }
+
+  expect io.read("box/ballot-box") == box.to_file()
+}
+
+type Saves = List<u8> where it.size <= 2
+
+test "of two boxes that went their own ways, recovery only erases one that's a save from the other" (
+  in_common: Saves,
+  of_box: Saves,
+  of_spare: Saves,
+) {
+  fork = after_saves(moor_box(each(0..=2)), in_common)
+  check_recovery(after_saves(fork, of_box), after_saves(fork, of_spare))
+}
+
+test "recovery settles every kind of save, on either side of its exchange" {
+  box = after_saves(moor_box(each(0..=2)), List.filled(each(0, 1), u8(1)))
+  for next in next_versions(box) {
+    check_recovery(box, next)
+    check_recovery(next, box)
+  }
+}
+
+test "recovery keeps a spare from another election" {
+  check_recovery(
+    moor_box(each(0..=2)),
+    each(empty_box(), voted_box(), BallotBox.new(moor_prize([1, 0]))),
+  )
 }
 
 test "the spare is kept if the box is damaged or missing" {
