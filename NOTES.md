@@ -16,7 +16,8 @@
    as it was cast.
 3. After recovery, the names and contents of the box's files don't depend on the order of voting in
    either vote, on who cast which ranking, or on which first and second ballots came from the same
-   judge. No other version of the box is left to compare with.
+   judge. No other version of the box is left to compare with. Where erasing one would break rule 20,
+   recovery refuses instead.
 4. No tally, nor anything else that depends on the ballots, appears before the box closes, and no vote
    is taken after. A box is open while its runoff is, and then only the contenders' names are shown.
 5. A judge's vote never counts for a book with which they declared a conflict. So once a judge has
@@ -72,9 +73,11 @@
   Ctrl-L do nothing there, and the booth won't open if standard output is redirected.
 - The keys scroll the ranking only while it's full and doesn't fit. Otherwise they move in the
   shortlist. Backspace undoes the last place wherever the view is, and takes the view back to the end.
-- A damaged box is refused and left as it is, with any `ballot-box.spare` beside it. If that spare is
-  all that's left, `init` refuses the folder too, unless the spare is unreadable, or is open and has
-  no ballot from either vote. A declared conflict doesn't save it, as it looks like the election file's.
+- A box that can't be read at all counts as damaged, so the refusal names any `ballot-box.spare`. So do
+  `init`'s refusals, unless the folder has a sound box. A sound spare from another election is kept.
+- If a spare is all that's left, `init` refuses the folder, unless the spare isn't a sound box, or is open
+  and has no ballot from either vote. A declared conflict doesn't save it, as it looks like the election
+  file's.
 - `count`, like the other commands, refuses if the folder can't be synced, since the closing might not
   last.
 - On a file system that can't exchange two files, such as NFS, `vote`, `declare` and `close` save

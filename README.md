@@ -113,10 +113,36 @@ Road wins. Until then the box is open, and `count` refuses.
 A box that was made before there were runoffs still works. But once this version has saved any box, an
 earlier version takes it for damaged.
 
+## Restoring a box
+
+If the box is damaged or missing, every command refuses. It names any `ballot-box.spare` in the folder,
+since that may be the only good copy, so look at it before you turn to a backup.
+
+Beside a sound box, recovery erases the spare only if it isn't a sound box, or is the same box, or is one
+save before or after it. Otherwise every command refuses, and leaves both for you to choose between. This
+shows who has voted in the spare, and the same with `ballot-box` shows who has in the box:
+
+    mkdir -m 700 tmp/look && cp tmp/box/ballot-box.spare tmp/look/ballot-box
+    tmp/ballotbox status tmp/look
+    shred -u tmp/look/ballot-box && rmdir tmp/look
+
+Then keep one, and erase the other, since the two together can give votes away:
+
+    shred -u tmp/box/ballot-box.spare                  # to keep the box
+
+    shred -u tmp/box/ballot-box                        # to keep the spare, both of these
+    mv tmp/box/ballot-box.spare tmp/box/ballot-box
+
+`shred` also wipes any hard link to the file. A spare may hold a vote that was cast but never confirmed, so
+run `status` afterward to see who still has to vote.
+
 ## Limits
 
 - **A box that's replaced in the very instant of saving** can't be seen in time. It's overwritten, and its
   ballots are lost. So only move or copy a box while no command is running.
+- **A backup that's just one save from the spare** looks like an interrupted save, so recovery keeps the
+  backup and erases the spare. That can lose a confirmed ballot, or reopen a closed box. So choose between
+  them before you copy a backup in.
 
 ## What stays secret
 
@@ -205,8 +231,9 @@ that differ only in case, are only tested.
   first and runoff ballots came from the same judge.
 - Apart from the contenders, `status` is the same whatever the ballots are. So is whether the box accepts
   a vote, a declaration, a close or a request for the count, and its reason if it refuses. The booth and
-  a vote's receipt are never given the box. That nothing else in a command's output gives a ballot away,
-  on standard error too, is only tested.
+  a vote's receipt are never given the box. Recovery does compare the ballots of the box and its spare, and
+  shows whether they're a save apart. That nothing else in a command's output gives a ballot away, on
+  standard error too, is only tested.
 - No count is shown until the box has been saved as closed, so the first vote's stays hidden while its
   runoff is open. Nor are the contenders named until the end of the first vote has been saved.
 - Only the storage module can get a box's bytes.
@@ -234,8 +261,9 @@ tested.
 - Between that writing and the exchange, the box's file has been found to hold the bytes that the command
   read, and to have no other hard link.
 - A save that finds the spare's name taken doesn't erase that file.
-- A spare that an earlier command left is only erased beside a sound box, or by `init` if it can't be
-  read as a box that has a vote or was closed.
+- Recovery only erases a spare beside a sound box, and only if it isn't a sound box, or is the same box, or
+  is one save before or after it. That it does erase each of those is only tested.
+- `init` only erases a spare if it can't be read as a box that has a vote or was closed.
 - A vote or a new conflict isn't confirmed until the exchange and the erasing have both returned.
 
 ## What's only tested
@@ -251,6 +279,7 @@ tested.
   folders keep their ballots.
 - That a box or a folder which is replaced, damaged or removed during a vote is left so, and that a box
   which comes at any step of `vote`, `declare` or `close` is kept, but for the last few before the exchange.
+- That a refusal names the spare when the box is damaged or missing.
 - That drawn votes and declarations leave the same files as an election file with those conflicts would.
 - Reading the command line, and that each command works on the folder and the file that it names.
 - Simultaneous commands, the judge's screen, and that the limit on core dumps is in force.

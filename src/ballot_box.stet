@@ -199,6 +199,40 @@ pub fn BallotBox.ballots_to_count(self, stage: Stage = :first) -> List<Ranking> 
   if stage == @stage { @ballots } else { @first_ballots }
 }
 
+// Whether one save could have put `next` in this box's place. This works out which change that
+// would have been, and makes it on a copy.
+pub fn BallotBox.is_one_save_before(self, next: BallotBox) -> Bool {
+  claim if result { @may_become(next) }
+
+  var box = copy self
+  {
+    if first_difference(@election.judges, next.election.judges) is some(seat) {
+      book = next.election.judges[seat].conflicts.last() else return false
+      if book >= @election.books.size { return false }
+      box.declare(seat, book)
+    } else if next.is_closed or next.stage != @stage {
+      box.close(allow_absent: true)
+    } else {
+      seat = first_difference(@has_voted, next.has_voted) else return false
+      place = first_difference(@ballots, next.ballots) else @ballots.size
+      box.cast(seat, next.ballots.get(place) else return false)
+    }
+  } catch _ {
+    return false
+  }
+
+  box != self and box == next
+}
+
+// This only looks at the positions that both lists have.
+fn first_difference<T: Equal>(one: [T], other: [T]) -> Size? {
+  for at in 0..min(one.size, other.size) {
+    if one[at] != other[at] { return at }
+  }
+
+  none
+}
+
 // What every save has to keep: the rules, each judge's mark and each ballot. All that it may do is
 // add one judge's vote, end a vote, or add one conflict. A save erases the old file, so a closed
 // box is never saved again, even unchanged.

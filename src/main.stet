@@ -224,9 +224,11 @@ fn forbid_core_dumps() {
 
 fn declare(folder: Path, name: Str, title: Str) -> Text {
   // As for a vote, the box is recovered, and has no copy beside it and no hard link.
-  claim before BallotBox.declare(_, _, _) { storage.Session.check_no_copies returned _ }
+  claim before storage.Session.replace(_, _) { storage.Session.check_no_copies returned _ }
   claim if succeeds {
-    BallotBox.declare returned _ and after storage.open(_) returned _ { storage.box_had_one_name() }
+    storage.Session.check_no_copies returned _ and after storage.open(_) returned _ {
+      storage.box_had_one_name() and BallotBox.declare returned _
+    }
   }
 
   // What's saved is the box that was opened, with the named book added to the named judge's

@@ -290,11 +290,12 @@ test "every command refuses a damaged or missing box, and leaves its folder alon
     scenarios.write_file("box/ballot-box", saved[1..])
     damaged = files_in("box")
     expect run_command(command, input: "1 2")
-      == refused("the box's file is damaged, and has been left as it is")
+      == refused("the box's file is damaged, and has been left as it is; {only_good_copy}")
     expect files_in("box") == damaged
 
     scenarios.remove_file("box/ballot-box")
-    expect run_command(command, input: "1 2") == refused("that folder holds no box")
+    expect run_command(command, input: "1 2")
+      == refused("that folder holds no box; {only_good_copy}")
     expect files_in("box") == [("ballot-box.spare", saved)]
   })
 }
@@ -305,9 +306,8 @@ test "init doesn't erase a spare that's the only copy of the votes" with scenari
     saved = files_in("box")[0].1
     scenarios.write_file("box/ballot-box.spare", saved)
     scenarios.remove_file("box/ballot-box")
-    expect run_command("init box prize.json") == refused(
-      "ballot-box.spare may be the only copy of an earlier box, and has been left as it is"
-    )
+    expect run_command("init box prize.json")
+      == refused("that folder holds no box; {only_good_copy}")
     expect files_in("box") == [("ballot-box.spare", saved)]
   })
 }

@@ -8,7 +8,8 @@
 //   3. overwrites the spare, which is now the old version, with zeros, and removes it.
 //
 // Wherever that stops, the box's name has a whole version and the spare has one that mustn't be
-// kept. So recovery is just step 3, and needs no record of what was going on.
+// kept. So recovery is just step 3, and needs no record of what was going on. But a spare that's
+// further than one save from the box wasn't left that way, and may be the better of the two.
 //
 // Step 3 would also wipe a box that another program has put in place, or a hard link to the old
 // version, which may be another folder's box. So step 2 is refused if there is either.
@@ -35,8 +36,10 @@ pub type Failure =
   | in_use
   | no_box
   | damaged
+  | unreadable(io.Error)
   | already_a_box
-  | lone_spare
+  | lone_spare(Failure)
+  | unrelated_spare
   | stray_file(Text)
   | changed
   | hard_link
@@ -50,9 +53,11 @@ pub Failure is Shown {
       :in_use => "another command is using the box"
       :no_box => "that folder holds no box"
       :damaged => "the box's file is damaged, and has been left as it is"
+      :unreadable(cause) => "{cause}"
       :already_a_box => "that folder already holds a box"
-      :lone_spare =>
-        "ballot-box.spare may be the only copy of an earlier box, and has been left as it is"
+      :lone_spare(cause) =>
+        "{cause}; ballot-box.spare may be the only good copy, and has been left as it is"
+      :unrelated_spare => "ballot-box.spare is a sound box that's more than one save from ballot-box, so both have been left; keep one of them, as README.md describes"
       :stray_file(name) => "the box needs a folder to itself, with no copies, but {name} is in it"
       :changed => "the box has changed since this command read it, so nothing was saved; run status"
       :hard_link => "the box's file has a hard link, which a save would wipe; remove the other one"
@@ -93,12 +98,16 @@ pub fn create(path: Path, box: BallotBox) {
   io.make_private_folders(path)
   folder = io.Folder.open_to_edit(path)
   _lock = take_turn(folder)
-  if folder.exists(box_name) { fail Failure.already_a_box }
-  check_no_strays(folder)
+  if folder.exists(box_name) {
+    _ = read_box(folder) catch _ { fail naming_spare(folder, :already_a_box) }
+    fail Failure.already_a_box
+  }
+
+  check_no_strays(folder) catch Failure(stray) { fail naming_spare(folder, stray) }
   if folder.exists(spare_name) {
     // An interrupted `create` leaves an unused box, or part of one.
     found = BallotBox.from_file(folder.read(spare_name))
-    if found is some(earlier) and not earlier.is_unused() { fail Failure.lone_spare }
+    if found is some(earlier) and not earlier.is_unused() { fail Failure.lone_spare(:no_box) }
     erase_spare(folder)
   }
 
@@ -113,7 +122,10 @@ pub fn open(path: Path) -> Session {
   }
 
   // The box is the one in the file, as it was once other commands had been locked out.
-  claim before io.Folder.read(_, name, _) { name == box_name and take_turn returned _ }
+  claim before io.Folder.read(_, name, _) {
+    (name == box_name or name == spare_name) and take_turn returned _
+  }
+
   claim if succeeds {
     any BallotBox.from_file(contents) returned some(box) {
       box == result.box
@@ -140,17 +152,34 @@ pub fn open(path: Path) -> Session {
 
   folder = io.Folder.open_to_edit(path)
   lock = take_turn(folder)
-  if not folder.exists(box_name) { fail Failure.no_box }
-
-  // This comes before recovery, because beside a damaged box the spare may be the only good copy.
-  contents = folder.read(box_name)
-  box = BallotBox.from_file(contents) else fail Failure.damaged
+  (contents, box) = read_box(folder) catch Failure(cause) { fail naming_spare(folder, cause) }
   if folder.exists(spare_name) {
-    erase_spare(folder) catch cause { fail Failure.not_erased(cause) }
+    recover(folder, box) catch io.Error(cause) { fail Failure.not_erased(cause) }
     Log.line("ballotbox: settled an interrupted change, and erased the copy that it left")
   }
 
   Session { path, folder, lock, contents, box }
+}
+
+fn read_box(folder: io.Folder) -> (List<u8>, BallotBox) {
+  if not folder.exists(box_name) { fail Failure.no_box }
+  contents = folder.read(box_name) catch cause { fail Failure.unreadable(cause) }
+  box = BallotBox.from_file(contents) else fail Failure.damaged
+  (contents, box)
+}
+
+// For a refusal in a folder that has no sound box.
+fn naming_spare(folder: io.Folder, failure: Failure) -> Failure {
+  if folder.exists(spare_name) { :lone_spare(failure) } else { failure }
+}
+
+fn recover(folder: io.Folder, box: BallotBox) {
+  if BallotBox.from_file(folder.read(spare_name)) is some(spare)
+      and not (spare == box or box.is_one_save_before(spare) or spare.is_one_save_before(box)) {
+    fail Failure.unrelated_spare
+  }
+
+  erase_spare(folder)
 }
 
 // Any other file may be someone's copy of the box. It isn't ours to delete, so this only fails.

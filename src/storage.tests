@@ -276,9 +276,9 @@ test "the spare is kept if the box is damaged or missing" {
   create("box", empty_box())
   io.copy_file("box/ballot-box", "box/ballot-box.spare")
   io.save("box/ballot-box", "rubbish")
-  expect open("box") fails Failure.damaged
+  expect open("box") fails Failure.lone_spare(:damaged)
   io.remove("box/ballot-box")
-  expect open("box") fails Failure.no_box
+  expect open("box") fails Failure.lone_spare(:no_box)
   expect io.read("box/ballot-box.spare") == empty_box().to_file()
 }
 
