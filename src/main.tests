@@ -814,6 +814,26 @@ test "a box that's replaced at any step of a command is kept, but for the instan
   })
 }
 
+const read_only = "the box's file is read-only, so a save couldn't erase it; make it writable"
+
+fn chmod(name: Str, mode: Int) {
+  scenarios.main_host().run_function(() => file_details.chmod("box/{name}", mode))
+}
+
+test "a read-only box is refused, and status still works" with scenarios {
+  command = each(commands_that_save)
+  with_box(() => {
+    (before, shown) = (files_in("box"), run_command("status box"))
+    chmod("ballot-box", 0o400)
+    reply = run_command(command, input: "1 2")
+    expect files_in("box") == before and reply == refused(read_only)
+    expect run_command("status box") == shown
+
+    chmod("ballot-box", 0o600)
+    expect run_command(command, input: "1 2").exit_code == 0
+  })
+}
+
 test "Esc or Ctrl-C leaves the booth without a vote" with scenarios {
   key = each("\x1b", "\x03")
   with_box(() => {
