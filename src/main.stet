@@ -157,9 +157,9 @@ fn vote(folder: Path, name: Str) -> Text {
     storage.open returned _ and storage.Session.check_no_copies returned _
   }
 
-  // Nor while a hard link would keep the ballot from being saved.
+  // Nor while a hard link or a read-only file would keep the ballot from being saved.
   claim before booth.ask(_, _, _) {
-    after storage.open(_) returned _ { storage.box_had_one_name() }
+    after storage.open(_) returned _ { storage.box_had_one_name() and storage.box_was_writable() }
   }
 
   // A judge who sits out never gets a paper.
@@ -223,11 +223,11 @@ fn forbid_core_dumps() {
 }
 
 fn declare(folder: Path, name: Str, title: Str) -> Text {
-  // As for a vote, the box is recovered, and has no copy beside it and no hard link.
+  // As for a vote, the box is recovered and writable, and has no copy beside it and no hard link.
   claim before storage.Session.replace(_, _) { storage.Session.check_no_copies returned _ }
   claim if succeeds {
     storage.Session.check_no_copies returned _ and after storage.open(_) returned _ {
-      storage.box_had_one_name() and BallotBox.declare returned _
+      storage.box_had_one_name() and storage.box_was_writable() and BallotBox.declare returned _
     }
   }
 

@@ -834,6 +834,90 @@ test "a read-only box is refused, and status still works" with scenarios {
   })
 }
 
+test "a chmod at any step of a command leaves one version, with the change just if it was confirmed"
+    with scenarios {
+  (command, mode, is_on_all) = (each(commands_that_save), each(0o400, 0), each(false, true))
+  with_box(() => {
+    before = files_in("box")
+    confirmed = run_command(command, input: "1 2")
+    after = files_in("box")
+
+    var operation = 1
+    while run_meddled(command, operation, () => {
+      for name in names_in("box") {
+        if is_on_all or name == "ballot-box" { chmod(name, mode) }
+      }
+    }) is some(reply) {
+      expect names_in("box") == ["ballot-box"]
+      chmod("ballot-box", 0o600)
+      expect files_in("box") == if reply == confirmed { after } else { before }
+      if reply != confirmed {
+        expect reply.exit_code == 1 and reply.stdout == ""
+        expect reply.stderr.contains(read_only) or mode == 0 and reply.stderr.contains("denied")
+      }
+
+      operation += 1
+    }
+  })
+}
+
+test "a box that turns read-only while a judge is in the booth stops the save" with scenarios {
+  mode = each(0o400, 0)
+  with_box(() => {
+    before = files_in("box")
+    process = fill_in_paper()
+    chmod("ballot-box", mode)
+    process.type_text("y")
+    expect process.wait_for_exit(1m) == 1
+    expect process.terminal_output().contains("this judge hasn't voted: {read_only}")
+    chmod("ballot-box", 0o600)
+    expect files_in("box") == before
+  })
+}
+
+test "read-only comes after a hard link, and before every other reason" with scenarios {
+  command = each("vote box Zed", "declare box Cy Amber", "declare box Bo Zinc", "close box")
+  is_in_runoff = each(false, true)
+  with_moor_box(() => {
+    if is_in_runoff { _ = run_command("close box --allow-absent") }
+    chmod("ballot-box", 0o400)
+    copy_box("box", "other", is_link: true)
+    expect run_command(command) == refused(hard_link)
+
+    scenarios.main_host().run_function(() => io.remove_tree("other"))
+    scenarios.write_file("box/old", "")
+    reply = run_command(command)
+    expect reply.exit_code == 1 and reply.stderr.ends_with("ballotbox: {read_only}\n")
+  })
+}
+
+test "a closed box may be read-only" with scenarios {
+  command = each(commands_on_a_box)
+  with_box(() => {
+    _ = vote_as("Bo", "4 1")
+    _ = run_command("close box --allow-absent")
+    reply = run_command(command, input: "1 2")
+    chmod("ballot-box", 0o400)
+    expect run_command(command, input: "1 2") == reply
+  })
+}
+
+test "recovery says to make the spare writable, and works once it is" with scenarios {
+  (command, mode) = (each(commands_on_a_box + ["init box prize.json"]), each(0o400, 0))
+  with_box(() => {
+    scenarios.write_file("box/ballot-box.spare", files_in("box")[0].1)
+    if command.starts_with("init") { scenarios.remove_file("box/ballot-box") }
+    chmod("ballot-box.spare", mode)
+    expect run_command(command, input: "1 2") == refused(
+      "ballot-box.spare can't be erased; make that file writable and readable, and try again"
+    )
+
+    chmod("ballot-box.spare", 0o600)
+    _ = run_command(command, input: "1 2")
+    expect names_in("box") == ["ballot-box"]
+  })
+}
+
 test "Esc or Ctrl-C leaves the booth without a vote" with scenarios {
   key = each("\x1b", "\x03")
   with_box(() => {

@@ -237,6 +237,11 @@ pub fn Session.replace(edit self, box: BallotBox) {
     }
   }
 
+  // And it has to be a file that can be erased.
+  claim before io.Folder.swap(_, _, _, _) {
+    after write_spare(_, _) returned _ { box_was_writable() }
+  }
+
   // Nor is a spare erased that was there before this save made its own.
   claim before erase_spare(_) {
     every io.Folder.create_new(_, _, _, _, _) failed error { error.reason is not :exists }
@@ -310,6 +315,8 @@ pub spec fn box_had_one_name() -> Bool {
     name == box_name and if found is some(file) { file.links <= 1 }
   }
 }
+
+pub spec fn box_was_writable() -> Bool { io.Folder.open_to_write(_, box_name) returned _ }
 
 fn has_hard_link(folder: io.Folder) -> Bool {
   claim never uses files except [files.read]
