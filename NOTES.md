@@ -45,14 +45,15 @@
 19. A declaration adds just that conflict for just that judge, who can still fill a ballot. The
     attendance, the ballots and every other rule of the election stay as they were.
 20. Outside README.md's limits, no save or recovery destroys a confirmed ballot, or reopens a closed box.
+21. A read-only box never makes a save leave two versions behind.
 
 ## Other rules that a user would notice
 - Whoever types `vote` or `declare` vouches for the judge. There are no passwords.
 - A judge's name is matched without regard to case. Titles have to match exactly, in the election file
   and for `declare`.
-- Where `declare` has several reasons to refuse, it gives the first of these: a hard link, another file,
-  an unknown judge, an unknown title, a closed first vote, too few books left, a judge who has voted.
-  The last two don't apply to a conflict that's already recorded.
+- Where `declare` has several reasons to refuse, it gives the first of these: a hard link, a read-only box,
+  another file, an unknown judge, an unknown title, a closed first vote, too few books left, a judge who
+  has voted. The last two don't apply to a conflict that's already recorded.
 - One book goes out in each round, even when several have no votes. There are no joint winners.
 - A round with a tie names every book that had the fewest votes. If earlier rounds saved only some of
   them, it also names those that the tie order then chose among.
@@ -64,11 +65,14 @@
 - Warnings of other files are in order of name, with capitals first, and an unusual name is quoted.
   If the folder can't be listed, the command fails, since it can't say what's there.
 - On an open box, a hard link is the first reason that `vote`, `declare` or `close` gives for refusing,
-  even in a runoff that has no ballots yet. If it's made while a judge is in the booth, that judge is
-  told that they haven't voted, and has to start again.
+  and a read-only file the second, even in a runoff that has no ballots yet. If either comes about while a
+  judge is in the booth, that judge is told that they haven't voted, and has to start again.
+- A box is read-only if this user can't open it for writing, so `chmod 400` doesn't stop root. A `chmod`
+  that comes too late to stop a save is undone on the version that it erases. Recovery changes no mode.
 - A box has also "changed" if its folder has been moved or replaced, or someone has put a
-  `ballot-box.spare` in it, which is then left there. That reason comes before a hard link to the new box.
-  `vote` says that the judge hasn't voted. The same bytes in a new file are no change.
+  `ballot-box.spare` in it, which is then left there. That's the reason given even if the new box has a
+  hard link or is read-only. `vote` says that the judge hasn't voted. The same bytes in a new file are no
+  change.
 - While a judge is in the booth, other commands wait three seconds and then give up. Ctrl-Z and
   Ctrl-L do nothing there, and the booth won't open if standard output is redirected.
 - The keys scroll the ranking only while it's full and doesn't fit. Otherwise they move in the

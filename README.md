@@ -20,7 +20,8 @@ terminal's scrollback are then erased. If the finished ranking doesn't fit, Up a
 Page Up, Page Down, Home and End.
 
 After a crash, run `status`: it settles the interrupted vote, and shows whether that judge has to vote
-again. `vote`, `declare`, `close` and `count` recover in the same way before they do anything else.
+again. `vote`, `declare`, `close` and `count` recover in the same way before they do anything else. If
+they aren't allowed to erase what the crash left, they say which file to make writable.
 
 A box needs a folder to itself, since any other file may be a copy that gives a vote away. `init`, `vote`
 and `declare` refuse a folder that has one. `status`, `close` and `count` name each one on standard error
@@ -150,7 +151,8 @@ The box is one private file, with the rules, the attendance and the sorted ballo
 would give a vote away, so a vote writes the new version, exchanges it with the old in one step, and
 overwrites the old with zeros. That would wipe a hard link to it too, such as `cp -al` makes, so while
 an open box has one, `vote`, `declare` and `close` refuse in both folders. Rehearse in a box of its own,
-made by `init`. A closed box may have links.
+made by `init`. They also refuse while the file is read-only, since it couldn't be overwritten. A closed
+box may have links, and may be read-only.
 
 A link that's made in the very instant of saving can't be seen in time, and then one folder's box can
 be wiped from the other. Recovery also zeroes `ballot-box.spare` under every name that it has, so to
@@ -212,7 +214,7 @@ that differ only in case, are only tested.
   recorded, or the judge hasn't voted and could still fill a ballot.
 - `declare` adds the named book at the end of the named judge's conflicts, and changes nothing else.
 - It only confirms a conflict that it has saved or found already recorded, and only after finding that
-  the box has no other file beside it and no other hard link.
+  the box is writable, with no other file beside it and no other hard link.
 - No save takes a conflict back, or adds one for a judge who has voted, or once the first vote has closed.
 
 **The runoff.**
@@ -238,7 +240,7 @@ that differ only in case, are only tested.
   runoff is open. Nor are the contenders named until the end of the first vote has been saved.
 - Only the storage module can get a box's bytes.
 - A judge isn't asked for a ranking until core dumps are limited, recovery has run, and the box has
-  been found to have no other file beside it and no other hard link.
+  been found to be writable, with no other file beside it and no other hard link.
 - `status`, `close` and `count` don't succeed until they have listed the folder after recovery, and
   logged a warning for each name in it but the box's. The warnings' wording and order, and that they
   come before a refusal too, are only tested.
@@ -259,7 +261,7 @@ tested.
 - The new version is written and synced before the exchange. The spare is overwritten with zeros and
   synced before it's removed, unless it turns out to be a second name for the box.
 - Between that writing and the exchange, the box's file has been found to hold the bytes that the command
-  read, and to have no other hard link.
+  read, to have no other hard link, and to be writable.
 - A save that finds the spare's name taken doesn't erase that file.
 - Recovery only erases a spare beside a sound box, and only if it isn't a sound box, or is the same box, or
   is one save before or after it. That it does erase each of those is only tested.
@@ -280,6 +282,8 @@ tested.
 - That a box or a folder which is replaced, damaged or removed during a vote is left so, and that a box
   which comes at any step of `vote`, `declare` or `close` is kept, but for the last few before the exchange.
 - That a refusal names the spare when the box is damaged or missing.
+- That a read-only file stops them in the same way, and that a `chmod` at any of their steps leaves one
+  version. That's on a simulated disk.
 - That drawn votes and declarations leave the same files as an election file with those conflicts would.
 - Reading the command line, and that each command works on the folder and the file that it names.
 - Simultaneous commands, the judge's screen, and that the limit on core dumps is in force.

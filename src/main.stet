@@ -73,7 +73,7 @@ claim never uses files except [
   storage.create,
   storage.open,
   storage.Session.check_no_copies,
-  storage.Session.check_no_links,
+  storage.Session.check_writable,
   storage.Session.warn_of_copies,
   storage.Session.replace,
 ]
@@ -194,7 +194,7 @@ fn vote(folder: Path, name: Str) -> Text {
 
   forbid_core_dumps()
   session = storage.open(folder)
-  session.check_no_links()
+  session.check_writable()
   session.check_no_copies()
   var box = copy session.box
   seat = box.election.find_judge(name) else fail Unknown.judge
@@ -204,7 +204,7 @@ fn vote(folder: Path, name: Str) -> Text {
   ranking = booth.ask(box.election, box.stage, judge) else fail NoVote.abandoned
   box.cast(seat, ranking)
   save(session, box) catch storage.Failure(cause) {
-    if cause is :changed | :hard_link { fail NotSaved { cause } }
+    if cause is :changed | :hard_link | :read_only { fail NotSaved { cause } }
     fail cause
   }
 
@@ -255,7 +255,7 @@ fn declare(folder: Path, name: Str, title: Str) -> Text {
   claim storage.open.calls.size <= 1
 
   session = storage.open(folder)
-  session.check_no_links()
+  session.check_writable()
   session.check_no_copies()
   var box = copy session.box
   seat = box.election.find_judge(name) else fail Unknown.judge
@@ -284,7 +284,7 @@ fn close(folder: Path, options: Close) -> Text {
   session = open_and_warn(folder)
   if session.box.is_closed { return tally(session.box) }
 
-  session.check_no_links()
+  session.check_writable()
   if session.box.is_empty_runoff() { return report.status(session.box) }
 
   var box = copy session.box

@@ -12,7 +12,8 @@
 // further than one save from the box wasn't left that way, and may be the better of the two.
 //
 // Step 3 would also wipe a box that another program has put in place, or a hard link to the old
-// version, which may be another folder's box. So step 2 is refused if there is either.
+// version, which may be another folder's box. So step 2 is refused if there is either, or if the
+// old version is read-only, which would stop step 3.
 import file_details
 import io
 import ./ballot_box { BallotBox }
@@ -43,6 +44,8 @@ pub type Failure =
   | stray_file(Text)
   | changed
   | hard_link
+  | read_only
+  | read_only_spare
   | cannot_exchange
   | not_erased(io.Error)
   | unsettled(io.Error)
@@ -61,6 +64,9 @@ pub Failure is Shown {
       :stray_file(name) => "the box needs a folder to itself, with no copies, but {name} is in it"
       :changed => "the box has changed since this command read it, so nothing was saved; run status"
       :hard_link => "the box's file has a hard link, which a save would wipe; remove the other one"
+      :read_only => "the box's file is read-only, so a save couldn't erase it; make it writable"
+      :read_only_spare =>
+        "ballot-box.spare can't be erased; make that file writable and readable, and try again"
       :cannot_exchange => "nothing was saved, as this file system can't exchange two files"
       :not_erased(cause) => "a second version of the box couldn't be erased ({cause}); run status"
       :unsettled(cause) => "the change may not have been saved ({cause}); run status"
@@ -106,8 +112,10 @@ pub fn create(path: Path, box: BallotBox) {
   check_no_strays(folder) catch Failure(stray) { fail naming_spare(folder, stray) }
   if folder.exists(spare_name) {
     // An interrupted `create` leaves an unused box, or part of one.
-    found = BallotBox.from_file(folder.read(spare_name))
-    if found is some(earlier) and not earlier.is_unused() { fail Failure.lone_spare(:no_box) }
+    if read_spare(folder) is some(earlier) and not earlier.is_unused() {
+      fail Failure.lone_spare(:no_box)
+    }
+
     erase_spare(folder)
   }
 
@@ -168,13 +176,22 @@ fn read_box(folder: io.Folder) -> (List<u8>, BallotBox) {
   (contents, box)
 }
 
+// Returns none if the spare isn't a sound box.
+fn read_spare(folder: io.Folder) -> BallotBox? {
+  contents = folder.read(spare_name) catch io.Error { reason: :denied, .. } {
+    fail Failure.read_only_spare
+  }
+
+  BallotBox.from_file(contents)
+}
+
 // For a refusal in a folder that has no sound box.
 fn naming_spare(folder: io.Folder, failure: Failure) -> Failure {
   if folder.exists(spare_name) { :lone_spare(failure) } else { failure }
 }
 
 fn recover(folder: io.Folder, box: BallotBox) {
-  if BallotBox.from_file(folder.read(spare_name)) is some(spare)
+  if read_spare(folder) is some(spare)
       and not (spare == box or box.is_one_save_before(spare) or spare.is_one_save_before(box)) {
     fail Failure.unrelated_spare
   }
@@ -201,11 +218,13 @@ pub fn Session.warn_of_copies(self) {
   }
 }
 
-// A closed box is never saved again, so it may have links, such as an archive's.
-pub fn Session.check_no_links(self) {
-  claim never uses files except [files.read]
+// A closed box is never saved again, so it may have links or be read-only, as an archive might.
+pub fn Session.check_writable(self) {
+  claim never uses files except [files.read, is_read_only]
 
-  if not @box.is_closed and has_hard_link(@folder) { fail Failure.hard_link }
+  if @box.is_closed { return }
+  if has_hard_link(@folder) { fail Failure.hard_link }
+  if is_read_only(@folder) { fail Failure.read_only }
 }
 
 pub fn Session.replace(edit self, box: BallotBox) {
@@ -250,10 +269,11 @@ pub fn Session.replace(edit self, box: BallotBox) {
   claim io.Folder.swap.calls.size <= 1
   claim never uses files except [
     files.read,
+    is_read_only,
     write_spare,
     io.Folder.swap,
     io.Folder.sync,
-    erase_spare,
+    erase_own_spare,
   ]
 
   @check_replaceable()
@@ -275,14 +295,14 @@ pub fn Session.replace(edit self, box: BallotBox) {
     })
   }
 
-  erase_spare(@folder) catch cause { fail Failure.not_erased(cause) }
+  erase_own_spare(@folder) catch io.Error(cause) { fail Failure.not_erased(cause) }
   @contents = written
   @box = box
 }
 
 // Erases the spare of a save that has failed, and returns what to report.
 fn give_up(folder: io.Folder, failure: Failure) -> Failure {
-  erase_spare(folder) catch cause {
+  erase_own_spare(folder) catch io.Error(cause) {
     // Whatever removed the box may have removed the spare too. After a disk error, the next command
     // erases it, or reports that it can't.
     if cause.reason is not :missing and failure is not :unsettled(_) { return :not_erased(cause) }
@@ -291,10 +311,10 @@ fn give_up(folder: io.Folder, failure: Failure) -> Failure {
   failure
 }
 
-// The lock only keeps other commands out, and not `mv`, `cp` or `ln`.
+// The lock only keeps other commands out, and not `mv`, `cp`, `ln` or `chmod`.
 fn Session.check_replaceable(self) {
   if not @is_unchanged() { fail Failure.changed }
-  @check_no_links()
+  @check_writable()
 }
 
 fn Session.is_unchanged(self) -> Bool {
@@ -303,6 +323,7 @@ fn Session.is_unchanged(self) -> Bool {
 
   found = @folder.read(box_name) catch e {
     if e.reason is :missing | :changed | :link | :is_folder | :not_file { return false }
+    if e.reason is :denied { @check_writable() }
     fail e
   }
 
@@ -322,6 +343,21 @@ fn has_hard_link(folder: io.Folder) -> Bool {
   claim never uses files except [files.read]
 
   file_details.metadata_in(folder, box_name) is some(file) and file.links > 1
+}
+
+// The mode wouldn't tell, since root ignores it, and an attribute or the mount may forbid writing.
+fn is_read_only(folder: io.Folder) -> Bool {
+  claim before io.Folder.open_to_write(_, _, may_create, _, _) { not may_create }
+  claim never uses files except [io.Folder.open_to_write]
+
+  _ = folder.open_to_write(box_name, create: false) catch io.Error {
+    reason: :denied | :read_only,
+    ..,
+  } {
+    return true
+  }
+
+  false
 }
 
 fn take_turn(folder: io.Folder) -> io.Lock {
@@ -378,6 +414,20 @@ fn write_spare(folder: io.Folder, box: BallotBox) -> List<u8> {
   saved
 }
 
+// A `chmod` in the middle of a save mustn't leave two versions.
+fn erase_own_spare(folder: io.Folder) {
+  claim before file_details.set_metadata(_, name, mode, _, _, _, _) {
+    name == spare_name and mode == 0o600
+  }
+
+  claim never uses files except [erase_spare, file_details.set_metadata]
+
+  erase_spare(folder) catch Failure.read_only_spare {
+    file_details.set_metadata(folder, spare_name, mode: 0o600)
+    erase_spare(folder)
+  }
+}
+
 fn erase_spare(folder: io.Folder) {
   // Otherwise a power cut could undo an exchange, and give the box's name back to the zeros.
   claim before io.File.write_at(_, _, _) { io.Folder.sync returned _ }
@@ -398,7 +448,13 @@ fn erase_spare(folder: io.Folder) {
   claim if succeeds { io.Folder.remove returned _ }
 
   folder.sync()
-  spare = folder.open_to_write(spare_name, create: false)
+  spare = folder.open_to_write(spare_name, create: false) catch io.Error {
+    reason: :denied | :read_only,
+    ..,
+  } {
+    fail Failure.read_only_spare
+  }
+
   if not is_the_box(folder, spare) { spare.write_at(0, List.filled(spare.size(), u8(0))) }
   spare.sync()
   spare.close()

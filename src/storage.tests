@@ -157,7 +157,7 @@ test "the second name that an interrupted init can leave isn't taken for a link"
   create("box", empty_box())
   file_details.make_hard_link("box/ballot-box", "box/ballot-box.spare")
   var session = open("box")
-  session.check_no_links()
+  session.check_writable()
   session.replace(voted_box())
 }
 
