@@ -1,0 +1,80 @@
+#!/usr/bin/env python3
+"""Presses Ctrl-Z at the built program, under a shell with job control."""
+import os
+import pty
+import re
+import signal
+import subprocess
+import sys
+import time
+from pathlib import Path
+
+PROGRAM = os.environ["PROGRAM"]
+ELECTION = Path(__file__).parent.parent / "example" / "election.json"
+SPARE = Path("box/ballot-box.spare")
+CTRL_Z = b"\x1a"
+SUSPENDED = 128 + signal.SIGTSTP
+
+
+class Job:
+    """A command whose shell says how it ended, and then waits to be closed."""
+
+    def __init__(self, command, *strace_options):
+        # With -DD, Ctrl-Z doesn't reach strace, and the shell waits for the program itself.
+        tracer = ["strace", "-DD", "-f", "-o", "calls", *strace_options]
+        script = f'"$@" {command}; echo "ended with $?."; exec sleep 60'
+        self.pid, self.terminal = pty.fork()
+        if self.pid == 0:
+            environment = {"TERM": "xterm", "PATH": os.environ["PATH"]}
+            os.execvpe("sh", ["sh", "-mc", script, "sh", *tracer, PROGRAM], environment)
+        self.shown = b""
+
+    def press(self, keys):
+        os.write(self.terminal, keys)
+
+    def read_until(self, pattern):
+        while not (found := re.search(pattern, self.shown)):
+            self.shown += os.read(self.terminal, 65536)
+        return found
+
+    def exit_code(self):
+        return int(self.read_until(rb"ended with (\d+)\.")[1])
+
+    def close(self):
+        """Hangs up, which also wakes and ends a suspended program."""
+        os.close(self.terminal)
+        os.kill(self.pid, signal.SIGKILL)
+        os.waitpid(self.pid, 0)
+
+
+def run(*arguments):
+    return subprocess.check_output([PROGRAM, *arguments], text=True)
+
+
+def cast_on_slow_disk(judge):
+    job = Job(f"vote box {judge}", "-e", "inject=fsync:delay_enter=400ms")
+    job.read_until(b"Shortlist")
+    job.press(b"\r\x1b[B\r\x1b[B\r")
+    job.read_until(b"3. Small Hours")
+    job.press(b"y")
+    return job
+
+
+def has_voted(judge):
+    return re.search(rf"{judge} +voted", run("status", "box")) is not None
+
+
+if subprocess.call("strace -o /dev/null true", shell=True) != 0:
+    Path(os.environ["SKIP_FILE"]).write_text("strace can't run here")
+    sys.exit()
+
+signal.alarm(120)
+run("init", "box", ELECTION)
+
+job = cast_on_slow_disk("Dev")
+while not SPARE.exists():
+    time.sleep(0.01)
+job.press(CTRL_Z)
+assert job.exit_code() == 0, f"suspended, with {os.listdir('box')}"
+assert not SPARE.exists() and has_voted("Dev")
+job.close()
