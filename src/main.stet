@@ -78,6 +78,22 @@ claim never uses files except [
   storage.Session.replace,
 ]
 
+// Ctrl-Z is held off from before a spare is written until it's gone, and while one is erased.
+claim before storage.write_spare(_, _) inside sockets.receive_signals { ctrl_z_is_held_off() }
+claim before storage.erase_spare(_) inside sockets.receive_signals { ctrl_z_is_held_off() }
+
+claim before io.Folder.swap(_, _, _, _) inside sockets.receive_signals {
+  storage.write_spare returned _
+}
+
+claim before io.Folder.rename_new(_, _, _, _, _) inside sockets.receive_signals {
+  storage.write_spare returned _
+}
+
+spec fn ctrl_z_is_held_off() -> Bool {
+  any Signals.open_queue(signals) returned _ { signals.has(:tstp) }
+}
+
 // The attendance that's shown is that of the box on the disk. So contenders aren't named while the
 // first vote could still go on.
 claim before report.status(shown) {

@@ -3,10 +3,14 @@
 import os
 import pty
 import re
+import select
+import shlex
+import shutil
 import signal
 import subprocess
 import sys
 import time
+from collections import Counter
 from pathlib import Path
 
 PROGRAM = os.environ["PROGRAM"]
@@ -64,6 +68,29 @@ def has_voted(judge):
     return re.search(rf"{judge} +voted", run("status", "box")) is not None
 
 
+def files_in(folder):
+    return {file.name: file.read_bytes() for file in Path(folder).glob("*")}
+
+
+def signal_at_each_step(command):
+    """Runs a command on before/, with a SIGTSTP at each call that changes the disk."""
+
+    def try_with(*strace_options):
+        shutil.rmtree("box")
+        shutil.copytree("before", "box")
+        job = Job(command, *strace_options)
+        assert job.exit_code() == 0, f"{command} was stopped by {strace_options}"
+        job.close()
+        return files_in("box")
+
+    after = try_with("-e", "pwrite64,fsync,renameat2,unlinkat")
+    calls = Counter(re.findall(r"^\d+ +(\w+)\(", Path("calls").read_text(), re.MULTILINE))
+    assert list(after) == ["ballot-box"] and calls["pwrite64"] > 0
+    for call, count in calls.items():
+        for step in range(1, count + 1):
+            assert try_with("-e", f"inject={call}:signal=TSTP:when={step}") == after
+
+
 if subprocess.call("strace -o /dev/null true", shell=True) != 0:
     Path(os.environ["SKIP_FILE"]).write_text("strace can't run here")
     sys.exit()
@@ -78,3 +105,23 @@ job.press(CTRL_Z)
 assert job.exit_code() == 0, f"suspended, with {os.listdir('box')}"
 assert not SPARE.exists() and has_voted("Dev")
 job.close()
+
+# Nor is there a moment after `y` when it works, until the vote is in and the box is free.
+job = cast_on_slow_disk("Elin")
+while b"ended with" not in job.shown:
+    job.press(CTRL_Z)
+    if select.select([job.terminal], [], [], 0.0002)[0]:
+        job.shown += os.read(job.terminal, 65536)
+assert job.exit_code() in (0, SUSPENDED) and not SPARE.exists() and has_voted("Elin")
+job.close()
+
+Path("ranking").write_text("1 2 3")
+os.mkdir("before")
+signal_at_each_step(f"init box {shlex.quote(str(ELECTION))}")
+
+run("init", "before", ELECTION)
+for command in ["vote box Dev < ranking", "declare box Dev Undertow", "close box --allow-absent"]:
+    signal_at_each_step(command)
+
+shutil.copy("before/ballot-box", "before/ballot-box.spare")
+signal_at_each_step("status box")
