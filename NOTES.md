@@ -45,7 +45,7 @@
 19. A declaration adds just that conflict for just that judge, who can still fill a ballot. The
     attendance, the ballots and every other rule of the election stay as they were.
 20. Outside README.md's limits, no save or recovery destroys a confirmed ballot, or reopens a closed box.
-21. A read-only box never makes a save leave two versions behind.
+21. Neither a read-only box nor Ctrl-Z makes a save leave two versions behind.
 
 ## Other rules that a user would notice
 - Whoever types `vote` or `declare` vouches for the judge. There are no passwords.
@@ -75,6 +75,8 @@
   change.
 - While a judge is in the booth, other commands wait three seconds and then give up. Ctrl-Z and
   Ctrl-L do nothing there, and the booth won't open if standard output is redirected.
+- Ctrl-Z is dropped, and not put off, while a command makes, opens, recovers or saves a box, and all through
+  a vote on the screen. It still suspends a vote that's waiting for a pipe.
 - The keys scroll the ranking only while it's full and doesn't fit. Otherwise they move in the
   shortlist. Backspace undoes the last place wherever the view is, and takes the view back to the end.
 - A box that can't be read at all counts as damaged, so the refusal names any `ballot-box.spare`. So do

@@ -266,6 +266,8 @@ tested.
 - Recovery only erases a spare beside a sound box, and only if it isn't a sound box, or is the same box, or
   is one save before or after it. That it does erase each of those is only tested.
 - `init` only erases a spare if it can't be read as a box that has a vote or was closed.
+- From writing the spare to erasing it, and while recovery erases one, the program has asked to catch
+  Ctrl-Z's signal.
 - A vote or a new conflict isn't confirmed until the exchange and the erasing have both returned.
 
 ## What's only tested
@@ -284,6 +286,8 @@ tested.
 - That a refusal names the spare when the box is damaged or missing.
 - That a read-only file stops them in the same way, and that a `chmod` at any of their steps leaves one
   version. That's on a simulated disk.
+- That Ctrl-Z doesn't suspend the built program after `y`, or at any call that changes the disk, in any
+  command. That needs strace too.
 - That drawn votes and declarations leave the same files as an election file with those conflicts would.
 - Reading the command line, and that each command works on the folder and the file that it names.
 - Simultaneous commands, the judge's screen, and that the limit on core dumps is in force.

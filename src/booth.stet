@@ -17,12 +17,14 @@ const erase_scrollback = "\x1b[3J"
 
 // Returns none if the judge leaves without voting.
 pub fn ask(election: Election, stage: Stage, judge: Judge) -> Ranking? {
-  if Terminal.is_terminal(:input) { return ask_on_screen(election, stage, judge) }
+  if is_on_screen() { return ask_on_screen(election, stage, judge) }
 
   line = io.read_stdin()
   if line.trim().is_empty() { return none }
   parse_ranking(line)
 }
+
+pub fn is_on_screen() -> Bool { Terminal.is_terminal(:input) }
 
 // The alternate screen has no scrollback for the next judge to read.
 fn ask_on_screen(election: Election, stage: Stage, judge: Judge) -> Ranking? {

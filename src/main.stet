@@ -79,14 +79,18 @@ claim never uses files except [
 ]
 
 // Ctrl-Z is held off from before a spare is written until it's gone, and while one is erased.
-claim before storage.write_spare(_, _) inside sockets.receive_signals { ctrl_z_is_held_off() }
-claim before storage.erase_spare(_) inside sockets.receive_signals { ctrl_z_is_held_off() }
+claim before storage.write_spare(_, _) inside storage.without_suspending { ctrl_z_is_held_off() }
+claim before storage.erase_spare(_) inside storage.without_suspending { ctrl_z_is_held_off() }
 
-claim before io.Folder.swap(_, _, _, _) inside sockets.receive_signals {
+claim before io.Folder.swap(_, _, _, _) inside storage.without_suspending {
   storage.write_spare returned _
 }
 
-claim before io.Folder.rename_new(_, _, _, _, _) inside sockets.receive_signals {
+claim before storage.erase_own_spare(_) inside storage.without_suspending {
+  storage.write_spare called
+}
+
+claim before io.Folder.rename_new(_, _, _, _, _) inside storage.without_suspending {
   storage.write_spare returned _
 }
 
@@ -137,6 +141,9 @@ fn run(command: Command) -> Text {
 
   match command {
     :init(folder, file) => init(folder.path(), file.path())
+    // Otherwise Ctrl-Z would work between the end of the booth's screen and the start of the save.
+    :vote(folder, judge) if booth.is_on_screen() =>
+      storage.without_suspending(() => vote(folder.path(), judge))
     :vote(folder, judge) => vote(folder.path(), judge)
     :declare(folder, judge, title) => declare(folder.path(), judge, title)
     :status(folder) => report.status(open_and_warn(folder.path()).box)
@@ -283,6 +290,10 @@ fn declare(folder: Path, name: Str, title: Str) -> Text {
 }
 
 fn close(folder: Path, options: Close) -> Text {
+  claim if succeeds {
+    report.result returned result or report.status returned result
+  }
+
   // Nobody sees a count that could still be followed by a vote.
   claim before tally(counted) {
     save(box: counted) returned _
@@ -310,6 +321,7 @@ fn close(folder: Path, options: Close) -> Text {
 }
 
 fn tally(box: BallotBox) -> Text {
+  claim if succeeds { report.result returned result }
   claim before report.result(shown, first, sequel) {
     shown == box
       and BallotBox.ballots_to_count(box) returned _

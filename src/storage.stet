@@ -16,6 +16,7 @@
 // old version is read-only, which would stop step 3.
 import file_details
 import io
+import sockets
 import ./ballot_box { BallotBox }
 
 const box_name = "ballot-box"
@@ -101,26 +102,28 @@ pub fn create(path: Path, box: BallotBox) {
     io.Folder.rename_new,
   ]
 
-  io.make_private_folders(path)
-  folder = io.Folder.open_to_edit(path)
-  _lock = take_turn(folder)
-  if folder.exists(box_name) {
-    _ = read_box(folder) catch _ { fail naming_spare(folder, :already_a_box) }
-    fail Failure.already_a_box
-  }
-
-  check_no_strays(folder) catch Failure(stray) { fail naming_spare(folder, stray) }
-  if folder.exists(spare_name) {
-    // An interrupted `create` leaves an unused box, or part of one.
-    if read_spare(folder) is some(earlier) and not earlier.is_unused() {
-      fail Failure.lone_spare(:no_box)
+  without_suspending(() => {
+    io.make_private_folders(path)
+    folder = io.Folder.open_to_edit(path)
+    _lock = take_turn(folder)
+    if folder.exists(box_name) {
+      _ = read_box(folder) catch _ { fail naming_spare(folder, :already_a_box) }
+      fail Failure.already_a_box
     }
 
-    erase_spare(folder)
-  }
+    check_no_strays(folder) catch Failure(stray) { fail naming_spare(folder, stray) }
+    if folder.exists(spare_name) {
+      // An interrupted `create` leaves an unused box, or part of one.
+      if read_spare(folder) is some(earlier) and not earlier.is_unused() {
+        fail Failure.lone_spare(:no_box)
+      }
 
-  _ = write_spare(folder, box)
-  folder.rename_new(spare_name, box_name)
+      erase_spare(folder)
+    }
+
+    _ = write_spare(folder, box)
+    folder.rename_new(spare_name, box_name)
+  })
 }
 
 pub fn open(path: Path) -> Session {
@@ -158,15 +161,17 @@ pub fn open(path: Path) -> Session {
 
   claim never uses files except [files.read, io.Folder.open_to_edit, take_turn, erase_spare]
 
-  folder = io.Folder.open_to_edit(path)
-  lock = take_turn(folder)
-  (contents, box) = read_box(folder) catch Failure(cause) { fail naming_spare(folder, cause) }
-  if folder.exists(spare_name) {
-    recover(folder, box) catch io.Error(cause) { fail Failure.not_erased(cause) }
-    Log.line("ballotbox: settled an interrupted change, and erased the copy that it left")
-  }
+  without_suspending(() => {
+    folder = io.Folder.open_to_edit(path)
+    lock = take_turn(folder)
+    (contents, box) = read_box(folder) catch Failure(cause) { fail naming_spare(folder, cause) }
+    if folder.exists(spare_name) {
+      recover(folder, box) catch io.Error(cause) { fail Failure.not_erased(cause) }
+      Log.line("ballotbox: settled an interrupted change, and erased the copy that it left")
+    }
 
-  Session { path, folder, lock, contents, box }
+    Session { path, folder, lock, contents, box }
+  })
 }
 
 fn read_box(folder: io.Folder) -> (List<u8>, BallotBox) {
@@ -276,28 +281,37 @@ pub fn Session.replace(edit self, box: BallotBox) {
     erase_own_spare,
   ]
 
-  @check_replaceable()
-  written = write_spare(@folder, box) catch cause {
-    // A spare that's already there is someone else's, and may hold ballots.
-    if cause.reason is :exists { fail Failure.changed }
-    fail give_up(@folder, :unsettled(cause))
-  }
-
-  {
-    // A durable swap would first sync both files, which is long enough for this look to go stale.
+  @contents = without_suspending(() => {
     @check_replaceable()
-    if not @folder.swap(spare_name, box_name, durable: false) { fail Failure.cannot_exchange }
-    @folder.sync()
-  } catch failure {
-    fail give_up(@folder, match failure {
-      Failure(refusal) => refusal
-      io.Error(cause) => :unsettled(cause)
-    })
-  }
+    written = write_spare(@folder, box) catch cause {
+      // A spare that's already there is someone else's, and may hold ballots.
+      if cause.reason is :exists { fail Failure.changed }
+      fail give_up(@folder, :unsettled(cause))
+    }
 
-  erase_own_spare(@folder) catch io.Error(cause) { fail Failure.not_erased(cause) }
-  @contents = written
+    {
+      // A durable swap would first sync both files, which is long enough for this look to go stale.
+      @check_replaceable()
+      if not @folder.swap(spare_name, box_name, durable: false) { fail Failure.cannot_exchange }
+      @folder.sync()
+    } catch failure {
+      fail give_up(@folder, match failure {
+        Failure(refusal) => refusal
+        io.Error(cause) => :unsettled(cause)
+      })
+    }
+
+    erase_own_spare(@folder) catch io.Error(cause) { fail Failure.not_erased(cause) }
+    written
+  })
+
   @box = box
+}
+
+// Ctrl-Z would give a prompt with two versions in the folder, and with the lock still held, so
+// that nothing could recover.
+pub fn without_suspending<R: Owned, E>(work: fn() -> R fails E) -> R fails E {
+  sockets.receive_signals([:tstp], _ => work())
 }
 
 // Erases the spare of a save that has failed, and returns what to report.

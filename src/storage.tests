@@ -5,6 +5,7 @@ import ./election { Election, Ranking }
 import ./samples { moor_prize, prize }
 
 with Fs, Disk, FileInfo, FileControl = FakeDisk.new(), Log = FakeLog.new()
+with Signals = sockets.FakeSignals.new()
 
 fn empty_box() -> BallotBox { BallotBox.new(prize()) }
 
