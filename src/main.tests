@@ -1354,6 +1354,7 @@ const dale_file = """
   }
   """
 
+const unknown_title = "no book on the shortlist has that title; status lists them"
 const too_few_books = "this judge would have too few books left to fill a ballot"
 
 fn declared(judge: Str, title: Str) -> CommandResult {
@@ -1435,6 +1436,43 @@ test "a declaration needs a known judge and an exact title" with scenarios {
     expect run_command("declare box Bo").exit_code == 2
     expect run_command("declare box Bo Amber Birch").exit_code == 2
     expect files_in("box") == before
+  })
+}
+
+const weir_file = """
+  \{
+    "title": "The Weir Prize",
+    "shortlist": ["Cafe\u{301}", "Undertow ", "Dry Stone", "Moss"],
+    "judges": [\{"name": "Ann"}, \{"name": "Bo"}, \{"name": "Cy"}],
+    "places": 2,
+    "tie_rule": "order",
+    "tie_order": ["Cafe\u{301}", "Undertow ", "Dry Stone", "Moss"]
+  }
+  """
+
+test "a title is found however it's capitalized, padded or encoded, and printed as it's listed"
+    with scenarios {
+  with_machine(() => {
+    scenarios.write_file("weir.json", weir_file)
+    made = run_command("init box weir.json").stdout
+    expect run_command("declare box Ann Caf\u{e9}") == declared("Ann", "Cafe\u{301}")
+    expect run_command("declare box Bo Undertow") == declared("Bo", "Undertow ")
+    expect run_command("declare box Bo ' dry STONE'") == declared("Bo", "Dry Stone")
+    expect run_command("declare box Bo 'DRY stone '") == declared("Bo", "Dry Stone")
+    expect run_command("declare box Cy Cafe") == refused(unknown_title)
+    expect vote_as("Ann", "4 1\n")
+      == refused("the ranking has a book with which this judge declared a conflict")
+    expect run_command("status box").stdout
+      == made
+        .replace("Ann  not voted", "Ann  not voted  conflict: Cafe\u{301}")
+        .replace("Bo   not voted", "Bo   not voted  conflict: Undertow ; Dry Stone")
+  })
+}
+
+test "within the election file, titles have to match exactly" with scenarios {
+  with_machine(() => {
+    scenarios.write_file("prize.json", prize_file.replace(`["Dune"]`, `["dune"]`))
+    expect run_command("init box prize.json") == refused(`"dune" isn't on the shortlist`)
   })
 }
 
