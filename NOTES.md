@@ -49,8 +49,7 @@
 
 ## Other rules that a user would notice
 - Whoever types `vote` or `declare` vouches for the judge. There are no passwords.
-- A judge's name is matched without regard to case. Titles have to match exactly, in the election file
-  and for `declare`.
+- Within the election file, titles have to match exactly.
 - Where `declare` has several reasons to refuse, it gives the first of these: a hard link, a read-only box,
   another file, an unknown judge, an unknown title, a closed first vote, too few books left, a judge who
   has voted. The last two don't apply to a conflict that's already recorded.

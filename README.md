@@ -57,8 +57,9 @@ Three of the rules have a cost that a panel should know of:
 ## Declaring a conflict
 
 `declare BOX JUDGE TITLE` prints, for example, "Dev has declared a conflict with Small Hours." From then
-on, it's as if the election file had that book at the end of the judge's conflicts. The title has to match
-the shortlist exactly, and one that begins with a dash goes after `--`.
+on, it's as if the election file had that book at the end of the judge's conflicts. A title is matched as a
+judge's name is, ignoring case, spaces at either end and how an accent is encoded, though accents count.
+It's printed as the shortlist has it. One that begins with a dash goes after `--`.
 
 - A conflict can't be taken back. Declaring one that's already recorded prints the same line and changes
   nothing, so it's safe to repeat an interrupted command.
@@ -144,6 +145,8 @@ run `status` afterward to see who still has to vote.
 - **A backup that's just one save from the spare** looks like an interrupted save, so recovery keeps the
   backup and erases the spare. That can lose a confirmed ballot, or reopen a closed box. So choose between
   them before you copy a backup in.
+- **A Turkish i or a no-break space** in a name or a title has to be typed as `status` shows it. "Işık"
+  isn't found as "IŞIK", and a plain space doesn't stand for a no-break one.
 
 ## What stays secret
 
@@ -213,8 +216,8 @@ that differ only in case, are only tested.
 - The box accepts a declaration exactly when its first vote is open, and either the conflict is already
   recorded, or the judge hasn't voted and could still fill a ballot.
 - `declare` adds the named book at the end of the named judge's conflicts, and changes nothing else.
-- It only confirms a conflict that it has saved or found already recorded, and only after finding that
-  the box is writable, with no other file beside it and no other hard link.
+- It only confirms a conflict that it has saved or found already recorded, by the shortlist's own title,
+  and only after finding that the box is writable, with no other file beside it and no other hard link.
 - No save takes a conflict back, or adds one for a judge who has voted, or once the first vote has closed.
 
 **The runoff.**

@@ -219,8 +219,8 @@ pub fn Election.all_books(self) -> List<Book> {
 
 pub fn Election.find_judge(self, name: Str) -> Seat? {
   claim match result {
-    some(seat) => seat < @judges.size and is_named(@judges[seat], name)
-    none => every judge in @judges { not is_named(judge, name) }
+    some(seat) => seat < @judges.size and is_same_name(@judges[seat].name, name)
+    none => every judge in @judges { not is_same_name(judge.name, name) }
   }
 
   key = unicode.name_key(name)
@@ -229,13 +229,14 @@ pub fn Election.find_judge(self, name: Str) -> Seat? {
 
 pub fn Election.find_book(self, title: Str) -> Book? {
   claim match result {
-    some(book) => book < @books.size and @books[book] == title
-    none => every listed in @books { listed != title }
+    some(book) => book < @books.size and is_same_name(@books[book], title)
+    none => every listed in @books { not is_same_name(listed, title) }
   }
 
-  @books.find_where(listed => listed == title)
+  key = unicode.name_key(title)
+  @books.find_where(listed => unicode.name_key(listed) == key)
 }
 
-pub spec fn is_named(judge: Judge, name: Str) -> Bool {
-  unicode.name_key(judge.name) == unicode.name_key(name)
+pub spec fn is_same_name(listed: Str, typed: Str) -> Bool {
+  unicode.name_key(listed) == unicode.name_key(typed)
 }

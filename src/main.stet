@@ -29,7 +29,7 @@ Close is cli.Cli
 
 table Unknown | message: LogLine {
   judge       | "no judge has that name; status lists them"
-  title       | "no book on the shortlist has exactly that title; status lists them"
+  title       | "no book on the shortlist has that title; status lists them"
 }
 
 Unknown is Shown {
@@ -265,11 +265,12 @@ fn declare(folder: Path, name: Str, title: Str) -> Text {
 
   // A conflict is only confirmed if it has been saved, or was already in the box that was opened.
   claim before report.declaration(judge, named) {
-    named == title and any storage.open(_) returned session {
+    any storage.open(_) returned session {
       election = session.box.election
       election.find_judge(name) is some(seat)
         and election.find_book(title) is some(book)
         and judge.name == election.judges[seat].name
+        and named == election.books[book]
         and (storage.Session.replace returned _ or election.judges[seat].conflicts.has(book))
     }
   }
@@ -286,7 +287,7 @@ fn declare(folder: Path, name: Str, title: Str) -> Text {
 
   box.declare(seat, book)
   if box.election != session.box.election { save(session, box) }
-  report.declaration(box.election.judges[seat], title)
+  report.declaration(box.election.judges[seat], box.election.books[book])
 }
 
 fn close(folder: Path, options: Close) -> Text {

@@ -1423,14 +1423,13 @@ test "a judge declares a conflict after the box is made" with scenarios {
   })
 }
 
-test "a declaration needs a known judge and an exact title" with scenarios {
+test "a declaration needs a known judge and a known title" with scenarios {
   with_box(() => {
     before = files_in("box")
     expect run_command("declare box Zed Amber")
       == refused("no judge has that name; status lists them")
-    for title in ["Zinc", "amber", "'Amber '", "Amb", "1", "''"] {
-      expect run_command("declare box Bo {title}")
-        == refused("no book on the shortlist has exactly that title; status lists them")
+    for title in ["Zinc", "Ambér", "'Am ber'", "Amb", "1", "''"] {
+      expect run_command("declare box Bo {title}") == refused(unknown_title)
     }
 
     expect run_command("declare box Bo").exit_code == 2

@@ -116,7 +116,7 @@ assert job.exit_code() in (0, SUSPENDED) and not SPARE.exists() and has_voted("E
 job.close()
 
 Path("ranking").write_text("1 2 3")
-os.mkdir("before")
+os.mkdir("before", 0o700)
 signal_at_each_step(f"init box {shlex.quote(str(ELECTION))}")
 
 run("init", "before", ELECTION)
