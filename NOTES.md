@@ -1,13 +1,7 @@
 # Notes
 
 ## Open questions
-1. **What should happen when a judge learns of a conflict after voting?** The ticket has `declare` work
-   at any time until the first vote closes, but here it refuses a new conflict for a judge who has
-   voted. Their ballot may rank that book, and it can't be found (rule 3) or changed (rule 19), so it
-   would go on counting for it, against rule 5. Refusing only if some ballot ranks the book would tell
-   of the ballots, against rule 4. The cost is that the conflict goes unrecorded, so that judge may
-   also vote in a runoff that has the book. To allow it, rule 5 would have to spare ballots already
-   cast, and the count's "couldn't rank" would need other words.
+None.
 
 ## Rules that must always hold
 1. Each vote, the first and any runoff, has exactly as many ballots as judges marked in it, and nobody

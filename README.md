@@ -66,7 +66,8 @@ It's printed as the shortlist has it. One that begins with a dash goes after `--
 - It's refused if the judge would have too few books left to fill a ballot, and always once the first
   vote has closed, even during a runoff.
 - **A judge has to declare before voting.** Afterward a new conflict is refused, since their ballot may
-  rank that book, and nobody can find it to stop it from counting. So ask each judge before they sit down.
+  rank that book, and nobody can find it to stop it from counting. The cost is that the conflict goes
+  unrecorded, so this judge may vote in a runoff that has the book. So ask each judge before they sit down.
 
 ## Holding a runoff
 
@@ -145,6 +146,8 @@ run `status` afterward to see who still has to vote.
 - **A backup that's just one save from the spare** looks like an interrupted save, so recovery keeps the
   backup and erases the spare. That can lose a confirmed ballot, or reopen a closed box. So choose between
   them before you copy a backup in.
+- **A piped vote that's repeated after the runoff opens** is cast in the runoff, with the same receipt, if
+  it happens to rank just the contenders. So run `status` before you repeat one.
 - **A Turkish i or a no-break space** in a name or a title has to be typed as `status` shows it. "Işık"
   isn't found as "IŞIK", and a plain space doesn't stand for a no-break one.
 
