@@ -330,8 +330,8 @@ test "with no sound box beside it, no command touches a spare that was in use" w
 
 const only_good_copy = "ballot-box.spare may be the only good copy, and has been left as it is"
 
-const unrelated_spare = "ballot-box.spare is a sound box that's more than one save from ballot-box,"
-  + " so both have been left; keep one of them, as README.md describes"
+const unrelated_spare =
+  "ballot-box.spare is a different box, so both are left; README.md says how to keep either"
 
 type Harm = removed | emptied | unreadable | folder | symlink
 

@@ -61,7 +61,8 @@ pub Failure is Shown {
       :already_a_box => "that folder already holds a box"
       :lone_spare(cause) =>
         "{cause}; ballot-box.spare may be the only good copy, and has been left as it is"
-      :unrelated_spare => "ballot-box.spare is a sound box that's more than one save from ballot-box, so both have been left; keep one of them, as README.md describes"
+      :unrelated_spare =>
+        "ballot-box.spare is a different box, so both are left; README.md says how to keep either"
       :stray_file(name) => "the box needs a folder to itself, with no copies, but {name} is in it"
       :changed => "the box has changed since this command read it, so nothing was saved; run status"
       :hard_link => "the box's file has a hard link, which a save would wipe; remove the other one"
@@ -337,6 +338,8 @@ fn Session.is_unchanged(self) -> Bool {
 
   found = @folder.read(box_name) catch e {
     if e.reason is :missing | :changed | :link | :is_folder | :not_file { return false }
+
+    // After `chmod 0` it can't be read either, but read-only is the more useful reason.
     if e.reason is :denied { @check_writable() }
     fail e
   }
@@ -364,15 +367,15 @@ fn is_read_only(folder: io.Folder) -> Bool {
   claim before io.Folder.open_to_write(_, _, may_create, _, _) { not may_create }
   claim never uses files except [io.Folder.open_to_write]
 
-  _ = folder.open_to_write(box_name, create: false) catch io.Error {
-    reason: :denied | :read_only,
-    ..,
-  } {
-    return true
+  _ = folder.open_to_write(box_name, create: false) catch e {
+    if forbids_writing(e) { return true }
+    fail e
   }
 
   false
 }
+
+fn forbids_writing(error: io.Error) -> Bool { error.reason is :denied | :read_only }
 
 fn take_turn(folder: io.Folder) -> io.Lock {
   claim before io.Folder.lock(_, _, is_shared) { not is_shared }
@@ -462,11 +465,9 @@ fn erase_spare(folder: io.Folder) {
   claim if succeeds { io.Folder.remove returned _ }
 
   folder.sync()
-  spare = folder.open_to_write(spare_name, create: false) catch io.Error {
-    reason: :denied | :read_only,
-    ..,
-  } {
-    fail Failure.read_only_spare
+  spare = folder.open_to_write(spare_name, create: false) catch e {
+    if forbids_writing(e) { fail Failure.read_only_spare }
+    fail e
   }
 
   if not is_the_box(folder, spare) { spare.write_at(0, List.filled(spare.size(), u8(0))) }
