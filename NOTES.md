@@ -73,7 +73,9 @@ None.
 - The keys scroll the ranking only while it's full and doesn't fit. Otherwise they move in the
   shortlist. Backspace undoes the last place wherever the view is, and takes the view back to the end.
 - A box that can't be read at all counts as damaged, so the refusal names any `ballot-box.spare`. So do
-  `init`'s refusals, unless the folder has a sound box. A sound spare from another election is kept.
+  `init`'s refusals, unless the folder has a sound box.
+- A sound spare from another election is kept. Recovery only asks for a spare to be made writable if it
+  would erase it, or can't read it.
 - If a spare is all that's left, `init` refuses the folder, unless the spare isn't a sound box, or is open
   and has no ballot from either vote. A declared conflict doesn't save it, as it looks like the election
   file's.

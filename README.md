@@ -118,8 +118,8 @@ earlier version takes it for damaged.
 
 ## Restoring a box
 
-If the box is damaged or missing, every command refuses. It names any `ballot-box.spare` in the folder,
-since that may be the only good copy, so look at it before you turn to a backup.
+If the box is damaged or missing, the refusal names any `ballot-box.spare` in the folder. That may be the
+only good copy, so look at it before you turn to a backup.
 
 Beside a sound box, recovery erases the spare only if it isn't a sound box, or is the same box, or is one
 save before or after it. Otherwise every command refuses, and leaves both for you to choose between. This
@@ -142,10 +142,11 @@ run `status` afterward to see who still has to vote.
 ## Limits
 
 - **A box that's replaced in the very instant of saving** can't be seen in time. It's overwritten, and its
-  ballots are lost. So only move or copy a box while no command is running.
+  ballots are lost. The same goes for one that's put over the spare during a save or a recovery. So only
+  move or copy a box while no command is running.
 - **A backup that's just one save from the spare** looks like an interrupted save, so recovery keeps the
-  backup and erases the spare. That can lose a confirmed ballot, or reopen a closed box. So choose between
-  them before you copy a backup in.
+  backup and erases the spare. That can lose a confirmed ballot, or reopen a closed box. So look at the
+  spare, and keep or erase it, before you copy a backup in.
 - **A piped vote that's repeated after the runoff opens** is cast in the runoff, with the same receipt, if
   it happens to rank just the contenders. So run `status` before you repeat one.
 - **A Turkish i or a no-break space** in a name or a title has to be typed as `status` shows it. "Işık"
@@ -287,11 +288,11 @@ tested.
   power cut has been tried.
 - That a hard link stops `vote`, `declare` and `close` on an open box and nothing else, and that both
   folders keep their ballots.
+- That a read-only file stops them in the same way, and that a `chmod` at any of their steps leaves one
+  version. That's on a simulated disk.
 - That a box or a folder which is replaced, damaged or removed during a vote is left so, and that a box
   which comes at any step of `vote`, `declare` or `close` is kept, but for the last few before the exchange.
 - That a refusal names the spare when the box is damaged or missing.
-- That a read-only file stops them in the same way, and that a `chmod` at any of their steps leaves one
-  version. That's on a simulated disk.
 - That Ctrl-Z doesn't suspend the built program after `y`, or at any call that changes the disk, in any
   command. That needs strace too.
 - That drawn votes and declarations leave the same files as an election file with those conflicts would.
