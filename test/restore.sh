@@ -31,7 +31,7 @@ for kept in empty used; do
   echo damaged > box/ballot-box
   refused 'ballot-box.spare may be the only good copy' status box
   cp empty/ballot-box box/
-  refused 'ballot-box.spare is a sound box' status box
+  refused 'ballot-box.spare is a different box' status box
 
   if [ "$kept" = empty ]; then
     shred -u box/ballot-box.spare
