@@ -6,40 +6,30 @@ None.
 ## Rules that must always hold
 1. Each vote, the first and any runoff, has exactly as many ballots as judges marked in it, and nobody
    votes twice in one.
-2. A vote is saved whole or not at all, whatever interrupts it, and one that was confirmed is kept,
-   as it was cast.
-3. After recovery, the names and contents of the box's files don't depend on the order of voting in
-   either vote, on who cast which ranking, or on which first and second ballots came from the same
-   judge. No other version of the box is left to compare with. Where erasing one would break rule 20,
-   recovery refuses instead.
-4. No tally, nor anything else that depends on the ballots, appears before the box closes, and no vote
+2. A vote or a declaration is saved whole or not at all, whatever interrupts it, and one that was
+   confirmed is kept as it was made. Outside README.md's limits, no save or recovery destroys a confirmed
+   ballot, or reopens a closed box.
+3. The box's file is private. After recovery, the names and contents of the box's files don't depend on
+   the order of voting in either vote, on who cast which ranking, or on which first and second ballots
+   came from the same judge. No other version is left to compare with, and no hard link, read-only box or
+   Ctrl-Z makes a save leave one. Outside README.md's limits, erasing a version never destroys the ballots
+   of a box in another folder. Where erasing one would break rule 2, recovery refuses instead.
+4. No `status`, `close` or `count` succeeds in silence while another file is beside the box.
+5. No tally, nor anything else that depends on the ballots, appears before the box closes, and no vote
    is taken after. A box is open while its runoff is, and then only the contenders' names are shown.
-5. A judge's vote never counts for a book with which they declared a conflict. So once a judge has
-   voted, their conflicts are fixed.
-6. Each round eliminates a book with the fewest votes, until one has a majority of the ballots that
-   still count. If anyone voted, there's a winner.
-7. Ties follow the rule that was fixed before voting, and nothing changes that rule. Each round
-   says truly which books were tied, and what settled it.
-8. Once a judge has left the booth, the next one can't read that paper on the terminal.
-9. A command run in one folder never destroys the ballots of a box in another, unless a link was made
-   in the very instant of saving, or to a spare, which recovery zeroes under every name. No save leaves
-   the old version readable through a link.
-10. No `status`, `close` or `count` succeeds in silence while another file is beside the box.
-11. The ballot that's cast is the ranking that the judge chose, however they scrolled.
-12. A conflict bars only that judge from ranking the book, which stays in the contest for the others.
-    A judge who has a conflict with any contender sits out the runoff.
-13. The box's file is private, and isn't encrypted.
-14. There are two tie rules, `order` and `countback`, and the election file chooses one.
-15. There's no quorum. Voting closes without some judges only with `--allow-absent`.
-16. Where a runoff was chosen, no book wins without one unless it would win under every tie order, or
-    fewer than three judges could vote. The runoff has exactly the books that could have won.
-17. The runoff never changes the first vote's ballots or attendance, and there's never a second runoff.
-18. A declaration is saved whole or not at all, whatever interrupts it, and one that was confirmed is
-    kept. No conflict is ever taken back, and none is added once the first vote has closed.
-19. A declaration adds just that conflict for just that judge, who can still fill a ballot. The
-    attendance, the ballots and every other rule of the election stay as they were.
-20. Outside README.md's limits, no save or recovery destroys a confirmed ballot, or reopens a closed box.
-21. Neither a read-only box nor Ctrl-Z makes a save leave two versions behind.
+6. The ballot that's cast is the ranking that the judge chose, however they scrolled. Once they have left
+   the booth, the next judge can't read that paper on the terminal.
+7. A judge's vote never counts for a book with which they declared a conflict, and a judge who has a
+   conflict with any contender sits out the runoff. So no conflict is ever taken back, and none is added
+   once that judge has voted or the first vote has closed.
+8. A declaration adds just that conflict for just that judge, who can still fill a ballot. The
+   attendance, the ballots and every other rule of the election stay as they were.
+9. Each round eliminates a book with the fewest votes, until one has a majority of the ballots that
+   still count. If anyone voted, there's a winner. Ties follow the rule that was fixed before voting,
+   which nothing changes, and each round says truly which books were tied and what settled it.
+10. Where a runoff was chosen, no book wins without one unless it would win under every tie order, or
+    fewer than three judges could vote. The runoff has exactly the books that could have won. It never
+    changes the first vote's ballots or attendance, and there's never a second.
 
 ## Other rules that a user would notice
 - Whoever types `vote` or `declare` vouches for the judge. There are no passwords.
@@ -47,7 +37,7 @@ None.
 - Where `declare` has several reasons to refuse, it gives the first of these: a hard link, a read-only box,
   another file, an unknown judge, an unknown title, a closed first vote, too few books left, a judge who
   has voted. The last two don't apply to a conflict that's already recorded.
-- One book goes out in each round, even when several have no votes. There are no joint winners.
+- One book goes out in each round, even when several have no votes.
 - A round with a tie names every book that had the fewest votes. If earlier rounds saved only some of
   them, it also names those that the tie order then chose among.
 - Closing a vote is final, and closing a closed box just prints the count. With no ballots there's no
