@@ -1,4 +1,4 @@
-import ./samples { prize, prize_file }
+import ./samples { moor_file, moor_prize, prize, prize_file }
 
 // Returns why the sample is refused once `from` is replaced by `to`.
 fn refusal(from: Str, to: Str) -> Text {
@@ -7,6 +7,11 @@ fn refusal(from: Str, to: Str) -> Text {
 }
 
 test "titles become positions in the shortlist" { expect parse(prize_file) == prize() }
+
+test "the Moor Prize is the same election in both of its forms" {
+  expect parse(moor_file) == moor_prize()
+  expect parse(moor_file.replace(`"Di"`, `"Di", "conflicts": ["Coast"]`)) == moor_prize([2])
+}
 
 test "a mistyped conflict is never dropped" {
   expect refusal(`["Dune"]`, `["Dunes"]`) == `"Dunes" isn't on the shortlist`

@@ -3,7 +3,7 @@ import file_details
 import sim
 import unix
 import server/scenarios { CommandResult, check_all_or_nothing, check_concurrent, run_command }
-import ./samples { prize_file }
+import ./samples { dale_file, fen_file, moor_file, prize_file, weir_file }
 import ./terminals { Kind, Tty }
 
 fn with_machine(scene: fn()) {
@@ -123,17 +123,6 @@ test "nobody votes while a copy lies beside the box" with scenarios {
 fn warning(name: Str) -> Text {
   "ballotbox: {name} is beside the box, and a copy of the box can give a vote away\n"
 }
-
-const fen_file = """
-  \{
-    "title": "The Fen Prize",
-    "shortlist": ["Amber", "Birch", "Coast"],
-    "judges": [\{"name": "Ann"}, \{"name": "Bo"}, \{"name": "Cy", "conflicts": ["Amber"]}],
-    "places": 2,
-    "tie_rule": "order",
-    "tie_order": ["Coast", "Amber", "Birch"]
-  }
-  """
 
 test "status, close and count warn of a copy beside the box" with scenarios {
   rules = """
@@ -1037,18 +1026,6 @@ test "nor after Ctrl-L or a resize, which redraw the paper" with scenarios {
   })
 }
 
-const moor_file = """
-  \{
-    "title": "The Moor Prize",
-    "shortlist": ["Amber", "Birch", "Coast"],
-    "judges": [\{"name": "Ann"}, \{"name": "Bo"}, \{"name": "Cy", "conflicts": ["Amber"]}, \{"name": "Di"}],
-    "places": 1,
-    "tie_rule": "order",
-    "tie_order": ["Coast", "Amber", "Birch"],
-    "runoff": true
-  }
-  """
-
 const moor_rules = """
   Each ballot ranks 1 book.
   In a tie for last, the book that's latest in this order goes out:
@@ -1343,17 +1320,6 @@ test "the booth takes a runoff ballot, and doesn't open for a judge who sits out
   })
 }
 
-const dale_file = """
-  \{
-    "title": "The Dale Prize",
-    "shortlist": ["Amber", "Birch", "Coast", "Dry Stone"],
-    "judges": [\{"name": "Ann"}, \{"name": "Bo"}, \{"name": "Cy", "conflicts": ["Coast"]}],
-    "places": 2,
-    "tie_rule": "order",
-    "tie_order": ["Coast", "Amber", "Dry Stone", "Birch"]
-  }
-  """
-
 const unknown_title = "no book on the shortlist has that title; status lists them"
 const too_few_books = "this judge would have too few books left to fill a ballot"
 
@@ -1437,17 +1403,6 @@ test "a declaration needs a known judge and a known title" with scenarios {
     expect files_in("box") == before
   })
 }
-
-const weir_file = """
-  \{
-    "title": "The Weir Prize",
-    "shortlist": ["Cafe\u{301}", "Undertow ", "Dry Stone", "Moss"],
-    "judges": [\{"name": "Ann"}, \{"name": "Bo"}, \{"name": "Cy"}],
-    "places": 2,
-    "tie_rule": "order",
-    "tie_order": ["Cafe\u{301}", "Undertow ", "Dry Stone", "Moss"]
-  }
-  """
 
 test "a title is found however it's capitalized, padded or encoded, and printed as it's listed"
     with scenarios {
