@@ -3,7 +3,7 @@ import file_details
 import sim
 import unix
 import server/scenarios { CommandResult, check_all_or_nothing, check_concurrent, run_command }
-import ./samples { dale_file, fen_file, moor_file, prize_file, weir_file }
+import ./samples { dale_file, fen_file, holt_file, moor_file, prize_file, weir_file }
 import ./terminals { Kind, Tty }
 
 fn with_machine(scene: fn()) {
@@ -1609,5 +1609,81 @@ test "votes and declarations leave the box that a file with those conflicts woul
     expect run_command("init other amended.json").exit_code == 0
     for (voter, ranking) in votes { expect vote_as(voter.typed, ranking, "other").exit_code == 0 }
     expect files_in("box") == files_in("other")
+  })
+}
+
+test "a runoff that was asked for isn't held if countback gives one winner under every tie order"
+    with scenarios {
+  rules = """
+    Each ballot ranks 2 books.
+    In a tie for last, the book with fewer votes in the latest round where they differed
+    goes out. If they never differed, the one that's latest in this order does:
+      Coast
+      Amber
+      Birch
+    If that order could decide the prize, there's a runoff.
+    """
+  made = """
+    The Holt Prize
+    Voting is open. Judges who have voted: 0 of 4.
+
+    Shortlist
+      1  Amber
+      2  Birch
+      3  Coast
+
+    Judges
+      Ann  not voted
+      Bo   not voted
+      Cy   not voted
+      Di   not voted
+
+    {rules}
+
+    """
+  counted = """
+    The Holt Prize
+    Voting is closed. Judges who have voted: 4 of 4.
+
+    {rules}
+
+    Round 1
+      2  Birch
+      1  Amber
+      1  Coast
+    Out: Amber, by the tie order (tied: Amber; Coast)
+
+    Round 2
+      2  Birch
+      2  Coast
+    Out: Coast, by earlier rounds (tied: Birch; Coast)
+
+    Round 3
+      2  Birch
+      2  (no book left on the ballot)
+    Winner: Birch
+
+    """
+  with_machine(() => {
+    scenarios.write_file("holt.json", holt_file)
+    expect run_command("init box holt.json") == CommandResult { stdout: made }
+    for (judge, ranking) in [("Ann", "2 1\n"), ("Bo", "1 3\n"), ("Cy", "3 1\n")] {
+      expect vote_as(judge, ranking)
+        == CommandResult { stdout: "{judge}'s ballot is in the box.\n" }
+    }
+
+    expect run_command("close box")
+      == refused("some judges haven't voted; to close without them, add --allow-absent")
+    expect vote_as("Di", "2 3\n") == CommandResult { stdout: "Di's ballot is in the box.\n" }
+    expect run_command("close box") == CommandResult { stdout: counted }
+  })
+}
+
+test "a tie order that leaves out a book makes no box" with scenarios {
+  with_machine(() => {
+    scenarios.write_file("short.json", holt_file.replace(`"Amber", "Birch"]`, `"Amber"]`))
+    expect run_command("init box short.json")
+      == refused("tie_order has to list every book on the shortlist")
+    expect run_command("status box") == refused(`"box": no such file or folder`)
   })
 }

@@ -94,3 +94,16 @@ pub const weir_file = """
     "tie_order": ["Cafe\u{301}", "Undertow ", "Dry Stone", "Moss"]
   }
   """
+
+// It's counted by countback, and asks for a runoff.
+pub const holt_file = """
+  \{
+    "title": "The Holt Prize",
+    "shortlist": ["Amber", "Birch", "Coast"],
+    "judges": [\{"name": "Ann"}, \{"name": "Bo"}, \{"name": "Cy"}, \{"name": "Di"}],
+    "places": 2,
+    "tie_rule": "countback",
+    "tie_order": ["Coast", "Amber", "Birch"],
+    "runoff": true
+  }
+  """
