@@ -3,6 +3,7 @@ import file_details
 import sim
 import unix
 import server/scenarios { CommandResult, check_all_or_nothing, check_concurrent, run_command }
+import ./end_to_end/messages { declared, receipt, refused }
 import ./samples { dale_file, fen_file, holt_file, moor_file, prize_file, weir_file }
 import ./terminals { Kind, Tty }
 
@@ -15,10 +16,6 @@ fn with_box(scene: fn()) {
     expect run_command("init box prize.json").exit_code == 0
     scene()
   })
-}
-
-fn refused(message: Str) -> CommandResult {
-  CommandResult { exit_code: 1, stderr: "ballotbox: {message}\n" }
 }
 
 test "status shows the shortlist, the attendance and the rules" with scenarios {
@@ -58,7 +55,7 @@ test "a bad election file makes no box" with scenarios {
   with_machine(() => {
     scenarios.write_file("bad.json", prize_file.replace("2", "4"))
     expect run_command("init box bad.json") == refused("places is 4, but Ann may only rank 3")
-    expect run_command("status box") == refused(`"box": no such file or folder`)
+    expect run_command("status box") == refused(messages.no_folder)
     expect run_command("init box").exit_code == 2
   })
 }
@@ -84,18 +81,17 @@ fn files_in(folder: Str) -> List<(Text, List<u8>)> {
 
 test "a judge votes once" with scenarios {
   with_box(() => {
-    expect vote_as("bo", "4 1\n") == CommandResult { stdout: "Bo's ballot is in the box.\n" }
+    expect vote_as("bo", "4 1\n") == receipt("Bo")
     expect run_command("status box").stdout.contains("Bo     voted")
     expect vote_as("Bo", "1 2") == refused("this judge has already voted")
-    expect vote_as("Zed", "1 2") == refused("no judge has that name; status lists them")
+    expect vote_as("Zed", "1 2") == refused(messages.unknown_judge)
   })
 }
 
 test "a bad ranking is refused without being quoted, and the judge may try again" with scenarios {
   with_box(() => {
     before = files_in("box")
-    expect vote_as("Ann", "1 4")
-      == refused("the ranking has a book with which this judge declared a conflict")
+    expect vote_as("Ann", "1 4") == refused(messages.ranks_conflict)
     expect vote_as("Ann", "1")
       == refused("the ranking doesn't have one book for each place on the ballot")
     expect vote_as("Ann", "2 2") == refused("the ranking has the same book twice")
@@ -113,15 +109,10 @@ test "a bad ranking is refused without being quoted, and the judge may try again
 test "nobody votes while a copy lies beside the box" with scenarios {
   with_box(() => {
     scenarios.write_file("box/.backup", files_in("box")[0].1)
-    expect vote_as("Bo", "1 2")
-      == refused("the box needs a folder to itself, with no copies, but .backup is in it")
+    expect vote_as("Bo", "1 2") == refused(messages.stray_file(".backup"))
     scenarios.remove_file("box/.backup")
     expect vote_as("Bo", "1 2").exit_code == 0
   })
-}
-
-fn warning(name: Str) -> Text {
-  "ballotbox: {name} is beside the box, and a copy of the box can give a vote away\n"
 }
 
 test "status, close and count warn of a copy beside the box" with scenarios {
@@ -169,23 +160,24 @@ test "status, close and count warn of a copy beside the box" with scenarios {
       stdout: attendance.replace("1 of 3", "0 of 3").replace("Ann  voted", "Ann  not voted"),
     }
 
-    expect vote_as("Ann", "2 1\n") == CommandResult { stdout: "Ann's ballot is in the box.\n" }
+    expect vote_as("Ann", "2 1\n") == receipt("Ann")
 
     scenarios.write_file("box/ballot-box.bak", "an earlier version\n")
-    of_copy = warning("ballot-box.bak")
+    of_copy = messages.stray_warning("ballot-box.bak")
     expect run_command("status box") == CommandResult { stdout: attendance, stderr: of_copy }
-    expect vote_as("Bo", "3 2\n")
-      == refused("the box needs a folder to itself, with no copies, but ballot-box.bak is in it")
-    expect run_command("count box") == CommandResult {
-      exit_code: 1,
-      stderr: of_copy + "ballotbox: there's no count until voting has closed\n",
-    }
+    expect vote_as("Bo", "3 2\n") == refused(messages.stray_file("ballot-box.bak"))
+    expect run_command("count box")
+      == CommandResult { exit_code: 1, stderr: of_copy + "ballotbox: {messages.still_open}\n" }
 
     expect run_command("close box --allow-absent")
       == CommandResult { stdout: rounds, stderr: of_copy }
 
     scenarios.write_file("box/minutes.txt", "Met at noon.\n")
-    counted = CommandResult { stdout: rounds, stderr: of_copy + warning("minutes.txt") }
+    counted = CommandResult {
+      stdout: rounds,
+      stderr: of_copy + messages.stray_warning("minutes.txt"),
+    }
+
     expect run_command("count box") == counted and run_command("close box") == counted
   })
 }
@@ -243,7 +235,7 @@ test "whatever is beside the box is named once, and nothing else changes" (
       }
 
       alone = run_command(step.command("other"))
-      warnings = strays.map(stray => warning(stray.shown)).join("")
+      warnings = strays.map(stray => messages.stray_warning(stray.shown)).join("")
       expect run_command(step.command("box"))
         == CommandResult { ..alone, stderr: settled + warnings + alone.stderr }
       expect details_of(strays) == before
@@ -278,13 +270,11 @@ test "every command refuses a damaged or missing box, and leaves its folder alon
     scenarios.write_file("box/ballot-box.spare", saved)
     scenarios.write_file("box/ballot-box", saved[1..])
     damaged = files_in("box")
-    expect run_command(command, input: "1 2")
-      == refused("the box's file is damaged, and has been left as it is; {only_good_copy}")
+    expect run_command(command, input: "1 2") == refused(messages.damaged_beside_spare)
     expect files_in("box") == damaged
 
     scenarios.remove_file("box/ballot-box")
-    expect run_command(command, input: "1 2")
-      == refused("that folder holds no box; {only_good_copy}")
+    expect run_command(command, input: "1 2") == refused(messages.missing_beside_spare)
     expect files_in("box") == [("ballot-box.spare", saved)]
   })
 }
@@ -295,8 +285,7 @@ test "init doesn't erase a spare that's the only copy of the votes" with scenari
     saved = files_in("box")[0].1
     scenarios.write_file("box/ballot-box.spare", saved)
     scenarios.remove_file("box/ballot-box")
-    expect run_command("init box prize.json")
-      == refused("that folder holds no box; {only_good_copy}")
+    expect run_command("init box prize.json") == refused(messages.missing_beside_spare)
     expect files_in("box") == [("ballot-box.spare", saved)]
   })
 }
@@ -316,11 +305,6 @@ test "with no sound box beside it, no command touches a spare that was in use" w
     expect run_command(command, input: "1 2").exit_code == 1 and files_in("box") == before
   })
 }
-
-const only_good_copy = "ballot-box.spare may be the only good copy, and has been left as it is"
-
-const unrelated_spare =
-  "ballot-box.spare is a different box, so both are left; README.md says how to keep either"
 
 type Harm = removed | emptied | unreadable | folder | symlink
 
@@ -344,7 +328,7 @@ test "however the box is lost, every refusal names the spare, and only if there 
 
     scenarios.write_file("box/ballot-box.spare", saved)
     reply = run_command(command, input: "1 2")
-    expect reply.exit_code == 1 and reply.stderr.contains(only_good_copy)
+    expect reply.exit_code == 1 and reply.stderr.contains(messages.only_good_copy)
     expect scenarios.read_file_bytes("box/ballot-box.spare") == saved
 
     scenarios.remove_file("box/ballot-box.spare")
@@ -363,10 +347,11 @@ test "restoring an old backup doesn't erase the only good copy" with scenarios {
     of_damage = run_command(command, input: "1 2")
 
     scenarios.write_file("box/ballot-box", backup)
-    expect run_command(command, input: "1 2") == refused(unrelated_spare)
+    expect run_command(command, input: "1 2") == refused(
+      "ballot-box.spare is a different box, so both are left; README.md says how to keep either"
+    )
     expect files_in("box") == [("ballot-box", backup), ("ballot-box.spare", spare)]
-    expect of_damage
-      == refused("the box's file is damaged, and has been left as it is; {only_good_copy}")
+    expect of_damage == refused(messages.damaged_beside_spare)
   })
 }
 
@@ -403,7 +388,7 @@ test "a vote and another command at once act as if one ran after the other" with
     () => check_concurrent(
       "vote box Bo",
       other,
-      busy: ["another command"],
+      busy: [messages.in_use],
       first_input: "4 1",
       second_input: "1 2",
     )
@@ -442,13 +427,13 @@ test "closing prints each round, and there's no count before it or vote after it
   with_box(() => {
     for (judge, ranking) in [("Ann", "2 3"), ("Bo", "4 1"), ("Chloé", "1 2")] {
       expect vote_as(judge, ranking).exit_code == 0
-      expect run_command("count box") == refused("there's no count until voting has closed")
+      expect run_command("count box") == refused(messages.still_open)
     }
 
     closed = run_command("close box")
     expect closed.exit_code == 0 and closed.stdout.ends_with(rounds)
     expect run_command("count box") == closed and run_command("close box") == closed
-    expect vote_as("Ann", "1 2") == refused("voting has closed")
+    expect vote_as("Ann", "1 2") == refused(messages.closed)
   })
 }
 
@@ -543,8 +528,6 @@ fn copy_box(from: Str, to: Str, is_link: Bool) {
   })
 }
 
-const hard_link = "the box's file has a hard link, which a save would wipe; remove the other one"
-
 type Errand = vote(Voter, u8) | run(Step) | copy_to_other(is_link: Bool)
 type Errands = List<(Bool, Errand)> where it.size <= 8
 
@@ -564,9 +547,9 @@ test "each folder keeps its own ballots, and only a link to an open box stops a 
       is_stopped = is_linked and not journals[here].is_closed
       match errand {
         :vote(voter, _) if is_stopped =>
-          expect vote_as(voter.typed, "1 2", folder) == refused(hard_link)
+          expect vote_as(voter.typed, "1 2", folder) == refused(messages.hard_link)
         :run(step) if is_stopped and step is :close(_) =>
-          expect run_command(step.command(folder)) == refused(hard_link)
+          expect run_command(step.command(folder)) == refused(messages.hard_link)
         :vote(voter, pick) => _ = journals[here].vote(voter, pick, folder)
         :run(step) => _ = journals[here].step(step, folder)
         :copy_to_other(is_link) => {
@@ -583,10 +566,9 @@ test "each folder keeps its own ballots, and only a link to an open box stops a 
 
 test "closing without some judges has to be asked for" with scenarios {
   with_box(() => {
-    expect run_command("close box")
-      == refused("some judges haven't voted; to close without them, add --allow-absent")
+    expect run_command("close box") == refused(messages.judges_absent)
     expect run_command("close box --allow-absent").stdout.ends_with("there's no winner.\n")
-    expect vote_as("Ann", "1 2") == refused("voting has closed")
+    expect vote_as("Ann", "1 2") == refused(messages.closed)
   })
 }
 
@@ -613,7 +595,7 @@ test "once a count has been seen, a power cut can't reopen the box" with scenari
       + run_command("count box").stdout
     scenarios.power_loss()
     if not seen.is_empty() {
-      expect vote_as("Ann", "1 2").stderr.contains("voting has closed")
+      expect vote_as("Ann", "1 2").stderr.contains(messages.closed)
     }
   })
 }
@@ -631,7 +613,7 @@ test "a judge in the booth keeps others out, and the ballot is the one on the sc
     with scenarios {
   with_box(() => {
     process = fill_in_paper()
-    expect vote_as("Ann", "1 2") == refused("another command is using the box")
+    expect vote_as("Ann", "1 2") == refused(messages.in_use)
     process.type_text("y")
     expect process.wait_for_exit(1m) == 0
 
@@ -650,15 +632,13 @@ test "a link that's made while a judge is in the booth stops the save, until it'
     copy_box("box", "other", is_link: true)
     process.type_text("y")
     expect process.wait_for_exit(1m) == 1
-    expect process.terminal_output().contains("this judge hasn't voted: {hard_link}")
+    expect process.terminal_output().contains("this judge hasn't voted: {messages.hard_link}")
     expect files_in("box") == before and files_in("other") == before
 
     scenarios.main_host().run_function(() => io.remove_tree("other"))
     expect vote_as("Bo", "2 1").exit_code == 0
   })
 }
-
-const changed = "the box has changed since this command read it, so nothing was saved; run status"
 
 // The folder "other" gets a box of the same election, in which Ann and Chloé have voted.
 fn fill_other_box() {
@@ -678,7 +658,7 @@ test "a box that's put in place while a judge is in the booth is left as it is" 
     copy_box("other", "box", is_link: false)
     process.type_text("y")
     expect process.wait_for_exit(1m) == 1 and files_in("box") == files_in("other")
-    expect process.terminal_output().contains("this judge hasn't voted: {changed}")
+    expect process.terminal_output().contains("this judge hasn't voted: {messages.changed}")
   })
 }
 
@@ -728,7 +708,7 @@ test "whatever is done to the box while a judge is in the booth, the vote leaves
     found = if meddling is :symlink_in { none } else { some(files_in("box")) }
     process.type_text("y")
     expect process.wait_for_exit(1m) == 1
-    expect process.terminal_output().contains("this judge hasn't voted: {changed}")
+    expect process.terminal_output().contains("this judge hasn't voted: {messages.changed}")
     if found is some(files) {
       expect files_in("box") == files
     } else {
@@ -790,7 +770,9 @@ test "a box that's replaced at any step of a command is kept, but for the instan
         } else if reply.exit_code == 0 {
           "a"
         } else {
-          expect reply.exit_code == 1 and reply.stdout == "" and reply.stderr.contains(changed)
+          expect reply.exit_code == 1
+            and reply.stdout == ""
+            and reply.stderr.contains(messages.changed)
           "r"
         }
       )
@@ -803,8 +785,6 @@ test "a box that's replaced at any step of a command is kept, but for the instan
   })
 }
 
-const read_only = "the box's file is read-only, so a save couldn't erase it; make it writable"
-
 fn chmod(name: Str, mode: Int) {
   scenarios.main_host().run_function(() => file_details.chmod("box/{name}", mode))
 }
@@ -815,7 +795,7 @@ test "a read-only box is refused, and status still works" with scenarios {
     (before, shown) = (files_in("box"), run_command("status box"))
     chmod("ballot-box", 0o400)
     reply = run_command(command, input: "1 2")
-    expect files_in("box") == before and reply == refused(read_only)
+    expect files_in("box") == before and reply == refused(messages.read_only)
     expect run_command("status box") == shown
 
     chmod("ballot-box", 0o600)
@@ -842,7 +822,8 @@ test "a chmod at any step of a command leaves one version, with the change just 
       expect files_in("box") == if reply == confirmed { after } else { before }
       if reply != confirmed {
         expect reply.exit_code == 1 and reply.stdout == ""
-        expect reply.stderr.contains(read_only) or mode == 0 and reply.stderr.contains("denied")
+        expect reply.stderr.contains(messages.read_only)
+          or mode == 0 and reply.stderr.contains("denied")
       }
 
       operation += 1
@@ -858,7 +839,7 @@ test "a box that turns read-only while a judge is in the booth stops the save" w
     chmod("ballot-box", mode)
     process.type_text("y")
     expect process.wait_for_exit(1m) == 1
-    expect process.terminal_output().contains("this judge hasn't voted: {read_only}")
+    expect process.terminal_output().contains("this judge hasn't voted: {messages.read_only}")
     chmod("ballot-box", 0o600)
     expect files_in("box") == before
   })
@@ -871,12 +852,12 @@ test "read-only comes after a hard link, and before every other reason" with sce
     if is_in_runoff { _ = run_command("close box --allow-absent") }
     chmod("ballot-box", 0o400)
     copy_box("box", "other", is_link: true)
-    expect run_command(command) == refused(hard_link)
+    expect run_command(command) == refused(messages.hard_link)
 
     scenarios.main_host().run_function(() => io.remove_tree("other"))
     scenarios.write_file("box/old", "")
     reply = run_command(command)
-    expect reply.exit_code == 1 and reply.stderr.ends_with("ballotbox: {read_only}\n")
+    expect reply.exit_code == 1 and reply.stderr.ends_with("ballotbox: {messages.read_only}\n")
   })
 }
 
@@ -1111,8 +1092,8 @@ test "a runoff is held when the tie order could decide the prize" with scenarios
   with_machine(() => {
     scenarios.write_file("moor.json", moor_file)
     expect run_command("init box moor.json") == CommandResult { stdout: made }
-    expect vote_as("Ann", "1\n") == CommandResult { stdout: "Ann's ballot is in the box.\n" }
-    expect vote_as("Bo", "3\n") == CommandResult { stdout: "Bo's ballot is in the box.\n" }
+    expect vote_as("Ann", "1\n") == receipt("Ann")
+    expect vote_as("Bo", "3\n") == receipt("Bo")
     for command in [
       "close box --allow-absent",
       "close box --allow-absent",
@@ -1122,19 +1103,17 @@ test "a runoff is held when the tie order could decide the prize" with scenarios
       expect run_command(command) == CommandResult { stdout: runoff_status }
     }
 
-    expect vote_as("Cy", "3 1\n")
-      == refused("this judge declared a conflict with a book in the runoff, and sits it out")
+    expect vote_as("Cy", "3 1\n") == refused(messages.sits_out)
     expect vote_as("Di", "1 2\n") == refused("the ranking has a book that isn't in the runoff")
-    expect vote_as("Di", "1 3\n") == CommandResult { stdout: "Di's ballot is in the box.\n" }
-    expect run_command("count box") == refused("there's no count until voting has closed")
-    expect run_command("close box")
-      == refused("some judges haven't voted; to close without them, add --allow-absent")
+    expect vote_as("Di", "1 3\n") == receipt("Di")
+    expect run_command("count box") == refused(messages.still_open)
+    expect run_command("close box") == refused(messages.judges_absent)
 
     for command in ["close box --allow-absent", "close box", "count box"] {
       expect run_command(command) == CommandResult { stdout: counted }
     }
 
-    expect vote_as("Ann", "1 3") == refused("voting has closed")
+    expect vote_as("Ann", "1 3") == refused(messages.closed)
     expect run_command("status box").stdout
       == runoff_status
         .replace("open. Judges who have voted: 0", "closed. Judges who have voted: 1")
@@ -1166,7 +1145,7 @@ test "with too few judges for a runoff, the tie order stands" with scenarios {
     expect closed.stdout.ends_with("Winner: Coast\n\nToo few judges for a runoff: Amber; Coast\n")
     expect run_command("count box") == closed and run_command("close box") == closed
     expect run_command("status box").stdout.contains("Voting is closed.")
-    expect vote_as("Ann", "1 3") == refused("voting has closed")
+    expect vote_as("Ann", "1 3") == refused(messages.closed)
   })
 }
 
@@ -1223,7 +1202,7 @@ test "commands at once act as if they took turns, as a runoff opens and during i
     check_concurrent(
       "vote box Di",
       other,
-      busy: ["another command"],
+      busy: [messages.in_use],
       first_input: ranking,
       second_input: "3 1",
     )
@@ -1280,15 +1259,14 @@ test "an open runoff is guarded from links and copies, as an open box is" with s
     before = files_in("box")
     copy_box("box", "other", is_link: true)
     for command in ["vote box Di", "vote other Di", "close box", "close box --allow-absent"] {
-      expect run_command(command, input: "1 3") == refused(hard_link)
+      expect run_command(command, input: "1 3") == refused(messages.hard_link)
     }
 
     expect files_in("box") == before and files_in("other") == before
     scenarios.main_host().run_function(() => io.remove_tree("other"))
     scenarios.write_file("box/old", before[0].1)
-    expect vote_as("Di", "1 3")
-      == refused("the box needs a folder to itself, with no copies, but old is in it")
-    expect run_command("close box --allow-absent").stderr == warning("old")
+    expect vote_as("Di", "1 3") == refused(messages.stray_file("old"))
+    expect run_command("close box --allow-absent").stderr == messages.stray_warning("old")
   })
 }
 
@@ -1305,8 +1283,7 @@ test "the booth takes a runoff ballot, and doesn't open for a judge who sits out
   with_runoff(() => {
     turned_away = scenarios.start_command("vote box Cy", has_terminal: true)
     expect turned_away.wait_for_exit(1m) == 1
-    expect turned_away.terminal_output().trim().lines()
-      == ["ballotbox: this judge declared a conflict with a book in the runoff, and sits it out"]
+    expect turned_away.terminal_output().trim().lines() == ["ballotbox: {messages.sits_out}"]
 
     process = scenarios.start_command("vote box Di", has_terminal: true)
     expect scenarios.becomes_true(1s, () => process.terminal_output().contains("Runoff ballot"))
@@ -1318,13 +1295,6 @@ test "the booth takes a runoff ballot, and doesn't open for a judge who sits out
     _ = vote_as("Di", "3 1", "other")
     expect files_in("box") == files_in("other")
   })
-}
-
-const unknown_title = "no book on the shortlist has that title; status lists them"
-const too_few_books = "this judge would have too few books left to fill a ballot"
-
-fn declared(judge: Str, title: Str) -> CommandResult {
-  CommandResult { stdout: "{judge} has declared a conflict with {title}.\n" }
 }
 
 test "a judge declares a conflict after the box is made" with scenarios {
@@ -1372,11 +1342,11 @@ test "a judge declares a conflict after the box is made" with scenarios {
   with_machine(() => {
     scenarios.write_file("dale.json", dale_file)
     expect run_command("init box dale.json") == CommandResult { stdout: made }
-    expect vote_as("Ann", "2 1\n") == CommandResult { stdout: "Ann's ballot is in the box.\n" }
+    expect vote_as("Ann", "2 1\n") == receipt("Ann")
     expect run_command("declare box cy Birch") == declared("Cy", "Birch")
-    expect run_command("declare box Cy 'Dry Stone'") == refused(too_few_books)
-    expect vote_as("Cy", "2 1\n")
-      == refused("the ranking has a book with which this judge declared a conflict")
+    expect run_command("declare box Cy 'Dry Stone'")
+      == refused("this judge would have too few books left to fill a ballot")
+    expect vote_as("Cy", "2 1\n") == refused(messages.ranks_conflict)
     expect run_command("status box") == CommandResult {
       stdout: made
         .replace("0 of 3", "1 of 3")
@@ -1385,17 +1355,16 @@ test "a judge declares a conflict after the box is made" with scenarios {
     }
 
     expect run_command("close box --allow-absent") == CommandResult { stdout: counted }
-    expect run_command("declare box Bo Amber") == refused("voting has closed")
+    expect run_command("declare box Bo Amber") == refused(messages.closed)
   })
 }
 
 test "a declaration needs a known judge and a known title" with scenarios {
   with_box(() => {
     before = files_in("box")
-    expect run_command("declare box Zed Amber")
-      == refused("no judge has that name; status lists them")
+    expect run_command("declare box Zed Amber") == refused(messages.unknown_judge)
     for title in ["Zinc", "Ambér", "'Am ber'", "Amb", "1", "''"] {
-      expect run_command("declare box Bo {title}") == refused(unknown_title)
+      expect run_command("declare box Bo {title}") == refused(messages.unknown_title)
     }
 
     expect run_command("declare box Bo").exit_code == 2
@@ -1413,9 +1382,8 @@ test "a title is found however it's capitalized, padded or encoded, and printed 
     expect run_command("declare box Bo Undertow") == declared("Bo", "Undertow ")
     expect run_command("declare box Bo ' dry STONE'") == declared("Bo", "Dry Stone")
     expect run_command("declare box Bo 'DRY stone '") == declared("Bo", "Dry Stone")
-    expect run_command("declare box Cy Cafe") == refused(unknown_title)
-    expect vote_as("Ann", "4 1\n")
-      == refused("the ranking has a book with which this judge declared a conflict")
+    expect run_command("declare box Cy Cafe") == refused(messages.unknown_title)
+    expect vote_as("Ann", "4 1\n") == refused(messages.ranks_conflict)
     expect run_command("status box").stdout
       == made
         .replace("Ann  not voted", "Ann  not voted  conflict: Cafe\u{301}")
@@ -1474,7 +1442,7 @@ test "nothing can be declared during a runoff or after it" with scenarios {
 
     _ = vote_as("Di", "1 3")
     _ = run_command("close box --allow-absent")
-    expect run_command(command) == refused("voting has closed")
+    expect run_command(command) == refused(messages.closed)
   })
 }
 
@@ -1510,16 +1478,15 @@ test "a copy, a hard link or a judge in the booth stops a declaration, even a re
   with_box(() => {
     before = files_in("box")
     process = fill_in_paper()
-    expect run_command(command) == refused("another command is using the box")
+    expect run_command(command) == refused(messages.in_use)
     process.type_text("\x1b")
     expect process.wait_for_exit(1m) == 1
 
     copy_box("box", "other", is_link: true)
     scenarios.write_file("box/old", before[0].1)
-    expect run_command(command) == refused(hard_link) and files_in("other") == before
+    expect run_command(command) == refused(messages.hard_link) and files_in("other") == before
     scenarios.main_host().run_function(() => io.remove_tree("other"))
-    expect run_command(command)
-      == refused("the box needs a folder to itself, with no copies, but old is in it")
+    expect run_command(command) == refused(messages.stray_file("old"))
 
     scenarios.remove_file("box/old")
     expect files_in("box") == before and run_command(command).exit_code == 0
@@ -1559,7 +1526,7 @@ test "a declaration and another command at once act as if they took turns" with 
     "close box --allow-absent",
   )
   with_box(() => {
-    check_concurrent("declare box Ann Amber", other, busy: ["another command"], second_input: "1 2")
+    check_concurrent("declare box Ann Amber", other, busy: [messages.in_use], second_input: "1 2")
   })
 }
 
@@ -1668,13 +1635,11 @@ test "a runoff that was asked for isn't held if countback gives one winner under
     scenarios.write_file("holt.json", holt_file)
     expect run_command("init box holt.json") == CommandResult { stdout: made }
     for (judge, ranking) in [("Ann", "2 1\n"), ("Bo", "1 3\n"), ("Cy", "3 1\n")] {
-      expect vote_as(judge, ranking)
-        == CommandResult { stdout: "{judge}'s ballot is in the box.\n" }
+      expect vote_as(judge, ranking) == receipt(judge)
     }
 
-    expect run_command("close box")
-      == refused("some judges haven't voted; to close without them, add --allow-absent")
-    expect vote_as("Di", "2 3\n") == CommandResult { stdout: "Di's ballot is in the box.\n" }
+    expect run_command("close box") == refused(messages.judges_absent)
+    expect vote_as("Di", "2 3\n") == receipt("Di")
     expect run_command("close box") == CommandResult { stdout: counted }
   })
 }
@@ -1684,6 +1649,6 @@ test "a tie order that leaves out a book makes no box" with scenarios {
     scenarios.write_file("short.json", holt_file.replace(`"Amber", "Birch"]`, `"Amber"]`))
     expect run_command("init box short.json")
       == refused("tie_order has to list every book on the shortlist")
-    expect run_command("status box") == refused(`"box": no such file or folder`)
+    expect run_command("status box") == refused(messages.no_folder)
   })
 }
