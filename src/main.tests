@@ -7,15 +7,154 @@ import ./end_to_end/messages { declared, receipt, refused }
 import ./samples { dale_file, fen_file, holt_file, moor_file, prize_file, weir_file }
 import ./terminals { Kind, Tty }
 
-fn with_machine(scene: fn()) {
-  scenarios.run(main, autostart: false, files: [("prize.json", prize_file)], scene)
+// The machine has this election in election.json, and no box yet.
+fn with_machine(election: Str = prize_file, scene: fn()) {
+  scenarios.run(main, autostart: false, files: [("election.json", election)], scene)
 }
 
-fn with_box(scene: fn()) {
-  with_machine(() => {
-    expect run_command("init box prize.json").exit_code == 0
+// The folder "box" has a new box.
+fn with_box(election: Str = prize_file, scene: fn()) {
+  with_machine(election, () => {
+    make_box("box")
     scene()
   })
+}
+
+// Ann and Bo have voted, and the first vote is still open.
+fn with_moor_box(election: Str = moor_file, choice_of_bo: Str = "3", scene: fn()) {
+  with_box(election, () => {
+    expect vote_as("Ann", "1").exit_code == 0 and vote_as("Bo", choice_of_bo).exit_code == 0
+    scene()
+  })
+}
+
+fn with_runoff(scene: fn()) {
+  with_moor_box(() => {
+    expect run_command("close box --allow-absent").stdout == runoff_status
+    scene()
+  })
+}
+
+const commands_on_a_box: List<Text> = [
+  "vote box Ann",
+  "declare box Ann Amber",
+  "status box",
+  "close box --allow-absent",
+  "count box",
+]
+
+const commands_that_save: List<Text> = [
+  "vote box Bo",
+  "declare box Bo Amber",
+  "close box --allow-absent",
+]
+
+fn make_box(folder: Str) {
+  expect run_command("init {folder} election.json").exit_code == 0
+}
+
+fn vote_as(judge: Str, ranking: Str, box: Str = "box") -> CommandResult {
+  run_command("vote {box} {judge}", input: ranking)
+}
+
+// Starts a judge's vote on a terminal, and waits until the paper shows this heading.
+fn open_booth(judge: Str, heading: Str = "Shortlist") -> scenarios.HostProcess {
+  process = scenarios.start_command("vote box {judge}", has_terminal: true)
+  expect scenarios.becomes_true(1s, () => process.terminal_output().contains(heading))
+  process
+}
+
+// Starts Bo's vote on a terminal, and ranks Birch and then Amber without confirming.
+fn fill_in_paper() -> scenarios.HostProcess {
+  process = open_booth("Bo")
+  process.type_text("\x1b[B\r\x1b[A\r")
+  expect scenarios.becomes_true(1s, () => process.terminal_output().contains("afterward"))
+  process
+}
+
+// The window is 80 by 24.
+fn screen_after(process: scenarios.HostProcess, keys: Str) -> Text {
+  process.type_text(keys)
+  expect process.wait_for_exit(1s) is none
+  var tty = Tty(:modern)
+  tty.catch_up(process.terminal_output())
+  tty.screen()
+}
+
+// Casts the paper, and expects the judge to be told that it wasn't saved, for this reason.
+fn cast_in_vain(process: scenarios.HostProcess, reason: Str) {
+  process.type_text("y")
+  expect process.wait_for_exit(1m) == 1
+  expect process.terminal_output().contains("this judge hasn't voted: {reason}")
+}
+
+// Returns the name and the contents of every file in a folder.
+fn files_in(folder: Str) -> List<(Text, List<u8>)> {
+  scenarios.main_host().run_function(() => {
+    io.list_names("./{folder}").map(name => (name, io.read("./{folder}/{name}")))
+  })
+}
+
+fn names_in(folder: Str) -> List<Text> {
+  scenarios.main_host().run_function(() => io.list_names("./{folder}"))
+}
+
+// Returns what's in the box's file.
+fn box_bytes() -> List<u8> {
+  scenarios.read_file_bytes("box/ballot-box") else panic("there should be a box")
+}
+
+// Gives one folder the other's box, as `cp -al` would, or else `cp -a`.
+fn copy_box(from: Str, to: Str, is_link: Bool) {
+  scenarios.main_host().run_function(() => {
+    (original, duplicate): (Path, Path) = ("./{from}/ballot-box", "./{to}/ballot-box")
+    io.make_folders("./{to}")
+    io.remove(duplicate)
+    if is_link {
+      file_details.make_hard_link(original, duplicate)
+    } else {
+      io.copy_file(original, duplicate)
+    }
+  })
+}
+
+fn remove_folder(folder: Str) {
+  scenarios.main_host().run_function(() => io.remove_tree("./{folder}"))
+}
+
+// The box's file is lost, and all that's left is a spare with the same bytes.
+fn leave_only_a_spare() {
+  scenarios.write_file("box/ballot-box.spare", box_bytes())
+  scenarios.remove_file("box/ballot-box")
+}
+
+fn chmod(name: Str, mode: Int) {
+  scenarios.main_host().run_function(() => file_details.chmod("box/{name}", mode))
+}
+
+fn fill_disk() {
+  scenarios.main_host().edit_disk(disk => { disk.free_bytes = 0 })
+}
+
+// The folder "other" gets a box of the same election, in which Ann and Chloé have voted.
+fn fill_other_box() {
+  make_box("other")
+  for judge in ["Ann", "Chloé"] { expect vote_as(judge, "3 2", "other").exit_code == 0 }
+}
+
+// Runs a command on a new box, and calls `meddle` just before one of its file operations. Returns
+// none if the command has fewer operations than that.
+fn run_meddled(command: Str, operation: Int, meddle: concurrent fn()) -> CommandResult? {
+  for folder in ["box", "other"] { remove_folder(folder) }
+  make_box("box")
+  fill_other_box()
+  (reply, meddled) = sim.pause_at_file_operation(
+    operation,
+    1m,
+    () => run_command(command, input: "1 2"),
+    _ => meddle(),
+  )
+  if meddled is none { none } else { reply }
 }
 
 test "status shows the shortlist, the attendance and the rules" with scenarios {
@@ -45,16 +184,15 @@ test "status shows the shortlist, the attendance and the rules" with scenarios {
     """
   with_box(() => {
     // The box has its own copy of the rules, so this comes too late.
-    scenarios.write_file("prize.json", prize_file.replace("countback", "order"))
-    expect run_command("init box prize.json") == refused("that folder already holds a box")
+    scenarios.write_file("election.json", prize_file.replace("countback", "order"))
+    expect run_command("init box election.json") == refused("that folder already holds a box")
     expect run_command("status box") == CommandResult { stdout: expected }
   })
 }
 
 test "a bad election file makes no box" with scenarios {
-  with_machine(() => {
-    scenarios.write_file("bad.json", prize_file.replace("2", "4"))
-    expect run_command("init box bad.json") == refused("places is 4, but Ann may only rank 3")
+  with_machine(prize_file.replace("2", "4"), () => {
+    expect run_command("init box election.json") == refused("places is 4, but Ann may only rank 3")
     expect run_command("status box") == refused(messages.no_folder)
     expect run_command("init box").exit_code == 2
   })
@@ -62,20 +200,9 @@ test "a bad election file makes no box" with scenarios {
 
 test "whatever interrupts init, running it again leaves a whole box" with scenarios {
   with_machine(() => {
-    _ = simulate(() => run_command("init box prize.json"))
-    _ = run_command("init box prize.json")
-    expect run_command("status box") == run_command("init other prize.json")
-  })
-}
-
-fn vote_as(judge: Str, ranking: Str, box: Str = "box") -> CommandResult {
-  run_command("vote {box} {judge}", input: ranking)
-}
-
-// Returns the name and the contents of every file in a folder.
-fn files_in(folder: Str) -> List<(Text, List<u8>)> {
-  scenarios.main_host().run_function(() => {
-    io.list_names("./{folder}").map(name => (name, io.read("./{folder}/{name}")))
+    _ = simulate(() => run_command("init box election.json"))
+    _ = run_command("init box election.json")
+    expect run_command("status box") == run_command("init other election.json")
   })
 }
 
@@ -108,7 +235,7 @@ test "a bad ranking is refused without being quoted, and the judge may try again
 
 test "nobody votes while a copy lies beside the box" with scenarios {
   with_box(() => {
-    scenarios.write_file("box/.backup", files_in("box")[0].1)
+    scenarios.write_file("box/.backup", box_bytes())
     expect vote_as("Bo", "1 2") == refused(messages.stray_file(".backup"))
     scenarios.remove_file("box/.backup")
     expect vote_as("Bo", "1 2").exit_code == 0
@@ -154,9 +281,8 @@ test "status, close and count warn of a copy beside the box" with scenarios {
     Winner: Birch
 
     """
-  with_machine(() => {
-    scenarios.write_file("fen.json", fen_file)
-    expect run_command("init box fen.json") == CommandResult {
+  with_machine(fen_file, () => {
+    expect run_command("init box election.json") == CommandResult {
       stdout: attendance.replace("1 of 3", "0 of 3").replace("Ann  voted", "Ann  not voted"),
     }
 
@@ -243,18 +369,10 @@ test "whatever is beside the box is named once, and nothing else changes" (
   })
 }
 
-const commands_on_a_box: List<Text> = [
-  "vote box Ann",
-  "declare box Ann Amber",
-  "status box",
-  "close box --allow-absent",
-  "count box",
-]
-
 test "every command first erases the copy that an interrupted vote left" with scenarios {
   command = each(commands_on_a_box)
   with_box(() => {
-    empty = files_in("box")[0].1
+    empty = box_bytes()
     _ = vote_as("Bo", "4 1")
     scenarios.write_file("box/ballot-box.spare", empty)
     expect run_command(command).stderr.contains("settled an interrupted change")
@@ -266,7 +384,7 @@ test "every command first erases the copy that an interrupted vote left" with sc
 test "every command refuses a damaged or missing box, and leaves its folder alone" with scenarios {
   command = each(commands_on_a_box)
   with_box(() => {
-    saved = files_in("box")[0].1
+    saved = box_bytes()
     scenarios.write_file("box/ballot-box.spare", saved)
     scenarios.write_file("box/ballot-box", saved[1..])
     damaged = files_in("box")
@@ -282,23 +400,21 @@ test "every command refuses a damaged or missing box, and leaves its folder alon
 test "init doesn't erase a spare that's the only copy of the votes" with scenarios {
   with_box(() => {
     _ = vote_as("Bo", "4 1")
-    saved = files_in("box")[0].1
-    scenarios.write_file("box/ballot-box.spare", saved)
-    scenarios.remove_file("box/ballot-box")
-    expect run_command("init box prize.json") == refused(messages.missing_beside_spare)
+    saved = box_bytes()
+    leave_only_a_spare()
+    expect run_command("init box election.json") == refused(messages.missing_beside_spare)
     expect files_in("box") == [("ballot-box.spare", saved)]
   })
 }
 
 test "with no sound box beside it, no command touches a spare that was in use" with scenarios {
-  command = each(commands_on_a_box + ["init box prize.json"])
+  command = each(commands_on_a_box + ["init box election.json"])
   uses =
     each(["vote box Bo"], ["close box --allow-absent"], ["vote box Bo", "close box --allow-absent"])
   is_box_damaged = each(true, false)
   with_box(() => {
     for use in uses { expect run_command(use, input: "4 1").exit_code == 0 }
-    scenarios.write_file("box/ballot-box.spare", files_in("box")[0].1)
-    scenarios.remove_file("box/ballot-box")
+    leave_only_a_spare()
     if is_box_damaged { scenarios.write_file("box/ballot-box", "") }
 
     before = files_in("box")
@@ -310,10 +426,10 @@ type Harm = removed | emptied | unreadable | folder | symlink
 
 test "however the box is lost, every refusal names the spare, and only if there is one"
     with scenarios {
-  (command, harm) = (each(commands_on_a_box + ["init box prize.json"]), each(Harm.all))
+  (command, harm) = (each(commands_on_a_box + ["init box election.json"]), each(Harm.all))
   with_box(() => {
     _ = vote_as("Bo", "4 1")
-    saved = files_in("box")[0].1
+    saved = box_bytes()
     scenarios.remove_file("box/ballot-box")
     scenarios.main_host().run_function(() => match harm {
       :removed => {}
@@ -339,9 +455,9 @@ test "however the box is lost, every refusal names the spare, and only if there 
 test "restoring an old backup doesn't erase the only good copy" with scenarios {
   command = each(commands_on_a_box)
   with_box(() => {
-    backup = files_in("box")[0].1
+    backup = box_bytes()
     for judge in ["Ann", "Bo", "Chloé"] { expect vote_as(judge, "1 2").exit_code == 0 }
-    spare = files_in("box")[0].1
+    spare = box_bytes()
     scenarios.write_file("box/ballot-box.spare", spare)
     scenarios.write_file("box/ballot-box", "damaged")
     of_damage = run_command(command, input: "1 2")
@@ -369,7 +485,7 @@ test "the files show neither the order, nor whose ranking is whose, nor a crash"
     _ = simulate(() => vote_as("Bo", "1 2"))
     _ = vote_as("Bo", "1 2")
 
-    _ = run_command("init other prize.json")
+    make_box("other")
     expect vote_as("Bo", "3 2", "other").exit_code == 0
     expect vote_as("Ann", "1 2", "other").exit_code == 0
     expect files_in("box").size == 1 and files_in("box") == files_in("other")
@@ -381,7 +497,7 @@ test "a vote and another command at once act as if one ran after the other" with
     "vote box Ann",
     "vote box Bo",
     "status box",
-    "init box prize.json",
+    "init box election.json",
     "close box --allow-absent",
   )
   with_box(
@@ -439,7 +555,7 @@ test "closing prints each round, and there's no count before it or vote after it
 
 test "status doesn't depend on what was voted" with scenarios {
   with_box(() => {
-    _ = run_command("init other prize.json")
+    make_box("other")
     expect vote_as("Bo", "1 2") == vote_as("Bo", "4 3", "other")
     expect run_command("status box") == run_command("status other")
   })
@@ -502,7 +618,7 @@ fn Journal.check_saved(self, folder: Str) {
 test "two boxes hold just what was cast in each, yet answer alike until they close" (turns: Turns)
     with scenarios {
   with_box(() => {
-    _ = run_command("init other prize.json")
+    make_box("other")
     var journal = Journal {}, other = Journal {}
     for (voter, picks, step) in turns {
       expect journal.vote(voter, picks[0], "box") == other.vote(voter, picks[1], "other")
@@ -510,20 +626,6 @@ test "two boxes hold just what was cast in each, yet answer alike until they clo
       if not journal.is_closed or step is :status { expect reply == other_reply }
       journal.check_saved("box")
       other.check_saved("other")
-    }
-  })
-}
-
-// Gives one folder the other's box, as `cp -al` would, or else `cp -a`.
-fn copy_box(from: Str, to: Str, is_link: Bool) {
-  scenarios.main_host().run_function(() => {
-    (original, duplicate): (Path, Path) = ("./{from}/ballot-box", "./{to}/ballot-box")
-    io.make_folders("./{to}")
-    io.remove(duplicate)
-    if is_link {
-      file_details.make_hard_link(original, duplicate)
-    } else {
-      io.copy_file(original, duplicate)
     }
   })
 }
@@ -576,7 +678,7 @@ test "closing again just prints the count, so it works on a full disk" with scen
   with_box(() => {
     _ = vote_as("Bo", "4 1")
     closed = run_command("close box --allow-absent")
-    scenarios.main_host().edit_disk(disk => { disk.free_bytes = 0 })
+    fill_disk()
     expect closed.exit_code == 0 and run_command("close box") == closed
   })
 }
@@ -600,15 +702,6 @@ test "once a count has been seen, a power cut can't reopen the box" with scenari
   })
 }
 
-// Starts Bo's vote on a terminal, and ranks Birch and then Amber without confirming.
-fn fill_in_paper() -> scenarios.HostProcess {
-  process = scenarios.start_command("vote box Bo", has_terminal: true)
-  expect scenarios.becomes_true(1s, () => process.terminal_output().contains("Shortlist"))
-  process.type_text("\x1b[B\r\x1b[A\r")
-  expect scenarios.becomes_true(1s, () => process.terminal_output().contains("afterward"))
-  process
-}
-
 test "a judge in the booth keeps others out, and the ballot is the one on the screen"
     with scenarios {
   with_box(() => {
@@ -617,7 +710,7 @@ test "a judge in the booth keeps others out, and the ballot is the one on the sc
     process.type_text("y")
     expect process.wait_for_exit(1m) == 0
 
-    _ = run_command("init other prize.json")
+    make_box("other")
     _ = vote_as("Bo", "2 1", "other")
     expect files_in("box") == files_in("other")
   })
@@ -630,20 +723,12 @@ test "a link that's made while a judge is in the booth stops the save, until it'
     before = files_in("box")
     process = fill_in_paper()
     copy_box("box", "other", is_link: true)
-    process.type_text("y")
-    expect process.wait_for_exit(1m) == 1
-    expect process.terminal_output().contains("this judge hasn't voted: {messages.hard_link}")
+    cast_in_vain(process, messages.hard_link)
     expect files_in("box") == before and files_in("other") == before
 
-    scenarios.main_host().run_function(() => io.remove_tree("other"))
+    remove_folder("other")
     expect vote_as("Bo", "2 1").exit_code == 0
   })
-}
-
-// The folder "other" gets a box of the same election, in which Ann and Chloé have voted.
-fn fill_other_box() {
-  expect run_command("init other prize.json").exit_code == 0
-  for judge in ["Ann", "Chloé"] { expect vote_as(judge, "3 2", "other").exit_code == 0 }
 }
 
 test "a box that's put in place while a judge is in the booth is left as it is" with scenarios {
@@ -656,9 +741,8 @@ test "a box that's put in place while a judge is in the booth is left as it is" 
 
     process = fill_in_paper()
     copy_box("other", "box", is_link: false)
-    process.type_text("y")
-    expect process.wait_for_exit(1m) == 1 and files_in("box") == files_in("other")
-    expect process.terminal_output().contains("this judge hasn't voted: {messages.changed}")
+    cast_in_vain(process, messages.changed)
+    expect files_in("box") == files_in("other")
   })
 }
 
@@ -706,44 +790,13 @@ test "whatever is done to the box while a judge is in the booth, the vote leaves
     process = fill_in_paper()
     meddling.carry_out()
     found = if meddling is :symlink_in { none } else { some(files_in("box")) }
-    process.type_text("y")
-    expect process.wait_for_exit(1m) == 1
-    expect process.terminal_output().contains("this judge hasn't voted: {messages.changed}")
+    cast_in_vain(process, messages.changed)
     if found is some(files) {
       expect files_in("box") == files
     } else {
       expect names_in("box") == ["ballot-box"]
     }
   })
-}
-
-fn names_in(folder: Str) -> List<Text> {
-  scenarios.main_host().run_function(() => io.list_names("./{folder}"))
-}
-
-const commands_that_save: List<Text> = [
-  "vote box Bo",
-  "declare box Bo Amber",
-  "close box --allow-absent",
-]
-
-// Runs a command on a new box, and calls `meddle` just before one of its file operations. Returns
-// none if the command has fewer operations than that.
-fn run_meddled(command: Str, operation: Int, meddle: concurrent fn()) -> CommandResult? {
-  scenarios.main_host().run_function(() => {
-    io.remove_tree("box")
-    io.remove_tree("other")
-  })
-
-  expect run_command("init box prize.json").exit_code == 0
-  fill_other_box()
-  (reply, meddled) = sim.pause_at_file_operation(
-    operation,
-    1m,
-    () => run_command(command, input: "1 2"),
-    _ => meddle(),
-  )
-  if meddled is none { none } else { reply }
 }
 
 test "a box that's replaced at any step of a command is kept, but for the instant of the exchange"
@@ -783,10 +836,6 @@ test "a box that's replaced at any step of a command is kept, but for the instan
       == ['u', 'r', 'L', 'a']
     expect outcomes.count("L") <= 5
   })
-}
-
-fn chmod(name: Str, mode: Int) {
-  scenarios.main_host().run_function(() => file_details.chmod("box/{name}", mode))
 }
 
 test "a read-only box is refused, and status still works" with scenarios {
@@ -837,9 +886,7 @@ test "a box that turns read-only while a judge is in the booth stops the save" w
     before = files_in("box")
     process = fill_in_paper()
     chmod("ballot-box", mode)
-    process.type_text("y")
-    expect process.wait_for_exit(1m) == 1
-    expect process.terminal_output().contains("this judge hasn't voted: {messages.read_only}")
+    cast_in_vain(process, messages.read_only)
     chmod("ballot-box", 0o600)
     expect files_in("box") == before
   })
@@ -854,7 +901,7 @@ test "read-only comes after a hard link, and before every other reason" with sce
     copy_box("box", "other", is_link: true)
     expect run_command(command) == refused(messages.hard_link)
 
-    scenarios.main_host().run_function(() => io.remove_tree("other"))
+    remove_folder("other")
     scenarios.write_file("box/old", "")
     reply = run_command(command)
     expect reply.exit_code == 1 and reply.stderr.ends_with("ballotbox: {messages.read_only}\n")
@@ -873,9 +920,9 @@ test "a closed box may be read-only" with scenarios {
 }
 
 test "recovery says to make the spare writable, and works once it is" with scenarios {
-  (command, mode) = (each(commands_on_a_box + ["init box prize.json"]), each(0o400, 0))
+  (command, mode) = (each(commands_on_a_box + ["init box election.json"]), each(0o400, 0))
   with_box(() => {
-    scenarios.write_file("box/ballot-box.spare", files_in("box")[0].1)
+    scenarios.write_file("box/ballot-box.spare", box_bytes())
     if command.starts_with("init") { scenarios.remove_file("box/ballot-box") }
     chmod("ballot-box.spare", mode)
     expect run_command(command, input: "1 2") == refused(
@@ -902,18 +949,12 @@ test "a judge can scroll back to the first of 24 places, and still casts that ra
     with scenarios {
   numbers = List.filled_by(24, book => "{book + 1}")
   titles = numbers.map(number => "\"Book {number}\"").join(", ")
-  with_machine(() => {
-    scenarios.write_file(
-      "long.json",
-      """
-        \{"title": "Long", "shortlist": [{titles}], "judges": [\{"name": "Bo"}], "places": 24,
-         "tie_rule": "order", "tie_order": [{titles}]}
-        """,
-    )
-    for box in ["box", "other"] { expect run_command("init {box} long.json").exit_code == 0 }
-
-    process = scenarios.start_command("vote box Bo", has_terminal: true)
-    expect scenarios.becomes_true(1s, () => process.terminal_output().contains("Shortlist"))
+  file = """
+    \{"title": "Long", "shortlist": [{titles}], "judges": [\{"name": "Bo"}], "places": 24,
+     "tie_rule": "order", "tie_order": [{titles}]}
+    """
+  with_box(file, () => {
+    process = open_booth("Bo")
     filled = screen_after(process, "\r\x1b[B".repeat(24))
     expect filled.contains("│24. Book 24 ") and not filled.contains("│5. Book 5 ")
     expect screen_after(process, "\x1b[A".repeat(5)).contains("│1. Book 1 ")
@@ -921,18 +962,10 @@ test "a judge can scroll back to the first of 24 places, and still casts that ra
 
     process.type_text("y")
     expect process.wait_for_exit(1m) == 0
+    make_box("other")
     _ = vote_as("Bo", numbers.join(" "), "other")
     expect files_in("box") == files_in("other")
   })
-}
-
-// The window is 80 by 24.
-fn screen_after(process: scenarios.HostProcess, keys: Str) -> Text {
-  process.type_text(keys)
-  expect process.wait_for_exit(1s) is none
-  var tty = Tty(:modern)
-  tty.catch_up(process.terminal_output())
-  tty.screen()
 }
 
 test "the paper is never drawn into a pipe, such as a log's" with scenarios {
@@ -1089,9 +1122,8 @@ test "a runoff is held when the tie order could decide the prize" with scenarios
     Winner: Amber
 
     """
-  with_machine(() => {
-    scenarios.write_file("moor.json", moor_file)
-    expect run_command("init box moor.json") == CommandResult { stdout: made }
+  with_machine(moor_file, () => {
+    expect run_command("init box election.json") == CommandResult { stdout: made }
     expect vote_as("Ann", "1\n") == receipt("Ann")
     expect vote_as("Bo", "3\n") == receipt("Bo")
     for command in [
@@ -1118,16 +1150,6 @@ test "a runoff is held when the tie order could decide the prize" with scenarios
       == runoff_status
         .replace("open. Judges who have voted: 0", "closed. Judges who have voted: 1")
         .replace("Di   not voted", "Di   voted")
-  })
-}
-
-// Ann and Bo have voted, and the first vote is still open.
-fn with_moor_box(file: Str = moor_file, choice_of_bo: Str = "3", scene: fn()) {
-  with_machine(() => {
-    scenarios.write_file("moor.json", file)
-    expect run_command("init box moor.json").exit_code == 0
-    expect vote_as("Ann", "1").exit_code == 0 and vote_as("Bo", choice_of_bo).exit_code == 0
-    scene()
   })
 }
 
@@ -1160,13 +1182,6 @@ test "a conflict with a book that's out keeps nobody from the runoff, and isn't 
   })
 }
 
-fn with_runoff(scene: fn()) {
-  with_moor_box(() => {
-    expect run_command("close box --allow-absent").stdout == runoff_status
-    scene()
-  })
-}
-
 test "whatever fails, a runoff opens, takes a vote and closes whole or not at all" with scenarios {
   commands = ["close box --allow-absent", "vote box Di", "close box --allow-absent"]
   at = each(0..3)
@@ -1181,7 +1196,7 @@ test "repeating an interrupted close never skips the runoff" with scenarios {
     _ = simulate(() => run_command("close box --allow-absent"))
     expect run_command("close box --allow-absent").stdout == runoff_status
 
-    scenarios.main_host().edit_disk(disk => { disk.free_bytes = 0 })
+    fill_disk()
     expect run_command("close box --allow-absent") == CommandResult { stdout: runoff_status }
   })
 }
@@ -1211,7 +1226,7 @@ test "commands at once act as if they took turns, as a runoff opens and during i
 
 // Holds a first vote in the folder "other", and opens its runoff.
 fn open_other_runoff(votes: [(Str, Str)]) -> CommandResult {
-  _ = run_command("init other moor.json")
+  make_box("other")
   for (judge, ranking) in votes { expect vote_as(judge, ranking, "other").exit_code == 0 }
   run_command("close other --allow-absent")
 }
@@ -1235,9 +1250,7 @@ test "until the runoff closes, nothing shows how its books stood, or how they st
     with scenarios {
   // Amber and Coast start level in one box. In the other, Amber has to catch up by a transfer.
   file = moor_file.replace(`"places": 1`, `"places": 2`)
-  with_machine(() => {
-    scenarios.write_file("moor.json", file)
-    _ = run_command("init box moor.json")
+  with_box(file, () => {
     for (judge, ranking) in [("Ann", "1 2"), ("Bo", "1 3"), ("Cy", "3 2"), ("Di", "3 1")] {
       _ = vote_as(judge, ranking)
     }
@@ -1263,8 +1276,8 @@ test "an open runoff is guarded from links and copies, as an open box is" with s
     }
 
     expect files_in("box") == before and files_in("other") == before
-    scenarios.main_host().run_function(() => io.remove_tree("other"))
-    scenarios.write_file("box/old", before[0].1)
+    remove_folder("other")
+    scenarios.write_file("box/old", box_bytes())
     expect vote_as("Di", "1 3") == refused(messages.stray_file("old"))
     expect run_command("close box --allow-absent").stderr == messages.stray_warning("old")
   })
@@ -1272,10 +1285,9 @@ test "an open runoff is guarded from links and copies, as an open box is" with s
 
 test "init doesn't take a runoff that has no ballots yet for an unused box" with scenarios {
   with_runoff(() => {
-    scenarios.write_file("box/ballot-box.spare", files_in("box")[0].1)
-    scenarios.remove_file("box/ballot-box")
+    leave_only_a_spare()
     before = files_in("box")
-    expect run_command("init box moor.json").exit_code == 1 and files_in("box") == before
+    expect run_command("init box election.json").exit_code == 1 and files_in("box") == before
   })
 }
 
@@ -1285,8 +1297,7 @@ test "the booth takes a runoff ballot, and doesn't open for a judge who sits out
     expect turned_away.wait_for_exit(1m) == 1
     expect turned_away.terminal_output().trim().lines() == ["ballotbox: {messages.sits_out}"]
 
-    process = scenarios.start_command("vote box Di", has_terminal: true)
-    expect scenarios.becomes_true(1s, () => process.terminal_output().contains("Runoff ballot"))
+    process = open_booth("Di", "Runoff ballot")
     expect screen_after(process, "\x1b[B\r\x1b[A\r").contains("1. Coast")
     process.type_text("y")
     expect process.wait_for_exit(1m) == 0 and not process.terminal_output().contains("Birch")
@@ -1339,9 +1350,8 @@ test "a judge declares a conflict after the box is made" with scenarios {
     Winner: Birch
 
     """
-  with_machine(() => {
-    scenarios.write_file("dale.json", dale_file)
-    expect run_command("init box dale.json") == CommandResult { stdout: made }
+  with_machine(dale_file, () => {
+    expect run_command("init box election.json") == CommandResult { stdout: made }
     expect vote_as("Ann", "2 1\n") == receipt("Ann")
     expect run_command("declare box cy Birch") == declared("Cy", "Birch")
     expect run_command("declare box Cy 'Dry Stone'")
@@ -1375,9 +1385,8 @@ test "a declaration needs a known judge and a known title" with scenarios {
 
 test "a title is found however it's capitalized, padded or encoded, and printed as it's listed"
     with scenarios {
-  with_machine(() => {
-    scenarios.write_file("weir.json", weir_file)
-    made = run_command("init box weir.json").stdout
+  with_machine(weir_file, () => {
+    made = run_command("init box election.json").stdout
     expect run_command("declare box Ann Caf\u{e9}") == declared("Ann", "Cafe\u{301}")
     expect run_command("declare box Bo Undertow") == declared("Bo", "Undertow ")
     expect run_command("declare box Bo ' dry STONE'") == declared("Bo", "Dry Stone")
@@ -1392,16 +1401,13 @@ test "a title is found however it's capitalized, padded or encoded, and printed 
 }
 
 test "within the election file, titles have to match exactly" with scenarios {
-  with_machine(() => {
-    scenarios.write_file("prize.json", prize_file.replace(`["Dune"]`, `["dune"]`))
-    expect run_command("init box prize.json") == refused(`"dune" isn't on the shortlist`)
+  with_machine(prize_file.replace(`["Dune"]`, `["dune"]`), () => {
+    expect run_command("init box election.json") == refused(`"dune" isn't on the shortlist`)
   })
 }
 
 test "a title that looks like an option can be declared after --" with scenarios {
-  with_machine(() => {
-    scenarios.write_file("prize.json", prize_file.replace("Amber", "-Amber-"))
-    _ = run_command("init box prize.json")
+  with_box(prize_file.replace("Amber", "-Amber-"), () => {
     expect run_command("declare box Bo -- -Amber-") == declared("Bo", "-Amber-")
   })
 }
@@ -1412,7 +1418,7 @@ test "declaring again saves nothing, so it works on a full disk" with scenarios 
     expect run_command("declare box Ann Amber") == declared("Ann", "Amber")
     if has_voted { expect vote_as("Ann", "3 2").exit_code == 0 }
     before = files_in("box")
-    scenarios.main_host().edit_disk(disk => { disk.free_bytes = 0 })
+    fill_disk()
     for title in ["Amber", "Dune"] {
       expect run_command("declare box Ann {title}") == declared("Ann", title)
     }
@@ -1462,8 +1468,7 @@ test "a declared conflict keeps a judge from the runoff, and may leave too few f
 test "the booth marks a declared conflict, and won't take that book" with scenarios {
   with_box(() => {
     _ = run_command("declare box Bo Amber")
-    process = scenarios.start_command("vote box Bo", has_terminal: true)
-    expect scenarios.becomes_true(1s, () => process.terminal_output().contains("Shortlist"))
+    process = open_booth("Bo")
     screen = screen_after(process, "\r\x1b[B\r\x1b[B\r")
     expect screen.contains("(conflict) Amber")
     expect screen.contains("1. Birch") and screen.contains("2. Coast")
@@ -1483,9 +1488,9 @@ test "a copy, a hard link or a judge in the booth stops a declaration, even a re
     expect process.wait_for_exit(1m) == 1
 
     copy_box("box", "other", is_link: true)
-    scenarios.write_file("box/old", before[0].1)
+    scenarios.write_file("box/old", box_bytes())
     expect run_command(command) == refused(messages.hard_link) and files_in("other") == before
-    scenarios.main_host().run_function(() => io.remove_tree("other"))
+    remove_folder("other")
     expect run_command(command) == refused(messages.stray_file("old"))
 
     scenarios.remove_file("box/old")
@@ -1509,7 +1514,7 @@ test "a confirmed declaration outlasts a power cut, and the files don't show whe
     scenarios.power_loss()
     expect run_command("status box").exit_code == 0
 
-    _ = run_command("init other prize.json")
+    make_box("other")
     _ = run_command("declare other Bo Amber")
     _ = vote_as("Ann", "3 2", "other")
     expect files_in("box").size == 1 and files_in("box") == files_in("other")
@@ -1631,9 +1636,8 @@ test "a runoff that was asked for isn't held if countback gives one winner under
     Winner: Birch
 
     """
-  with_machine(() => {
-    scenarios.write_file("holt.json", holt_file)
-    expect run_command("init box holt.json") == CommandResult { stdout: made }
+  with_machine(holt_file, () => {
+    expect run_command("init box election.json") == CommandResult { stdout: made }
     for (judge, ranking) in [("Ann", "2 1\n"), ("Bo", "1 3\n"), ("Cy", "3 1\n")] {
       expect vote_as(judge, ranking) == receipt(judge)
     }
@@ -1645,9 +1649,8 @@ test "a runoff that was asked for isn't held if countback gives one winner under
 }
 
 test "a tie order that leaves out a book makes no box" with scenarios {
-  with_machine(() => {
-    scenarios.write_file("short.json", holt_file.replace(`"Amber", "Birch"]`, `"Amber"]`))
-    expect run_command("init box short.json")
+  with_machine(holt_file.replace(`"Amber", "Birch"]`, `"Amber"]`), () => {
+    expect run_command("init box election.json")
       == refused("tie_order has to list every book on the shortlist")
     expect run_command("status box") == refused(messages.no_folder)
   })
