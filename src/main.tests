@@ -1,4 +1,4 @@
-// These tests run the real main on a simulated machine.
+// Runs the real main on a simulated machine. The tests in end_to_end/ share these helpers.
 import file_details
 import sim
 import unix
@@ -8,12 +8,12 @@ import ./samples { dale_file, fen_file, holt_file, moor_file, prize_file, weir_f
 import ./terminals { Kind, Tty }
 
 // The machine has this election in election.json, and no box yet.
-fn with_machine(election: Str = prize_file, scene: fn()) {
+pub fn with_machine(election: Str = prize_file, scene: fn()) {
   scenarios.run(main, autostart: false, files: [("election.json", election)], scene)
 }
 
 // The folder "box" has a new box.
-fn with_box(election: Str = prize_file, scene: fn()) {
+pub fn with_box(election: Str = prize_file, scene: fn()) {
   with_machine(election, () => {
     make_box("box")
     scene()
@@ -21,21 +21,21 @@ fn with_box(election: Str = prize_file, scene: fn()) {
 }
 
 // Ann and Bo have voted, and the first vote is still open.
-fn with_moor_box(election: Str = moor_file, choice_of_bo: Str = "3", scene: fn()) {
+pub fn with_moor_box(election: Str = moor_file, choice_of_bo: Str = "3", scene: fn()) {
   with_box(election, () => {
     expect vote_as("Ann", "1").exit_code == 0 and vote_as("Bo", choice_of_bo).exit_code == 0
     scene()
   })
 }
 
-fn with_runoff(scene: fn()) {
+pub fn with_runoff(scene: fn()) {
   with_moor_box(() => {
-    expect run_command("close box --allow-absent").stdout == runoff_status
+    expect run_command("close box --allow-absent").stdout == messages.runoff_status
     scene()
   })
 }
 
-const commands_on_a_box: List<Text> = [
+pub const commands_on_a_box: List<Text> = [
   "vote box Ann",
   "declare box Ann Amber",
   "status box",
@@ -43,29 +43,29 @@ const commands_on_a_box: List<Text> = [
   "count box",
 ]
 
-const commands_that_save: List<Text> = [
+pub const commands_that_save: List<Text> = [
   "vote box Bo",
   "declare box Bo Amber",
   "close box --allow-absent",
 ]
 
-fn make_box(folder: Str) {
+pub fn make_box(folder: Str) {
   expect run_command("init {folder} election.json").exit_code == 0
 }
 
-fn vote_as(judge: Str, ranking: Str, box: Str = "box") -> CommandResult {
+pub fn vote_as(judge: Str, ranking: Str, box: Str = "box") -> CommandResult {
   run_command("vote {box} {judge}", input: ranking)
 }
 
 // Starts a judge's vote on a terminal, and waits until the paper shows this heading.
-fn open_booth(judge: Str, heading: Str = "Shortlist") -> scenarios.HostProcess {
+pub fn open_booth(judge: Str, heading: Str = "Shortlist") -> scenarios.HostProcess {
   process = scenarios.start_command("vote box {judge}", has_terminal: true)
   expect scenarios.becomes_true(1s, () => process.terminal_output().contains(heading))
   process
 }
 
 // Starts Bo's vote on a terminal, and ranks Birch and then Amber without confirming.
-fn fill_in_paper() -> scenarios.HostProcess {
+pub fn fill_in_paper() -> scenarios.HostProcess {
   process = open_booth("Bo")
   process.type_text("\x1b[B\r\x1b[A\r")
   expect scenarios.becomes_true(1s, () => process.terminal_output().contains("afterward"))
@@ -73,7 +73,7 @@ fn fill_in_paper() -> scenarios.HostProcess {
 }
 
 // The window is 80 by 24.
-fn screen_after(process: scenarios.HostProcess, keys: Str) -> Text {
+pub fn screen_after(process: scenarios.HostProcess, keys: Str) -> Text {
   process.type_text(keys)
   expect process.wait_for_exit(1s) is none
   var tty = Tty(:modern)
@@ -82,30 +82,30 @@ fn screen_after(process: scenarios.HostProcess, keys: Str) -> Text {
 }
 
 // Casts the paper, and expects the judge to be told that it wasn't saved, for this reason.
-fn cast_in_vain(process: scenarios.HostProcess, reason: Str) {
+pub fn cast_in_vain(process: scenarios.HostProcess, reason: Str) {
   process.type_text("y")
   expect process.wait_for_exit(1m) == 1
   expect process.terminal_output().contains("this judge hasn't voted: {reason}")
 }
 
 // Returns the name and the contents of every file in a folder.
-fn files_in(folder: Str) -> List<(Text, List<u8>)> {
+pub fn files_in(folder: Str) -> List<(Text, List<u8>)> {
   scenarios.main_host().run_function(() => {
     io.list_names("./{folder}").map(name => (name, io.read("./{folder}/{name}")))
   })
 }
 
-fn names_in(folder: Str) -> List<Text> {
+pub fn names_in(folder: Str) -> List<Text> {
   scenarios.main_host().run_function(() => io.list_names("./{folder}"))
 }
 
 // Returns what's in the box's file.
-fn box_bytes() -> List<u8> {
+pub fn box_bytes() -> List<u8> {
   scenarios.read_file_bytes("box/ballot-box") else panic("there should be a box")
 }
 
 // Gives one folder the other's box, as `cp -al` would, or else `cp -a`.
-fn copy_box(from: Str, to: Str, is_link: Bool) {
+pub fn copy_box(from: Str, to: Str, is_link: Bool) {
   scenarios.main_host().run_function(() => {
     (original, duplicate): (Path, Path) = ("./{from}/ballot-box", "./{to}/ballot-box")
     io.make_folders("./{to}")
@@ -118,33 +118,40 @@ fn copy_box(from: Str, to: Str, is_link: Bool) {
   })
 }
 
-fn remove_folder(folder: Str) {
+pub fn remove_folder(folder: Str) {
   scenarios.main_host().run_function(() => io.remove_tree("./{folder}"))
 }
 
 // The box's file is lost, and all that's left is a spare with the same bytes.
-fn leave_only_a_spare() {
+pub fn leave_only_a_spare() {
   scenarios.write_file("box/ballot-box.spare", box_bytes())
   scenarios.remove_file("box/ballot-box")
 }
 
-fn chmod(name: Str, mode: Int) {
+pub fn chmod(name: Str, mode: Int) {
   scenarios.main_host().run_function(() => file_details.chmod("box/{name}", mode))
 }
 
-fn fill_disk() {
+pub fn fill_disk() {
   scenarios.main_host().edit_disk(disk => { disk.free_bytes = 0 })
 }
 
 // The folder "other" gets a box of the same election, in which Ann and Chloé have voted.
-fn fill_other_box() {
+pub fn fill_other_box() {
   make_box("other")
   for judge in ["Ann", "Chloé"] { expect vote_as(judge, "3 2", "other").exit_code == 0 }
 }
 
+// Holds a first vote in the folder "other", and opens its runoff.
+pub fn open_other_runoff(votes: [(Str, Str)]) -> CommandResult {
+  make_box("other")
+  for (judge, ranking) in votes { expect vote_as(judge, ranking, "other").exit_code == 0 }
+  run_command("close other --allow-absent")
+}
+
 // Runs a command on a new box, and calls `meddle` just before one of its file operations. Returns
 // none if the command has fewer operations than that.
-fn run_meddled(command: Str, operation: Int, meddle: concurrent fn()) -> CommandResult? {
+pub fn run_meddled(command: Str, operation: Int, meddle: concurrent fn()) -> CommandResult? {
   for folder in ["box", "other"] { remove_folder(folder) }
   make_box("box")
   fill_other_box()
@@ -366,108 +373,6 @@ test "whatever is beside the box is named once, and nothing else changes" (
         == CommandResult { ..alone, stderr: settled + warnings + alone.stderr }
       expect details_of(strays) == before
     }
-  })
-}
-
-test "every command first erases the copy that an interrupted vote left" with scenarios {
-  command = each(commands_on_a_box)
-  with_box(() => {
-    empty = box_bytes()
-    _ = vote_as("Bo", "4 1")
-    scenarios.write_file("box/ballot-box.spare", empty)
-    expect run_command(command).stderr.contains("settled an interrupted change")
-    expect files_in("box").map(((name, _)) => name) == ["ballot-box"]
-    expect run_command("status box").stdout.contains("Bo     voted")
-  })
-}
-
-test "every command refuses a damaged or missing box, and leaves its folder alone" with scenarios {
-  command = each(commands_on_a_box)
-  with_box(() => {
-    saved = box_bytes()
-    scenarios.write_file("box/ballot-box.spare", saved)
-    scenarios.write_file("box/ballot-box", saved[1..])
-    damaged = files_in("box")
-    expect run_command(command, input: "1 2") == refused(messages.damaged_beside_spare)
-    expect files_in("box") == damaged
-
-    scenarios.remove_file("box/ballot-box")
-    expect run_command(command, input: "1 2") == refused(messages.missing_beside_spare)
-    expect files_in("box") == [("ballot-box.spare", saved)]
-  })
-}
-
-test "init doesn't erase a spare that's the only copy of the votes" with scenarios {
-  with_box(() => {
-    _ = vote_as("Bo", "4 1")
-    saved = box_bytes()
-    leave_only_a_spare()
-    expect run_command("init box election.json") == refused(messages.missing_beside_spare)
-    expect files_in("box") == [("ballot-box.spare", saved)]
-  })
-}
-
-test "with no sound box beside it, no command touches a spare that was in use" with scenarios {
-  command = each(commands_on_a_box + ["init box election.json"])
-  uses =
-    each(["vote box Bo"], ["close box --allow-absent"], ["vote box Bo", "close box --allow-absent"])
-  is_box_damaged = each(true, false)
-  with_box(() => {
-    for use in uses { expect run_command(use, input: "4 1").exit_code == 0 }
-    leave_only_a_spare()
-    if is_box_damaged { scenarios.write_file("box/ballot-box", "") }
-
-    before = files_in("box")
-    expect run_command(command, input: "1 2").exit_code == 1 and files_in("box") == before
-  })
-}
-
-type Harm = removed | emptied | unreadable | folder | symlink
-
-test "however the box is lost, every refusal names the spare, and only if there is one"
-    with scenarios {
-  (command, harm) = (each(commands_on_a_box + ["init box election.json"]), each(Harm.all))
-  with_box(() => {
-    _ = vote_as("Bo", "4 1")
-    saved = box_bytes()
-    scenarios.remove_file("box/ballot-box")
-    scenarios.main_host().run_function(() => match harm {
-      :removed => {}
-      :emptied => io.save("box/ballot-box", "")
-      :unreadable => {
-        io.save("box/ballot-box", saved)
-        file_details.chmod("box/ballot-box", 0)
-      }
-      :folder => io.make_folders("box/ballot-box")
-      :symlink => file_details.make_symlink("nowhere", "box/ballot-box")
-    })
-
-    scenarios.write_file("box/ballot-box.spare", saved)
-    reply = run_command(command, input: "1 2")
-    expect reply.exit_code == 1 and reply.stderr.contains(messages.only_good_copy)
-    expect scenarios.read_file_bytes("box/ballot-box.spare") == saved
-
-    scenarios.remove_file("box/ballot-box.spare")
-    expect not run_command(command, input: "1 2").stderr.contains("spare")
-  })
-}
-
-test "restoring an old backup doesn't erase the only good copy" with scenarios {
-  command = each(commands_on_a_box)
-  with_box(() => {
-    backup = box_bytes()
-    for judge in ["Ann", "Bo", "Chloé"] { expect vote_as(judge, "1 2").exit_code == 0 }
-    spare = box_bytes()
-    scenarios.write_file("box/ballot-box.spare", spare)
-    scenarios.write_file("box/ballot-box", "damaged")
-    of_damage = run_command(command, input: "1 2")
-
-    scenarios.write_file("box/ballot-box", backup)
-    expect run_command(command, input: "1 2") == refused(
-      "ballot-box.spare is a different box, so both are left; README.md says how to keep either"
-    )
-    expect files_in("box") == [("ballot-box", backup), ("ballot-box.spare", spare)]
-    expect of_damage == refused(messages.damaged_beside_spare)
   })
 }
 
@@ -919,22 +824,6 @@ test "a closed box may be read-only" with scenarios {
   })
 }
 
-test "recovery says to make the spare writable, and works once it is" with scenarios {
-  (command, mode) = (each(commands_on_a_box + ["init box election.json"]), each(0o400, 0))
-  with_box(() => {
-    scenarios.write_file("box/ballot-box.spare", box_bytes())
-    if command.starts_with("init") { scenarios.remove_file("box/ballot-box") }
-    chmod("ballot-box.spare", mode)
-    expect run_command(command, input: "1 2") == refused(
-      "ballot-box.spare can't be erased; make that file writable and readable, and try again"
-    )
-
-    chmod("ballot-box.spare", 0o600)
-    _ = run_command(command, input: "1 2")
-    expect names_in("box") == ["ballot-box"]
-  })
-}
-
 test "Esc or Ctrl-C leaves the booth without a vote" with scenarios {
   key = each("\x1b", "\x03")
   with_box(() => {
@@ -1049,27 +938,6 @@ const moor_rules = """
   If that order could decide the prize, there's a runoff.
   """
 
-const runoff_status = """
-  The Moor Prize
-  The runoff is open. Judges who have voted: 0 of 3.
-
-  Runoff
-    1  Amber
-    3  Coast
-
-  Judges
-    Ann  not voted
-    Bo   not voted
-    Cy   sits out   conflict: Amber
-    Di   not voted
-
-  Each ballot ranks 2 books.
-  In a tie for last, the book that's latest in this order goes out:
-    Coast
-    Amber
-
-  """
-
 test "a runoff is held when the tie order could decide the prize" with scenarios {
   made = """
     The Moor Prize
@@ -1132,7 +1000,7 @@ test "a runoff is held when the tie order could decide the prize" with scenarios
       "close box",
       "status box",
     ] {
-      expect run_command(command) == CommandResult { stdout: runoff_status }
+      expect run_command(command) == CommandResult { stdout: messages.runoff_status }
     }
 
     expect vote_as("Cy", "3 1\n") == refused(messages.sits_out)
@@ -1147,7 +1015,7 @@ test "a runoff is held when the tie order could decide the prize" with scenarios
 
     expect vote_as("Ann", "1 3") == refused(messages.closed)
     expect run_command("status box").stdout
-      == runoff_status
+      == messages.runoff_status
         .replace("open. Judges who have voted: 0", "closed. Judges who have voted: 1")
         .replace("Di   not voted", "Di   voted")
   })
@@ -1177,7 +1045,7 @@ test "a conflict with a book that's out keeps nobody from the runoff, and isn't 
     .replace(`["Amber"]`, `["Birch", "Amber"]`)
     .replace(`"Di"`, `"Di", "conflicts": ["Birch"]`)
   with_moor_box(file, () => {
-    expect run_command("close box --allow-absent").stdout == runoff_status
+    expect run_command("close box --allow-absent").stdout == messages.runoff_status
     expect vote_as("Di", "3 1").exit_code == 0
   })
 }
@@ -1194,10 +1062,11 @@ test "whatever fails, a runoff opens, takes a vote and closes whole or not at al
 test "repeating an interrupted close never skips the runoff" with scenarios {
   with_moor_box(() => {
     _ = simulate(() => run_command("close box --allow-absent"))
-    expect run_command("close box --allow-absent").stdout == runoff_status
+    expect run_command("close box --allow-absent").stdout == messages.runoff_status
 
     fill_disk()
-    expect run_command("close box --allow-absent") == CommandResult { stdout: runoff_status }
+    expect run_command("close box --allow-absent")
+      == CommandResult { stdout: messages.runoff_status }
   })
 }
 
@@ -1205,7 +1074,9 @@ test "once the contenders have been seen, a power cut can't reopen the first vot
   with_moor_box(() => {
     seen = simulate(() => run_command("close box --allow-absent")).stdout
     scenarios.power_loss()
-    if not seen.is_empty() { expect run_command("status box").stdout == runoff_status }
+    if not seen.is_empty() {
+      expect run_command("status box").stdout == messages.runoff_status
+    }
   })
 }
 
@@ -1222,13 +1093,6 @@ test "commands at once act as if they took turns, as a runoff opens and during i
       second_input: "3 1",
     )
   })
-}
-
-// Holds a first vote in the folder "other", and opens its runoff.
-fn open_other_runoff(votes: [(Str, Str)]) -> CommandResult {
-  make_box("other")
-  for (judge, ranking) in votes { expect vote_as(judge, ranking, "other").exit_code == 0 }
-  run_command("close other --allow-absent")
 }
 
 test "the files don't show the order of either vote, or which two ballots are one judge's"
@@ -1280,14 +1144,6 @@ test "an open runoff is guarded from links and copies, as an open box is" with s
     scenarios.write_file("box/old", box_bytes())
     expect vote_as("Di", "1 3") == refused(messages.stray_file("old"))
     expect run_command("close box --allow-absent").stderr == messages.stray_warning("old")
-  })
-}
-
-test "init doesn't take a runoff that has no ballots yet for an unused box" with scenarios {
-  with_runoff(() => {
-    leave_only_a_spare()
-    before = files_in("box")
-    expect run_command("init box election.json").exit_code == 1 and files_in("box") == before
   })
 }
 
@@ -1457,7 +1313,7 @@ test "a declared conflict keeps a judge from the runoff, and may leave too few f
   with_moor_box(moor_file.replace(`, "conflicts": ["Amber"]`, ""), () => {
     expect run_command("declare box Cy Amber") == declared("Cy", "Amber")
     copy_box("box", "other", is_link: false)
-    expect run_command("close box --allow-absent").stdout == runoff_status
+    expect run_command("close box --allow-absent").stdout == messages.runoff_status
 
     expect run_command("declare other Di Coast") == declared("Di", "Coast")
     expect run_command("close other --allow-absent").stdout

@@ -48,3 +48,25 @@ pub fn stray_file(name: Str) -> Text {
 pub fn stray_warning(name: Str) -> Text {
   "ballotbox: {name} is beside the box, and a copy of the box can give a vote away\n"
 }
+
+// The Moor Prize's status as its runoff opens.
+pub const runoff_status = """
+  The Moor Prize
+  The runoff is open. Judges who have voted: 0 of 3.
+
+  Runoff
+    1  Amber
+    3  Coast
+
+  Judges
+    Ann  not voted
+    Bo   not voted
+    Cy   sits out   conflict: Amber
+    Di   not voted
+
+  Each ballot ranks 2 books.
+  In a tie for last, the book that's latest in this order goes out:
+    Coast
+    Amber
+
+  """
