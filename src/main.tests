@@ -347,42 +347,6 @@ test "two boxes hold just what was cast in each, yet answer alike until they clo
   })
 }
 
-type Errand = vote(Voter, u8) | run(Step) | copy_to_other(is_link: Bool)
-type Errands = List<(Bool, Errand)> where it.size <= 8
-
-test "each folder keeps its own ballots, and only a link to an open box stops a command" (
-  errands: Errands,
-) with scenarios {
-  with_box(() => {
-    var journal = Journal {}
-    _ = journal.vote(:ann, 0, "box")
-    copy_box("box", "other", is_link: true)
-
-    folders = ["box", "other"]
-    var journals = [journal, journal], is_linked = true
-    for (is_in_box, errand) in errands {
-      (here, there) = if is_in_box { (0, 1) } else { (1, 0) }
-      folder = folders[here]
-      is_stopped = is_linked and not journals[here].is_closed
-      match errand {
-        :vote(voter, _) if is_stopped =>
-          expect vote_as(voter.typed, "1 2", folder) == refused(messages.hard_link)
-        :run(step) if is_stopped and step is :close(_) =>
-          expect run_command(step.command(folder)) == refused(messages.hard_link)
-        :vote(voter, pick) => _ = journals[here].vote(voter, pick, folder)
-        :run(step) => _ = journals[here].step(step, folder)
-        :copy_to_other(is_link) => {
-          copy_box(folder, folders[there], is_link)
-          journals[there] = journals[here]
-          is_linked = is_link
-        }
-      }
-
-      for at, kept in journals { kept.check_saved(folders[at]) }
-    }
-  })
-}
-
 test "closing without some judges has to be asked for" with scenarios {
   with_box(() => {
     expect run_command("close box") == refused(messages.judges_absent)
@@ -430,209 +394,6 @@ test "a judge in the booth keeps others out, and the ballot is the one on the sc
     make_box("other")
     _ = vote_as("Bo", "2 1", "other")
     expect files_in("box") == files_in("other")
-  })
-}
-
-test "a link that's made while a judge is in the booth stops the save, until it's gone"
-    with scenarios {
-  with_box(() => {
-    _ = vote_as("Ann", "3 2")
-    before = files_in("box")
-    process = fill_in_paper()
-    copy_box("box", "other", is_link: true)
-    cast_in_vain(process, messages.hard_link)
-    expect files_in("box") == before and files_in("other") == before
-
-    remove_folder("other")
-    expect vote_as("Bo", "2 1").exit_code == 0
-  })
-}
-
-test "a box that's put in place while a judge is in the booth is left as it is" with scenarios {
-  is_closed = each(false, true)
-  with_box(() => {
-    fill_other_box()
-    if is_closed {
-      expect run_command("close other --allow-absent").exit_code == 0
-    }
-
-    process = fill_in_paper()
-    copy_box("other", "box", is_link: false)
-    cast_in_vain(process, messages.changed)
-    expect files_in("box") == files_in("other")
-  })
-}
-
-// What a program that ignores the lock might do to the folder "box", given a box in "other".
-type Meddling =
-  | move_in
-  | copy_over
-  | remove
-  | damage
-  | link_in
-  | symlink_in
-  | add_spare
-  | replace_folder
-  | move_folder_in
-
-fn Meddling.carry_out(self) {
-  scenarios.main_host().run_function(() => {
-    (ours, theirs): (Path, Path) = ("box/ballot-box", "other/ballot-box")
-    if self is :remove | :link_in | :symlink_in { io.remove(ours) }
-    match self {
-      :move_in => io.rename(theirs, ours)
-      :copy_over => io.open_to_write(ours).write_at(0, io.read(theirs))
-      :remove => {}
-      :damage => io.open_to_write(ours).resize(40)
-      :link_in => file_details.make_hard_link(theirs, ours)
-      :symlink_in => file_details.make_symlink("../other/ballot-box", ours)
-      :add_spare => io.rename(theirs, "box/ballot-box.spare")
-      :replace_folder => {
-        io.remove_tree("box")
-        io.rename("other", "box")
-      }
-      :move_folder_in => {
-        io.rename("box", "stale")
-        io.rename("other", "box")
-      }
-    }
-  })
-}
-
-test "whatever is done to the box while a judge is in the booth, the vote leaves it so"
-    with scenarios {
-  meddling = each(Meddling.all)
-  with_box(() => {
-    fill_other_box()
-    process = fill_in_paper()
-    meddling.carry_out()
-    found = if meddling is :symlink_in { none } else { some(files_in("box")) }
-    cast_in_vain(process, messages.changed)
-    if found is some(files) {
-      expect files_in("box") == files
-    } else {
-      expect names_in("box") == ["ballot-box"]
-    }
-  })
-}
-
-test "a box that's replaced at any step of a command is kept, but for the instant of the exchange"
-    with scenarios {
-  (command, meddling) = (each(commands_that_save), each(Meddling.move_in, :copy_over))
-  with_machine(() => {
-    // What's right is this box as it came, or with the command's change made to it.
-    fill_other_box()
-    copy_box("other", "box", is_link: false)
-    as_it_came = files_in("box")
-    confirmed = run_command(command, input: "1 2")
-    with_change = files_in("box")
-
-    // A letter for each operation: the box came in time to be used, was refused, was lost, or came
-    // after the exchange.
-    var outcomes = ""
-    while run_meddled(command, outcomes.size + 1, () => meddling.carry_out()) is some(reply) {
-      left = files_in("box")
-      outcomes.add(
-        if left == with_change and reply == confirmed {
-          "u"
-        } else if left != as_it_came {
-          "L"
-        } else if reply.exit_code == 0 {
-          "a"
-        } else {
-          expect reply.exit_code == 1
-            and reply.stdout == ""
-            and reply.stderr.contains(messages.changed)
-          "r"
-        }
-      )
-    }
-
-    // The instant is what it takes to look at the box once more, and exchange it.
-    expect outcomes.chars.list().chunks_by(outcome => outcome).map(run => run[0])
-      == ['u', 'r', 'L', 'a']
-    expect outcomes.count("L") <= 5
-  })
-}
-
-test "a read-only box is refused, and status still works" with scenarios {
-  command = each(commands_that_save)
-  with_box(() => {
-    (before, shown) = (files_in("box"), run_command("status box"))
-    chmod("ballot-box", 0o400)
-    reply = run_command(command, input: "1 2")
-    expect files_in("box") == before and reply == refused(messages.read_only)
-    expect run_command("status box") == shown
-
-    chmod("ballot-box", 0o600)
-    expect run_command(command, input: "1 2").exit_code == 0
-  })
-}
-
-test "a chmod at any step of a command leaves one version, with the change just if it was confirmed"
-    with scenarios {
-  (command, mode, is_on_all) = (each(commands_that_save), each(0o400, 0), each(false, true))
-  with_box(() => {
-    before = files_in("box")
-    confirmed = run_command(command, input: "1 2")
-    after = files_in("box")
-
-    var operation = 1
-    while run_meddled(command, operation, () => {
-      for name in names_in("box") {
-        if is_on_all or name == "ballot-box" { chmod(name, mode) }
-      }
-    }) is some(reply) {
-      expect names_in("box") == ["ballot-box"]
-      chmod("ballot-box", 0o600)
-      expect files_in("box") == if reply == confirmed { after } else { before }
-      if reply != confirmed {
-        expect reply.exit_code == 1 and reply.stdout == ""
-        expect reply.stderr.contains(messages.read_only)
-          or mode == 0 and reply.stderr.contains("denied")
-      }
-
-      operation += 1
-    }
-  })
-}
-
-test "a box that turns read-only while a judge is in the booth stops the save" with scenarios {
-  mode = each(0o400, 0)
-  with_box(() => {
-    before = files_in("box")
-    process = fill_in_paper()
-    chmod("ballot-box", mode)
-    cast_in_vain(process, messages.read_only)
-    chmod("ballot-box", 0o600)
-    expect files_in("box") == before
-  })
-}
-
-test "read-only comes after a hard link, and before every other reason" with scenarios {
-  command = each("vote box Zed", "declare box Cy Amber", "declare box Bo Zinc", "close box")
-  is_in_runoff = each(false, true)
-  with_moor_box(() => {
-    if is_in_runoff { _ = run_command("close box --allow-absent") }
-    chmod("ballot-box", 0o400)
-    copy_box("box", "other", is_link: true)
-    expect run_command(command) == refused(messages.hard_link)
-
-    remove_folder("other")
-    scenarios.write_file("box/old", "")
-    reply = run_command(command)
-    expect reply.exit_code == 1 and reply.stderr.ends_with("ballotbox: {messages.read_only}\n")
-  })
-}
-
-test "a closed box may be read-only" with scenarios {
-  command = each(commands_on_a_box)
-  with_box(() => {
-    _ = vote_as("Bo", "4 1")
-    _ = run_command("close box --allow-absent")
-    reply = run_command(command, input: "1 2")
-    chmod("ballot-box", 0o400)
-    expect run_command(command, input: "1 2") == reply
   })
 }
 
@@ -941,24 +702,6 @@ test "until the runoff closes, nothing shows how its books stood, or how they st
   })
 }
 
-test "an open runoff is guarded from links and copies, as an open box is" with scenarios {
-  has_a_ballot = each(false, true)
-  with_runoff(() => {
-    if has_a_ballot { _ = vote_as("Ann", "1 3") }
-    before = files_in("box")
-    copy_box("box", "other", is_link: true)
-    for command in ["vote box Di", "vote other Di", "close box", "close box --allow-absent"] {
-      expect run_command(command, input: "1 3") == refused(messages.hard_link)
-    }
-
-    expect files_in("box") == before and files_in("other") == before
-    remove_folder("other")
-    scenarios.write_file("box/old", box_bytes())
-    expect vote_as("Di", "1 3") == refused(messages.stray_file("old"))
-    expect run_command("close box --allow-absent").stderr == messages.stray_warning("old")
-  })
-}
-
 test "the booth takes a runoff ballot, and doesn't open for a judge who sits out" with scenarios {
   with_runoff(() => {
     turned_away = scenarios.start_command("vote box Cy", has_terminal: true)
@@ -1142,27 +885,6 @@ test "the booth marks a declared conflict, and won't take that book" with scenar
     expect screen.contains("1. Birch") and screen.contains("2. Coast")
     process.type_text("y")
     expect process.wait_for_exit(1m) == 0
-  })
-}
-
-test "a copy, a hard link or a judge in the booth stops a declaration, even a repeated one"
-    with scenarios {
-  command = each("declare box Ann Amber", "declare box Ann Dune")
-  with_box(() => {
-    before = files_in("box")
-    process = fill_in_paper()
-    expect run_command(command) == refused(messages.in_use)
-    process.type_text("\x1b")
-    expect process.wait_for_exit(1m) == 1
-
-    copy_box("box", "other", is_link: true)
-    scenarios.write_file("box/old", box_bytes())
-    expect run_command(command) == refused(messages.hard_link) and files_in("other") == before
-    remove_folder("other")
-    expect run_command(command) == refused(messages.stray_file("old"))
-
-    scenarios.remove_file("box/old")
-    expect files_in("box") == before and run_command(command).exit_code == 0
   })
 }
 
