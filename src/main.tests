@@ -1,10 +1,9 @@
 // Runs the real main on a simulated machine. The tests in end_to_end/ share these helpers.
 import file_details
 import sim
-import server/scenarios { CommandResult, check_all_or_nothing, check_concurrent, run_command }
-import ./end_to_end/journal { Journal, Step, Voter }
-import ./end_to_end/messages { declared, receipt, refused }
-import ./samples { holt_file, moor_file, prize_file }
+import server/scenarios { CommandResult, run_command }
+import ./end_to_end/messages
+import ./samples { moor_file, prize_file }
 import ./terminals { Tty }
 
 // The machine has this election in election.json, and no box yet.
@@ -162,237 +161,4 @@ pub fn run_meddled(command: Str, operation: Int, meddle: concurrent fn()) -> Com
     _ => meddle(),
   )
   if meddled is none { none } else { reply }
-}
-
-test "status shows the shortlist, the attendance and the rules" with scenarios {
-  expected = """
-    The Prize
-    Voting is open. Judges who have voted: 0 of 3.
-
-    Shortlist
-      1  Amber
-      2  Birch
-      3  Coast
-      4  Dune
-
-    Judges
-      Ann    not voted  conflict: Dune
-      Bo     not voted
-      Chloé  not voted
-
-    Each ballot ranks 2 books.
-    In a tie for last, the book with fewer votes in the latest round where they differed
-    goes out. If they never differed, the one that's latest in this order does:
-      Coast
-      Amber
-      Dune
-      Birch
-
-    """
-  with_box(() => {
-    // The box has its own copy of the rules, so this comes too late.
-    scenarios.write_file("election.json", prize_file.replace("countback", "order"))
-    expect run_command("init box election.json") == refused("that folder already holds a box")
-    expect run_command("status box") == CommandResult { stdout: expected }
-  })
-}
-
-test "a bad election file makes no box" with scenarios {
-  with_machine(prize_file.replace("2", "4"), () => {
-    expect run_command("init box election.json") == refused("places is 4, but Ann may only rank 3")
-    expect run_command("status box") == refused(messages.no_folder)
-    expect run_command("init box").exit_code == 2
-  })
-}
-
-test "whatever interrupts init, running it again leaves a whole box" with scenarios {
-  with_machine(() => {
-    _ = simulate(() => run_command("init box election.json"))
-    _ = run_command("init box election.json")
-    expect run_command("status box") == run_command("init other election.json")
-  })
-}
-
-test "a judge votes once" with scenarios {
-  with_box(() => {
-    expect vote_as("bo", "4 1\n") == receipt("Bo")
-    expect run_command("status box").stdout.contains("Bo     voted")
-    expect vote_as("Bo", "1 2") == refused("this judge has already voted")
-    expect vote_as("Zed", "1 2") == refused(messages.unknown_judge)
-  })
-}
-
-test "a bad ranking is refused without being quoted, and the judge may try again" with scenarios {
-  with_box(() => {
-    before = files_in("box")
-    expect vote_as("Ann", "1 4") == refused(messages.ranks_conflict)
-    expect vote_as("Ann", "1")
-      == refused("the ranking doesn't have one book for each place on the ballot")
-    expect vote_as("Ann", "2 2") == refused("the ranking has the same book twice")
-    expect vote_as("Ann", "\n") == refused("no ballot was cast")
-    for word in ["0", "5", "-1", "Birch", "9223372036854775807", "99999999999999999999"] {
-      expect vote_as("Ann", "1 {word}")
-        == refused("the ranking has something that isn't the number of a book")
-    }
-
-    expect files_in("box") == before
-    expect vote_as("Ann", "1 2").exit_code == 0
-  })
-}
-
-test "whatever fails, a vote is saved whole or not at all" with scenarios {
-  is_first = each(true, false)
-  with_box(() => {
-    if not is_first { _ = vote_as("Ann", "3 2") }
-    check_all_or_nothing("vote box Bo", input: "4 1", reads: ["status box"])
-  })
-}
-
-test "the files show neither the order, nor whose ranking is whose, nor a crash" with scenarios {
-  with_box(() => {
-    _ = vote_as("Ann", "3 2")
-    _ = simulate(() => vote_as("Bo", "1 2"))
-    _ = vote_as("Bo", "1 2")
-
-    make_box("other")
-    expect vote_as("Bo", "3 2", "other").exit_code == 0
-    expect vote_as("Ann", "1 2", "other").exit_code == 0
-    expect files_in("box").size == 1 and files_in("box") == files_in("other")
-  })
-}
-
-test "a vote and another command at once act as if one ran after the other" with scenarios {
-  other = each(
-    "vote box Ann",
-    "vote box Bo",
-    "status box",
-    "init box election.json",
-    "close box --allow-absent",
-  )
-  with_box(
-    () => check_concurrent(
-      "vote box Bo",
-      other,
-      busy: [messages.in_use],
-      first_input: "4 1",
-      second_input: "1 2",
-    )
-  )
-}
-
-test "closing prints each round, and there's no count before it or vote after it" with scenarios {
-  rounds = """
-    Ann declared a conflict, so couldn't rank Dune.
-
-    Round 1
-      1  Amber
-      1  Birch
-      1  Dune
-      0  Coast
-    Out: Coast
-
-    Round 2
-      1  Amber
-      1  Birch
-      1  Dune
-    Out: Birch, by the tie order (tied: Amber; Birch; Dune)
-
-    Round 3
-      1  Amber
-      1  Dune
-      1  (no book left on the ballot)
-    Out: Dune, by the tie order (tied: Amber; Dune)
-
-    Round 4
-      2  Amber
-      1  (no book left on the ballot)
-    Winner: Amber
-
-    """
-  with_box(() => {
-    for (judge, ranking) in [("Ann", "2 3"), ("Bo", "4 1"), ("Chloé", "1 2")] {
-      expect vote_as(judge, ranking).exit_code == 0
-      expect run_command("count box") == refused(messages.still_open)
-    }
-
-    closed = run_command("close box")
-    expect closed.exit_code == 0 and closed.stdout.ends_with(rounds)
-    expect run_command("count box") == closed and run_command("close box") == closed
-    expect vote_as("Ann", "1 2") == refused(messages.closed)
-  })
-}
-
-test "status doesn't depend on what was voted" with scenarios {
-  with_box(() => {
-    make_box("other")
-    expect vote_as("Bo", "1 2") == vote_as("Bo", "4 3", "other")
-    expect run_command("status box") == run_command("status other")
-  })
-}
-
-type Turns = List<(Voter, [u8; 2], Step)> where it.size <= 6
-
-test "two boxes hold just what was cast in each, yet answer alike until they close" (turns: Turns)
-    with scenarios {
-  with_box(() => {
-    make_box("other")
-    var journal = Journal {}, other = Journal {}
-    for (voter, picks, step) in turns {
-      expect journal.vote(voter, picks[0], "box") == other.vote(voter, picks[1], "other")
-      (reply, other_reply) = (journal.step(step, "box"), other.step(step, "other"))
-      if not journal.is_closed or step is :status { expect reply == other_reply }
-      journal.check_saved("box")
-      other.check_saved("other")
-    }
-  })
-}
-
-test "closing without some judges has to be asked for" with scenarios {
-  with_box(() => {
-    expect run_command("close box") == refused(messages.judges_absent)
-    expect run_command("close box --allow-absent").stdout.ends_with("there's no winner.\n")
-    expect vote_as("Ann", "1 2") == refused(messages.closed)
-  })
-}
-
-test "closing again just prints the count, so it works on a full disk" with scenarios {
-  with_box(() => {
-    _ = vote_as("Bo", "4 1")
-    closed = run_command("close box --allow-absent")
-    fill_disk()
-    expect closed.exit_code == 0 and run_command("close box") == closed
-  })
-}
-
-test "whatever fails, closing happens whole or not at all" with scenarios {
-  with_box(() => {
-    _ = vote_as("Bo", "4 1")
-    check_all_or_nothing("close box --allow-absent", reads: ["status box", "count box"])
-  })
-}
-
-test "once a count has been seen, a power cut can't reopen the box" with scenarios {
-  with_box(() => {
-    _ = vote_as("Bo", "4 1")
-    seen = simulate(() => run_command("close box --allow-absent")).stdout
-      + run_command("count box").stdout
-    scenarios.power_loss()
-    if not seen.is_empty() {
-      expect vote_as("Ann", "1 2").stderr.contains(messages.closed)
-    }
-  })
-}
-
-test "within the election file, titles have to match exactly" with scenarios {
-  with_machine(prize_file.replace(`["Dune"]`, `["dune"]`), () => {
-    expect run_command("init box election.json") == refused(`"dune" isn't on the shortlist`)
-  })
-}
-
-test "a tie order that leaves out a book makes no box" with scenarios {
-  with_machine(holt_file.replace(`"Amber", "Birch"]`, `"Amber"]`), () => {
-    expect run_command("init box election.json")
-      == refused("tie_order has to list every book on the shortlist")
-    expect run_command("status box") == refused(messages.no_folder)
-  })
 }
