@@ -159,6 +159,14 @@ fn open_and_warn(folder: Path) -> storage.Session {
   session
 }
 
+// For `vote` and `declare`, which make these checks before any of their own.
+fn open_to_change(folder: Path) -> storage.Session {
+  session = storage.open(folder)
+  session.check_writable()
+  session.check_no_copies()
+  session
+}
+
 fn init(folder: Path, file: Path) -> Text {
   claim before storage.create(_, made) { election_file.parse returned made.election }
 
@@ -216,9 +224,7 @@ fn vote(folder: Path, name: Str) -> Text {
   claim never uses Log except [storage.open, storage.Session.replace, booth.ask]
 
   forbid_core_dumps()
-  session = storage.open(folder)
-  session.check_writable()
-  session.check_no_copies()
+  session = open_to_change(folder)
   var box = copy session.box
   seat = box.election.find_judge(name) else fail Unknown.judge
   box.check_may_vote(seat)
@@ -278,9 +284,7 @@ fn declare(folder: Path, name: Str, title: Str) -> Text {
   claim before storage.open(path) { identical(path, folder) }
   claim storage.open.calls.size <= 1
 
-  session = storage.open(folder)
-  session.check_writable()
-  session.check_no_copies()
+  session = open_to_change(folder)
   var box = copy session.box
   seat = box.election.find_judge(name) else fail Unknown.judge
   book = box.election.find_book(title) else fail Unknown.title
