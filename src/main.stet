@@ -72,9 +72,9 @@ claim never uses files except [
   read_election,
   storage.create,
   storage.open,
-  storage.Session.check_no_copies,
-  storage.Session.check_writable,
-  storage.Session.warn_of_copies,
+  storage.Session.check_no_strays,
+  storage.Session.check_safe_to_erase,
+  storage.Session.warn_of_strays,
   storage.Session.replace,
 ]
 
@@ -155,15 +155,17 @@ fn run(command: Command) -> Text {
 // The warnings come first, so that they're given even if the command then refuses.
 fn open_and_warn(folder: Path) -> storage.Session {
   session = storage.open(folder)
-  session.warn_of_copies()
+  session.warn_of_strays()
   session
 }
 
 // For `vote` and `declare`, which make these checks before any of their own.
 fn open_to_change(folder: Path) -> storage.Session {
   session = storage.open(folder)
-  session.check_writable()
-  session.check_no_copies()
+
+  // A closed box is never saved again, so it may have links or be read-only, as an archive might.
+  if not session.box.is_closed { session.check_safe_to_erase() }
+  session.check_no_strays()
   session
 }
 
@@ -183,9 +185,9 @@ fn read_election(file: Path) -> Election {
 }
 
 fn vote(folder: Path, name: Str) -> Text {
-  // A judge only sits down once the box is recovered, and has no copy beside it.
+  // A judge only sits down once the box is recovered, and has no other file beside it.
   claim before booth.ask(_, _, _) {
-    storage.open returned _ and storage.Session.check_no_copies returned _
+    storage.open returned _ and storage.Session.check_no_strays returned _
   }
 
   // Nor while a hard link or a read-only file would keep the ballot from being saved.
@@ -252,10 +254,11 @@ fn forbid_core_dumps() {
 }
 
 fn declare(folder: Path, name: Str, title: Str) -> Text {
-  // As for a vote, the box is recovered and writable, and has no copy beside it and no hard link.
-  claim before storage.Session.replace(_, _) { storage.Session.check_no_copies returned _ }
+  // As for a vote, the box is recovered and writable, and has no other file beside it and no hard
+  // link.
+  claim before storage.Session.replace(_, _) { storage.Session.check_no_strays returned _ }
   claim if succeeds {
-    storage.Session.check_no_copies returned _ and after storage.open(_) returned _ {
+    storage.Session.check_no_strays returned _ and after storage.open(_) returned _ {
       storage.box_had_one_name() and storage.box_was_writable() and BallotBox.declare returned _
     }
   }
@@ -316,7 +319,7 @@ fn close(folder: Path, options: Close) -> Text {
   session = open_and_warn(folder)
   if session.box.is_closed { return tally(session.box) }
 
-  session.check_writable()
+  session.check_safe_to_erase()
   if session.box.is_empty_runoff() { return report.status(session.box) }
 
   var box = copy session.box

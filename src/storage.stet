@@ -40,13 +40,13 @@ pub type Failure =
   | damaged
   | unreadable(io.Error)
   | already_a_box
-  | lone_spare(Failure)
+  | spare_without_sound_box(Failure)  // the box is missing, damaged or unreadable
   | unrelated_spare
   | stray_file(Text)
   | changed
   | hard_link
   | read_only
-  | read_only_spare
+  | inaccessible_spare  // it can't be read, or can't be written
   | cannot_exchange
   | not_erased(io.Error)
   | unsettled(io.Error)
@@ -59,7 +59,7 @@ pub Failure is Shown {
       :damaged => "the box's file is damaged, and has been left as it is"
       :unreadable(cause) => "{cause}"
       :already_a_box => "that folder already holds a box"
-      :lone_spare(cause) =>
+      :spare_without_sound_box(cause) =>
         "{cause}; ballot-box.spare may be the only good copy, and has been left as it is"
       :unrelated_spare =>
         "ballot-box.spare is a different box, so both are left; README.md says how to keep either"
@@ -67,7 +67,7 @@ pub Failure is Shown {
       :changed => "the box has changed since this command read it, so nothing was saved; run status"
       :hard_link => "the box's file has a hard link, which a save would wipe; remove the other one"
       :read_only => "the box's file is read-only, so a save couldn't erase it; make it writable"
-      :read_only_spare =>
+      :inaccessible_spare =>
         "ballot-box.spare can't be erased; make that file writable and readable, and try again"
       :cannot_exchange => "nothing was saved, as this file system can't exchange two files"
       :not_erased(cause) => "a second version of the box couldn't be erased ({cause}); run status"
@@ -116,7 +116,7 @@ pub fn create(path: Path, box: BallotBox) {
     if folder.exists(spare_name) {
       // An interrupted `create` leaves an unused box, or part of one.
       if read_spare(folder) is some(earlier) and not earlier.is_unused() {
-        fail Failure.lone_spare(:no_box)
+        fail Failure.spare_without_sound_box(:no_box)
       }
 
       erase_spare(folder)
@@ -185,7 +185,7 @@ fn read_box(folder: io.Folder) -> (List<u8>, BallotBox) {
 // Returns none if the spare isn't a sound box.
 fn read_spare(folder: io.Folder) -> BallotBox? {
   contents = folder.read(spare_name) catch io.Error { reason: :denied, .. } {
-    fail Failure.read_only_spare
+    fail Failure.inaccessible_spare
   }
 
   BallotBox.from_file(contents)
@@ -193,7 +193,7 @@ fn read_spare(folder: io.Folder) -> BallotBox? {
 
 // For a refusal in a folder that has no sound box.
 fn naming_spare(folder: io.Folder, failure: Failure) -> Failure {
-  if folder.exists(spare_name) { :lone_spare(failure) } else { failure }
+  if folder.exists(spare_name) { :spare_without_sound_box(failure) } else { failure }
 }
 
 fn recover(folder: io.Folder, box: BallotBox) {
@@ -205,14 +205,15 @@ fn recover(folder: io.Folder, box: BallotBox) {
   erase_spare(folder)
 }
 
-// Any other file may be someone's copy of the box. It isn't ours to delete, so this only fails.
-pub fn Session.check_no_copies(self) {
+// A stray is any other file in the folder. It may be someone's copy of the box, but it isn't ours
+// to delete, so this only fails.
+pub fn Session.check_no_strays(self) {
   claim if succeeds { check_no_strays returned _ }
 
   check_no_strays(@folder)
 }
 
-pub fn Session.warn_of_copies(self) {
+pub fn Session.warn_of_strays(self) {
   claim if succeeds { strays_were_named() }
   claim never uses files except [io.Folder.list_names]
 
@@ -224,11 +225,11 @@ pub fn Session.warn_of_copies(self) {
   }
 }
 
-// A closed box is never saved again, so it may have links or be read-only, as an archive might.
-pub fn Session.check_writable(self) {
+// A save ends by overwriting the box's present file, so that has to be writable, and have no other
+// name that would be wiped with it.
+pub fn Session.check_safe_to_erase(self) {
   claim never uses files except [files.read, is_read_only]
 
-  if @box.is_closed { return }
   if has_hard_link(@folder) { fail Failure.hard_link }
   if is_read_only(@folder) { fail Failure.read_only }
 }
@@ -329,7 +330,7 @@ fn give_up(folder: io.Folder, failure: Failure) -> Failure {
 // The lock only keeps other commands out, and not `mv`, `cp`, `ln` or `chmod`.
 fn Session.check_replaceable(self) {
   if not @is_unchanged() { fail Failure.changed }
-  @check_writable()
+  @check_safe_to_erase()
 }
 
 fn Session.is_unchanged(self) -> Bool {
@@ -340,7 +341,7 @@ fn Session.is_unchanged(self) -> Bool {
     if e.reason is :missing | :changed | :link | :is_folder | :not_file { return false }
 
     // After `chmod 0` it can't be read either, but read-only is the more useful reason.
-    if e.reason is :denied { @check_writable() }
+    if e.reason is :denied { @check_safe_to_erase() }
     fail e
   }
 
@@ -439,7 +440,7 @@ fn erase_own_spare(folder: io.Folder) {
 
   claim never uses files except [erase_spare, file_details.set_metadata]
 
-  erase_spare(folder) catch Failure.read_only_spare {
+  erase_spare(folder) catch Failure.inaccessible_spare {
     file_details.set_metadata(folder, spare_name, mode: 0o600)
     erase_spare(folder)
   }
@@ -466,7 +467,7 @@ fn erase_spare(folder: io.Folder) {
 
   folder.sync()
   spare = folder.open_to_write(spare_name, create: false) catch e {
-    if forbids_writing(e) { fail Failure.read_only_spare }
+    if forbids_writing(e) { fail Failure.inaccessible_spare }
     fail e
   }
 

@@ -158,7 +158,7 @@ test "the second name that an interrupted init can leave isn't taken for a link"
   create("box", empty_box())
   file_details.make_hard_link("box/ballot-box", "box/ballot-box.spare")
   var session = open("box")
-  session.check_writable()
+  session.check_safe_to_erase()
   session.replace(voted_box())
 }
 
@@ -277,9 +277,9 @@ test "the spare is kept if the box is damaged or missing" {
   create("box", empty_box())
   io.copy_file("box/ballot-box", "box/ballot-box.spare")
   io.save("box/ballot-box", "rubbish")
-  expect open("box") fails Failure.lone_spare(:damaged)
+  expect open("box") fails Failure.spare_without_sound_box(:damaged)
   io.remove("box/ballot-box")
-  expect open("box") fails Failure.lone_spare(:no_box)
+  expect open("box") fails Failure.spare_without_sound_box(:no_box)
   expect io.read("box/ballot-box.spare") == empty_box().to_file()
 }
 
