@@ -285,22 +285,12 @@ pub fn Session.replace(edit self, box: BallotBox) {
 
   @contents = without_suspending(() => {
     @check_replaceable()
-    written = write_spare(@folder, box) catch cause {
-      // A spare that's already there is someone else's, and may hold ballots.
-      if cause.reason is :exists { fail Failure.changed }
-      fail give_up(@folder, :unsettled(cause))
-    }
-
-    {
-      // A durable swap would first sync both files, which is long enough for this look to go stale.
-      @check_replaceable()
-      if not @folder.swap(spare_name, box_name, durable: false) { fail Failure.cannot_exchange }
-      @folder.sync()
-    } catch failure {
-      fail give_up(@folder, match failure {
-        Failure(refusal) => refusal
-        io.Error(cause) => :unsettled(cause)
-      })
+    written = @put_in_place(box) catch failure {
+      fail match failure {
+        SpareNameTaken(_) => Failure.changed
+        Failure(refusal) => give_up(@folder, refusal)
+        io.Error(cause) => give_up(@folder, :unsettled(cause))
+      }
     }
 
     erase_own_spare(@folder) catch io.Error(cause) { fail Failure.not_erased(cause) }
@@ -308,6 +298,25 @@ pub fn Session.replace(edit self, box: BallotBox) {
   })
 
   @box = box
+}
+
+// A spare that's already there is someone else's, and may hold ballots, so it mustn't be erased.
+type SpareNameTaken {}
+
+// Steps 1 and 2. Returns what it wrote.
+fn Session.put_in_place(self, box: BallotBox) -> List<u8> {
+  written = write_spare(@folder, box) catch io.Error { reason: :exists, .. } {
+    fail SpareNameTaken {}
+  }
+
+  // A durable swap would first sync both files, which is long enough for this look to go stale.
+  @check_replaceable()
+  if not @folder.swap(spare_name, box_name, durable: false) { fail Failure.cannot_exchange }
+
+  // Step 3 begins with the same sync, which recovery needs. But an error there is reported as a
+  // version that wasn't erased, and one here has to say that the change may not have been saved.
+  @folder.sync()
+  written
 }
 
 // Ctrl-Z would give a prompt with two versions in the folder, and with the lock still held, so

@@ -309,6 +309,20 @@ test "a disk that's full, or can't exchange files, keeps the old box and no spar
   expect io.list_names("box") == [box_name] and open("box").box == empty_box()
 }
 
+test "a failed sync only puts the change in doubt until the exchange is on the disk" {
+  create("box", empty_box())
+  var session = open("box")
+
+  // A save syncs the spare, the folder, the folder again and then the zeros.
+  syncs = each(0..4)
+  Disk.syncs_before_failure = syncs
+  if syncs < 2 {
+    expect session.replace(voted_box()) fails Failure.unsettled(_)
+  } else {
+    expect session.replace(voted_box()) fails Failure.not_erased(_)
+  }
+}
+
 test "a new box never replaces one, or shares a folder" {
   create("box", voted_box())
   expect create("box", empty_box()) fails Failure.already_a_box
