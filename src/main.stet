@@ -1,12 +1,12 @@
 // The commands of `ballotbox`. Each one that opens a box recovers it first.
 import cli
 import io
-import sockets
 import ./ballot_box { BallotBox }
 import ./booth
 import ./count
 import ./election { Election }
 import ./election_file
+import ./interruptions
 import ./report
 import ./secrecy
 import ./storage
@@ -46,10 +46,10 @@ NoVote is Shown {
 }
 
 // A judge has cast a ballot in the booth, and it's certain not to be in the box.
-type NotSaved { cause: storage.Failure }
+type NotSaved { obstacle: storage.Obstacle }
 
 NotSaved is Shown {
-  fn text(self) -> LogLine { "this judge hasn't voted: {@cause}" }
+  fn text(self) -> LogLine { "this judge hasn't voted: {@obstacle.message}" }
 }
 
 // The only ballots that are ever counted are those that a closed box gave out, and by its own
@@ -77,26 +77,6 @@ claim never uses files except [
   storage.Session.warn_of_strays,
   storage.Session.replace,
 ]
-
-// Ctrl-Z is held off from before a spare is written until it's gone, and while one is erased.
-claim before storage.write_spare(_, _) inside storage.without_suspending { ctrl_z_is_held_off() }
-claim before storage.erase_spare(_) inside storage.without_suspending { ctrl_z_is_held_off() }
-
-claim before io.Folder.swap(_, _, _, _) inside storage.without_suspending {
-  storage.write_spare returned _
-}
-
-claim before storage.erase_own_spare(_) inside storage.without_suspending {
-  storage.write_spare called
-}
-
-claim before io.Folder.rename_new(_, _, _, _, _) inside storage.without_suspending {
-  storage.write_spare returned _
-}
-
-spec fn ctrl_z_is_held_off() -> Bool {
-  any Signals.open_queue(signals) returned _ { signals.has(:tstp) }
-}
 
 // The attendance that's shown is that of the box on the disk. So contenders aren't named while the
 // first vote could still go on.
@@ -141,10 +121,7 @@ fn run(command: Command) -> Text {
 
   match command {
     :init(folder, file) => init(folder.path(), file.path())
-    // Otherwise Ctrl-Z would work between the end of the booth's screen and the start of the save.
-    :vote(folder, judge) if booth.is_on_screen() =>
-      storage.without_suspending(() => vote(folder.path(), judge))
-    :vote(folder, judge) => vote(folder.path(), judge)
+    :vote(folder, judge) => interruptions.during_vote(() => vote(folder.path(), judge))
     :declare(folder, judge, title) => declare(folder.path(), judge, title)
     :status(folder) => report.status(open_and_warn(folder.path()).box)
     :close(folder, options) => close(folder.path(), options)
@@ -234,11 +211,7 @@ fn vote(folder: Path, name: Str) -> Text {
   judge = box.election.judges[seat]
   ranking = booth.ask(box.election, box.stage, judge) else fail NoVote.abandoned
   box.cast(seat, ranking)
-  save(session, box) catch storage.Failure(cause) {
-    if cause is :changed | :hard_link | :read_only { fail NotSaved { cause } }
-    fail cause
-  }
-
+  session.replace(box) catch storage.Failure.blocked(obstacle) { fail NotSaved { obstacle } }
   report.receipt(judge)
 }
 
@@ -293,7 +266,7 @@ fn declare(folder: Path, name: Str, title: Str) -> Text {
   book = box.election.find_book(title) else fail Unknown.title
 
   box.declare(seat, book)
-  if box.election != session.box.election { save(session, box) }
+  if box.election != session.box.election { session.replace(box) }
   report.declaration(box.election.judges[seat], box.election.books[book])
 }
 
@@ -304,7 +277,7 @@ fn close(folder: Path, options: Close) -> Text {
 
   // Nobody sees a count that could still be followed by a vote.
   claim before tally(counted) {
-    save(box: counted) returned _
+    storage.Session.replace(box: counted) returned _
       or any storage.open(_) returned session { session.box == counted and counted.is_closed }
   }
 
@@ -324,7 +297,7 @@ fn close(folder: Path, options: Close) -> Text {
 
   var box = copy session.box
   box.close(options.allow_absent)
-  save(session, box)
+  session.replace(box)
   if box.is_closed { tally(box) } else { report.status(box) }
 }
 
@@ -363,14 +336,6 @@ fn tally(box: BallotBox) -> Text {
   }
 
   report.result(box, count.rounds(election, :first, ballots), sequel)
-}
-
-// Stopping halfway would leave two versions on the disk until the next command.
-fn save(take session: storage.Session, box: BallotBox) {
-  proved require session.box.may_become(box)
-  claim if succeeds { storage.Session.replace(box: box) returned _ }
-
-  sockets.ignore_signals([:int, :quit, :term, :hup], () => session.replace(box))
 }
 
 fn main() -> u8 {

@@ -4,8 +4,8 @@ part storage/recovery, storage/saving, storage/spare, storage/strays
 
 import file_details
 import io
-import sockets
 import ./ballot_box { BallotBox }
+import ./interruptions { ctrl_z_is_held_off }
 
 const box_name = "ballot-box"
 const spare_name = "ballot-box.spare"
@@ -18,7 +18,7 @@ pub type Session {
   path: Path,
   folder: io.Folder,
   lock: io.Lock,
-  contents: List<u8>,  // the box's file, as it was last read or saved
+  contents: List<u8>,  // the box's file, as it was read
   pub readonly box: BallotBox,
 }
 
@@ -31,9 +31,7 @@ pub type Failure =
   | spare_without_sound_box(Failure)  // the box is missing, damaged or unreadable
   | unrelated_spare
   | stray_file(Text)
-  | changed
-  | hard_link
-  | read_only
+  | blocked(Obstacle)
   | inaccessible_spare  // it can't be read, or can't be written
   | cannot_exchange
   | not_erased(io.Error)
@@ -52,9 +50,7 @@ pub Failure is Shown {
       :unrelated_spare =>
         "ballot-box.spare is a different box, so both are left; README.md says how to keep either"
       :stray_file(name) => "the box needs a folder to itself, with no copies, but {name} is in it"
-      :changed => "the box has changed since this command read it, so nothing was saved; run status"
-      :hard_link => "the box's file has a hard link, which a save would wipe; remove the other one"
-      :read_only => "the box's file is read-only, so a save couldn't erase it; make it writable"
+      :blocked(obstacle) => obstacle.message
       :inaccessible_spare =>
         "ballot-box.spare can't be erased; make that file writable and readable, and try again"
       :cannot_exchange => "nothing was saved, as this file system can't exchange two files"
@@ -62,6 +58,13 @@ pub Failure is Shown {
       :unsettled(cause) => "the change may not have been saved ({cause}); run status"
     }
   }
+}
+
+// Something about the box's file that stops a save before it has taken effect.
+pub table Obstacle | message: LogLine {
+  changed          | "the box has changed since this command read it, so nothing was saved; run status"
+  hard_link        | "the box's file has a hard link, which a save would wipe; remove the other one"
+  read_only        | "the box's file is read-only, so a save couldn't erase it; make it writable"
 }
 
 pub fn create(path: Path, box: BallotBox) {
@@ -81,6 +84,12 @@ pub fn create(path: Path, box: BallotBox) {
 
   claim if succeeds { io.Folder.rename_new(_, spare_name, box_name) returned _ }
   claim before io.Folder.rename_new(_, _, _, _, _) { write_spare returned _ }
+
+  // Ctrl-Z is held off while a spare is erased, and from before one is written until it's gone.
+  claim before erase_spare(_) { ctrl_z_is_held_off() }
+  claim before write_spare(_, _) { ctrl_z_is_held_off() }
+  claim before io.Folder.rename_new(_, _, _, _, _) { ctrl_z_is_held_off() }
+
   claim never uses files except [
     files.read,
     io.make_private_folders,
@@ -91,7 +100,7 @@ pub fn create(path: Path, box: BallotBox) {
     io.Folder.rename_new,
   ]
 
-  without_suspending(() => {
+  interruptions.without_suspending(() => {
     io.make_private_folders(path)
     folder = io.Folder.open_to_edit(path)
     _lock = take_turn(folder)
@@ -110,21 +119,16 @@ pub fn create(path: Path, box: BallotBox) {
       erase_spare(folder)
     }
 
-    _ = write_spare(folder, box)
+    write_spare(folder, box)
     folder.rename_new(spare_name, box_name)
   })
-}
-
-// Ctrl-Z would give a prompt with two versions in the folder, and with the lock still held, so
-// that nothing could recover.
-pub fn without_suspending<R: Owned, E>(work: fn() -> R fails E) -> R fails E {
-  sockets.receive_signals([:tstp], _ => work())
 }
 
 fn take_turn(folder: io.Folder) -> io.Lock {
   claim before io.Folder.lock(_, _, is_shared) { not is_shared }
   claim before io.Folder.sync(_, _) { io.Folder.lock returned _ }
   claim if succeeds { io.Folder.sync returned _ }
+  claim never uses files except [io.Folder.lock, io.Folder.sync]
 
   lock = folder.lock(lock_wait) catch io.Error { reason: :busy, .. } { fail Failure.in_use }
 

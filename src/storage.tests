@@ -1,4 +1,5 @@
 import file_details
+import sockets
 import system { FakeDisk, FakeLog }
 import unix
 import ./election { Election, Ranking }
@@ -16,7 +17,7 @@ fn voted_box() -> BallotBox {
 }
 
 fn vote() {
-  var session = open("box")
+  session = open("box")
   session.replace(voted_box())
 }
 
@@ -68,7 +69,7 @@ fn interrupt(fault: Fault, changes: Int, work: fn() -> BallotBox?) -> (FakeDisk,
 
 // Both of the save's looks at the box miss its hard link, as if that had been made afterward.
 fn try_to_save(box: BallotBox) -> BallotBox? {
-  var session = open("box") catch _ { return none }
+  session = open("box") catch _ { return none }
   folder = file_details.metadata("box", follow: true) catch _ { return none }
   file = file_details.metadata("box/ballot-box", follow: false) catch _ { return none }
   look = [try folder, unix.Metadata { ..try file, links: 1 }]
@@ -157,7 +158,7 @@ test "whatever interrupts a save that a link stops, both names keep the box" {
 test "the second name that an interrupted init can leave isn't taken for a link" {
   create("box", empty_box())
   file_details.make_hard_link("box/ballot-box", "box/ballot-box.spare")
-  var session = open("box")
+  session = open("box")
   session.check_safe_to_erase()
   session.replace(voted_box())
 }
@@ -311,7 +312,7 @@ test "a disk that's full, or can't exchange files, keeps the old box and no spar
 
 test "a failed sync only puts the change in doubt until the exchange is on the disk" {
   create("box", empty_box())
-  var session = open("box")
+  session = open("box")
 
   // A save syncs the spare, the folder, the folder again and then the zeros.
   syncs = each(0..4)

@@ -38,9 +38,10 @@ pub fn open(path: Path) -> Session {
     }
   }
 
+  claim before erase_spare(_) { ctrl_z_is_held_off() }
   claim never uses files except [files.read, io.Folder.open_to_edit, take_turn, erase_spare]
 
-  without_suspending(() => {
+  interruptions.without_suspending(() => {
     folder = io.Folder.open_to_edit(path)
     lock = take_turn(folder)
     (contents, box) = read_box(folder) catch Failure(cause) { fail naming_spare(folder, cause) }

@@ -12,12 +12,12 @@
 // old version is read-only, which would stop step 3.
 part of storage
 
-pub fn Session.replace(edit self, box: BallotBox) {
+// This ends the session, so that other commands needn't wait for a count that follows.
+pub fn Session.replace(take self, box: BallotBox) {
   proved require @box.may_become(box)
 
   // A change is only confirmed once it has taken effect and the old version is gone.
   claim if succeeds { io.Folder.swap returned true and erase_spare returned _ }
-  claim if succeeds { @box == box }
   claim after io.Folder.swap(_, _, _, _) returned true { erase_spare called }
 
   // The box's file only changes by an exchange with a spare that holds all of the new box.
@@ -36,7 +36,7 @@ pub fn Session.replace(edit self, box: BallotBox) {
   claim before io.Folder.swap(_, _, _, is_durable) {
     not is_durable and after write_spare(_, _) returned _ {
       box_had_one_name() and any io.Folder.read(_, name, _) returned found {
-        name == box_name and found == old @contents
+        name == box_name and found == @contents
       }
     }
   }
@@ -51,6 +51,12 @@ pub fn Session.replace(edit self, box: BallotBox) {
     every io.Folder.create_new(_, _, _, _, _) failed error { error.reason is not :exists }
   }
 
+  // Ctrl-Z is held off from before the spare is written until it's gone.
+  claim before write_spare(_, _) { ctrl_z_is_held_off() }
+  claim before io.Folder.swap(_, _, _, _) { ctrl_z_is_held_off() }
+  claim before erase_spare(_) { ctrl_z_is_held_off() }
+  claim before erase_own_spare(_) { ctrl_z_is_held_off() and write_spare called }
+
   claim io.Folder.swap.calls.size <= 1
   claim never uses files except [
     files.read,
@@ -61,31 +67,26 @@ pub fn Session.replace(edit self, box: BallotBox) {
     erase_own_spare,
   ]
 
-  @contents = without_suspending(() => {
+  interruptions.during_save(() => {
     @check_replaceable()
-    written = @put_in_place(box) catch failure {
+    @put_in_place(box) catch failure {
       fail match failure {
-        SpareNameTaken(_) => Failure.changed
+        SpareNameTaken(_) => Failure.blocked(:changed)
         Failure(refusal) => give_up(@folder, refusal)
         io.Error(cause) => give_up(@folder, :unsettled(cause))
       }
     }
 
     erase_own_spare(@folder) catch io.Error(cause) { fail Failure.not_erased(cause) }
-    written
   })
-
-  @box = box
 }
 
 // A spare that's already there is someone else's, and may hold ballots, so it mustn't be erased.
 type SpareNameTaken {}
 
-// Steps 1 and 2. Returns what it wrote.
-fn Session.put_in_place(self, box: BallotBox) -> List<u8> {
-  written = write_spare(@folder, box) catch io.Error { reason: :exists, .. } {
-    fail SpareNameTaken {}
-  }
+// Steps 1 and 2.
+fn Session.put_in_place(self, box: BallotBox) {
+  write_spare(@folder, box) catch io.Error { reason: :exists, .. } { fail SpareNameTaken {} }
 
   // A durable swap would first sync both files, which is long enough for this look to go stale.
   @check_replaceable()
@@ -94,7 +95,6 @@ fn Session.put_in_place(self, box: BallotBox) -> List<u8> {
   // Step 3 begins with the same sync, which recovery needs. But an error there is reported as a
   // version that wasn't erased, and one here has to say that the change may not have been saved.
   @folder.sync()
-  written
 }
 
 // Erases the spare of a save that has failed, and returns what to report.
@@ -124,7 +124,7 @@ fn erase_own_spare(folder: io.Folder) {
 
 // The lock only keeps other commands out, and not `mv`, `cp`, `ln` or `chmod`.
 fn Session.check_replaceable(self) {
-  if not @is_unchanged() { fail Failure.changed }
+  if not @is_unchanged() { fail Failure.blocked(:changed) }
   @check_safe_to_erase()
 }
 
@@ -148,8 +148,8 @@ fn Session.is_unchanged(self) -> Bool {
 pub fn Session.check_safe_to_erase(self) {
   claim never uses files except [files.read, is_read_only]
 
-  if has_hard_link(@folder) { fail Failure.hard_link }
-  if is_read_only(@folder) { fail Failure.read_only }
+  if has_hard_link(@folder) { fail Failure.blocked(:hard_link) }
+  if is_read_only(@folder) { fail Failure.blocked(:read_only) }
 }
 
 fn has_hard_link(folder: io.Folder) -> Bool {

@@ -1,8 +1,7 @@
 // Writes, reads and erases the spare, for a new box, a save and recovery alike.
 part of storage
 
-// Returns what it wrote.
-fn write_spare(folder: io.Folder, box: BallotBox) -> List<u8> {
+fn write_spare(folder: io.Folder, box: BallotBox) {
   // The spare is a new, private file that holds the box's bytes and nothing else.
   claim before io.Folder.create_new(_, name, _, mode, _) { name == spare_name and mode == 0o600 }
   claim before io.File.add(_, contents) { BallotBox.to_file(box) returned contents }
@@ -12,11 +11,9 @@ fn write_spare(folder: io.Folder, box: BallotBox) -> List<u8> {
   claim never uses files except [io.Folder.create_new, io.File.add, io.File.sync, io.File.close]
 
   spare = folder.create_new(spare_name, replacing: none, mode: 0o600)
-  saved = box.to_file()
-  spare.add(saved)
+  spare.add(box.to_file())
   spare.sync()
   spare.close()
-  saved
 }
 
 // Returns none if the spare isn't a sound box.
@@ -46,6 +43,15 @@ fn erase_spare(folder: io.Folder) {
   }
 
   claim if succeeds { io.Folder.remove returned _ }
+  claim never uses files except [
+    files.read,
+    io.Folder.sync,
+    io.Folder.open_to_write,
+    io.File.write_at,
+    io.File.sync,
+    io.File.close,
+    io.Folder.remove,
+  ]
 
   folder.sync()
   spare = folder.open_to_write(spare_name, create: false) catch e {

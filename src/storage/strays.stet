@@ -4,6 +4,7 @@ part of storage
 
 pub fn Session.check_no_strays(self) {
   claim if succeeds { check_no_strays returned _ }
+  claim never uses files except [io.Folder.list_names]
 
   check_no_strays(@folder)
 }
