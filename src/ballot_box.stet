@@ -1,4 +1,6 @@
 // The box as a value. It knows who has voted and what was voted, but not who voted what, or when.
+part ballot_box/file, ballot_box/saves, proofs/ballot_box
+
 import bytes { Bytes }
 import sha256
 import ./count
@@ -47,9 +49,6 @@ pub type BallotBox {
     if old @stage is :runoff(_) { (old self).is_in_same_vote_as(self) }
   }
 
-BallotBox is Bytes { is_saved = true }
-
-const checksum_size = 32
 const min_runoff_voters = 3
 
 pub table Refusal | message: LogLine {
@@ -231,186 +230,4 @@ fn first_difference<T: Equal>(one: [T], other: [T]) -> Size? {
   }
 
   none
-}
-
-// What every save has to keep: the rules, each judge's mark and each ballot. All that it may do is
-// add one judge's vote, end a vote, or add one conflict. A save erases the old file, so a closed
-// box is never saved again, even unchanged.
-pub spec fn BallotBox.may_become(self, next: BallotBox) -> Bool {
-  @may_vote_or_close_to(next) or any seat, _ in @election.judges {
-    any book, _ in @election.books { @gains_conflict(next, seat, book) }
-  }
-}
-
-spec fn BallotBox.may_vote_or_close_to(self, next: BallotBox) -> Bool {
-  not @is_closed
-    and next.election == @election
-    and (@sets_aside_vote(next)
-      or @is_in_same_vote_as(next)
-        and (every seat, voted in @has_voted {
-          if voted { next.has_voted.get(seat) == true }
-        })
-        and (every ballot in @ballots {
-          next.ballots.count_of(ballot) >= @ballots.count_of(ballot)
-        }))
-    and (@ends_vote(next) or any seat in 0..@has_voted.size {
-      any ranking in next.ballots { @gains_vote(next, seat, ranking) }
-    })
-}
-
-pub spec fn BallotBox.is_in_same_vote_as(self, next: BallotBox) -> Bool {
-  next.election == @election
-    and next.stage == @stage
-    and next.first_has_voted == @first_has_voted
-    and next.first_ballots == @first_ballots
-}
-
-// Whether `next` is this box with its vote ended, and no mark or ballot added or lost.
-pub spec fn BallotBox.ends_vote(self, next: BallotBox) -> Bool {
-  if @is_runoff_due() {
-    @sets_aside_vote(next)
-      and next.stage is :runoff(contenders)
-      and contenders == count.possible_winners(@election, @ballots)
-  } else {
-    @is_in_same_vote_as(next)
-      and next.is_closed
-      and next.has_voted == @has_voted
-      and next.ballots == @ballots
-      and (@stage is :first or not @ballots.is_empty())
-  }
-}
-
-spec fn BallotBox.is_runoff_due(self) -> Bool {
-  books = count.possible_winners(@election, @ballots)
-  @stage is :first
-    and @election.wants_runoff
-    and books.size >= 2
-    and @election.judges.count(judge => not judge.conflicts.any(book => books.has(book))) >= 3
-}
-
-// Whether `next` keeps this first vote as it is, and is open for a runoff in which nobody has
-// voted.
-spec fn BallotBox.sets_aside_vote(self, next: BallotBox) -> Bool {
-  @stage is :first
-    and next.election == @election
-    and next.first_has_voted == @has_voted
-    and next.first_ballots == @ballots
-    and next.is_empty_runoff()
-    and not next.is_closed
-}
-
-// Whether `next` is this box with just this judge's mark and this ranking added, which the judge
-// was entitled to cast.
-pub spec fn BallotBox.gains_vote(self, next: BallotBox, seat: Int, ranking: Ranking) -> Bool {
-  0 <= seat < @has_voted.size
-    and not @has_voted[seat]
-    and @stage.admits(@election.judges[seat])
-    and @election.allows(@stage, @election.judges[seat], ranking)
-    and not @is_closed
-    and not next.is_closed
-    and @is_in_same_vote_as(next)
-    and next.has_voted == @has_voted.with_item_at(seat, true)
-    and is_permutation(next.ballots, @ballots + [ranking])
-}
-
-// Whether `next` is this box with just this conflict added, in the first vote and before this judge
-// has voted.
-pub spec fn BallotBox.gains_conflict(self, next: BallotBox, seat: Int, book: Book) -> Bool {
-  @election.gains_conflict(next.election, seat, book)
-    and not @has_voted[seat]
-    and @stage is :first
-    and next.stage is :first
-    and not @is_closed
-    and not next.is_closed
-    and next.has_voted == @has_voted
-    and next.ballots == @ballots
-}
-
-pub spec fn BallotBox.would_name_other_contenders_than(self, other: BallotBox) -> Bool {
-  @election.wants_runoff
-    and @stage is :first
-    and count.possible_winners(@election, @ballots)
-      != count.possible_winners(@election, other.ballots)
-}
-
-// If a save closes the box without the runoff that was chosen, then any other tie order would have
-// given the same winner, or fewer than three judges were clear of the books that could have won.
-pub proof fn lot_never_decides(box: BallotBox, saved: BallotBox, redrawn: Election) {
-  spec election = box.election
-
-  require election.wants_runoff
-    and box.may_become(saved)
-    and saved.is_closed
-    and saved.stage is :first
-  require redrawn.books == election.books and redrawn.tie_rule == election.tie_rule
-
-  spec books = count.possible_winners(election, saved.ballots)
-  claim election.judges.count(judge => not judge.conflicts.any(book => books.has(book))) < 3
-    or count.rounds(election, :first, saved.ballots).last()?.outcome
-      == count.rounds(redrawn, :first, saved.ballots).last()?.outcome
-
-  count.winner_under_is_counted(election, election, saved.ballots)
-  count.winner_under_is_counted(election, redrawn, saved.ballots)
-}
-
-// A ballot is checked against its judge's conflicts only as it's cast. So if a save could give that
-// judge another, their vote might count for a book that they had declared. Nor does any save take a
-// conflict back, change who sits out a runoff, or touch any other rule.
-pub proof fn conflicts_never_come_too_late(box: BallotBox, saved: BallotBox, seat: Seat) {
-  require box.may_become(saved) and seat < box.election.judges.size
-
-  claim box.election.has_same_rules_as(saved.election)
-  claim every book in box.election.judges[seat].conflicts {
-    saved.election.judges[seat].conflicts.has(book)
-  }
-
-  claim if saved.has_voted[seat] or saved.is_closed or saved.stage is :runoff(_) {
-    saved.election.judges[seat] == box.election.judges[seat]
-  }
-}
-
-// The checksum comes first. Without it, one flipped bit could turn a ballot into another valid one.
-pub fn BallotBox.to_file(self) -> List<u8> {
-  body = bytes.encode(self)
-  concat([sha256.sha256(body), body])
-}
-
-// Returns none if the file is damaged, or breaks one of the box's claims.
-pub fn BallotBox.from_file(contents: [u8]) -> BallotBox? {
-  body = try contents.slice(checksum_size, contents.size)
-  if not contents.starts_with(sha256.sha256(body)) { return none }
-  bytes.try_decode<BallotBox>(body)
-}
-
-// Saving and reading back loses nothing, so the checks on reading never refuse a sound box.
-pub proof fn saved_box_reads_back(box: BallotBox) {
-  claim if box.to_file() returns saved {
-    if BallotBox.from_file(saved) returns found { found == box }
-  }
-}
-
-// Boxes in which the same judges have cast the same rankings are saved as the same bytes, whatever
-// the order of voting was and whoever cast which. Each vote's ballots are shuffled separately here,
-// so nothing pairs a first ballot with a second.
-pub proof fn history_leaves_no_trace(one: BallotBox, other: BallotBox) {
-  require one.election == other.election and one.is_closed == other.is_closed
-  require one.stage == other.stage and one.first_has_voted == other.first_has_voted
-  require is_permutation(one.first_ballots, other.first_ballots)
-  require one.has_voted == other.has_voted and is_permutation(one.ballots, other.ballots)
-  claim one == other
-  claim one.to_file() == other.to_file()
-
-  sorted_all_through(one.ballots)
-  permutation_sorted(one.ballots, other.ballots, (a, b) => a < b)
-  sorted_all_through(one.first_ballots)
-  permutation_sorted(one.first_ballots, other.first_ballots, (a, b) => a < b)
-}
-
-proof fn rankings_can_be_sorted(ballots: [Ranking]) {
-  claim is_strict_weak_order(ballots, (a, b) => a < b)
-}
-
-proof fn sorted_all_through(ballots: [Ranking]) {
-  require every i in 1..ballots.size { ballots[i - 1] <= ballots[i] }
-  claim ballots.sorted((a, b) => a < b)
 }
