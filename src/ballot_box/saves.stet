@@ -2,29 +2,22 @@
 // operations so that it can check them.
 part of ballot_box
 
-// What every save has to keep: the rules, each judge's mark and each ballot. All that it may do is
-// add one judge's vote, end a vote, or add one conflict. A save erases the old file, so a closed
-// box is never saved again, even unchanged.
+// There are three kinds of save. Each erases the old file, so a closed box is never saved again,
+// even unchanged.
 pub spec fn BallotBox.may_become(self, next: BallotBox) -> Bool {
-  @may_vote_or_close_to(next) or any seat, _ in @election.judges {
-    any book, _ in @election.books { @gains_conflict(next, seat, book) }
+  not @is_closed and (@gains_some_vote(next) or @gains_some_conflict(next) or @ends_vote(next))
+}
+
+spec fn BallotBox.gains_some_vote(self, next: BallotBox) -> Bool {
+  any seat in 0..@has_voted.size {
+    any ranking in next.ballots { @gains_vote(next, seat, ranking) }
   }
 }
 
-spec fn BallotBox.may_vote_or_close_to(self, next: BallotBox) -> Bool {
-  not @is_closed
-    and next.election == @election
-    and (@sets_aside_vote(next)
-      or @is_in_same_vote_as(next)
-        and (every seat, voted in @has_voted {
-          if voted { next.has_voted.get(seat) == true }
-        })
-        and (every ballot in @ballots {
-          next.ballots.count_of(ballot) >= @ballots.count_of(ballot)
-        }))
-    and (@ends_vote(next) or any seat in 0..@has_voted.size {
-      any ranking in next.ballots { @gains_vote(next, seat, ranking) }
-    })
+spec fn BallotBox.gains_some_conflict(self, next: BallotBox) -> Bool {
+  any seat, _ in @election.judges {
+    any book, _ in @election.books { @gains_conflict(next, seat, book) }
+  }
 }
 
 // Whether `next` is this box with just this judge's mark and this ranking added, which the judge

@@ -1,6 +1,23 @@
 // What follows from the box's rules, and the lemmas for its proofs.
 part of ballot_box
 
+// Each kind of save should already keep every mark and every ballot. This says so without looking
+// at the kinds, so that a slip in one of them, or a fourth kind, can't lose a vote unnoticed.
+pub proof fn no_save_loses_a_vote(box: BallotBox, saved: BallotBox) {
+  require box.may_become(saved)
+
+  claim box.sets_aside_vote(saved)
+    or saved.stage == box.stage
+      and saved.first_has_voted == box.first_has_voted
+      and saved.first_ballots == box.first_ballots
+      and (every seat, voted in box.has_voted {
+        if voted { saved.has_voted.get(seat) == true }
+      })
+      and (every ballot in box.ballots {
+        saved.ballots.count_of(ballot) >= box.ballots.count_of(ballot)
+      })
+}
+
 // If a save closes the box without the runoff that was chosen, then any other tie order would have
 // given the same winner, or fewer than three judges were clear of the books that could have won.
 pub proof fn lot_never_decides(box: BallotBox, saved: BallotBox, redrawn: Election) {
