@@ -14,7 +14,7 @@ pub type BallotBox {
   pub readonly is_closed: Bool,
   ballots: List<Ranking>,
   pub readonly stage: Stage = :first,
-  pub readonly first_has_voted: List<Bool> = [],
+  first_has_voted: List<Bool> = [],
   first_ballots: List<Ranking> = [],
 }
   claim @has_voted.size == @election.judges.size
@@ -85,6 +85,13 @@ pub fn BallotBox.is_empty_runoff(self) -> Bool {
   claim result == (@stage is :runoff(_) and @ballots.is_empty())
 
   @stage is :runoff(_) and not @has_voted.has(true)
+}
+
+// Who voted in the first vote, by seat, whether or not a runoff has followed it.
+pub fn BallotBox.first_attendance(self) -> [Bool] {
+  claim result.size == @election.judges.size
+
+  if @stage is :first { @has_voted } else { @first_has_voted }
 }
 
 // Whether some judge who could vote hasn't.

@@ -34,7 +34,7 @@ test "ballots come out only after closing, and go in only before" {
   box.close(allow_absent: true)
   box.close(allow_absent: false)
   expect box.cast(0, [1, 0]) fails Refusal.closed
-  expect box.ballots_to_count() == [[0, 1]]
+  expect box.ballots_to_count() == [[0, 1]] and box.first_attendance() == [false, true, false]
 }
 
 fn first_vote_closed(votes: [(Seat, Ranking)], election: Election = moor_prize()) -> BallotBox {
@@ -74,7 +74,7 @@ test "a runoff takes one ballot from each judge who doesn't sit out, and keeps t
   box.close(allow_absent: false)
   expect box.ballots_to_count(box.stage) == [[0, 2], [0, 2], [2, 0]]
   expect box.ballots_to_count(:first) == [[0], [2]]
-  expect box.first_has_voted == [true, true, false, false]
+  expect box.first_attendance() == [true, true, false, false]
 }
 
 test "a runoff doesn't close until it has a ballot, and a level one has no sequel" {

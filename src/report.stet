@@ -45,8 +45,8 @@ pub fn declaration(judge: Judge, title: Str) -> Text {
 
 pub fn result(box: BallotBox, first: [Round], sequel: Sequel) -> Text {
   election = box.election
-  has_voted = if box.stage is :first { box.has_voted } else { box.first_has_voted }
-  var text = "{election.title}\nVoting is closed. {turnout(election, :first, has_voted)}\n\n"
+  first_turnout = turnout(election, :first, box.first_attendance())
+  var text = "{election.title}\nVoting is closed. {first_turnout}\n\n"
   text.add(rules(election, :first))
   for judge in election.judges {
     if judge.conflicts.is_empty() { continue }
