@@ -67,23 +67,31 @@ fn interrupt(fault: Fault, changes: Int, work: fn() -> BallotBox?) -> (FakeDisk,
   (disk, if was_stopped { none } else { reported })
 }
 
-// Both of the save's looks at the box miss its hard link, as if that had been made afterward.
 fn try_to_save(box: BallotBox) -> BallotBox? {
-  session = open("box") catch _ { return none }
-  folder = file_details.metadata("box", follow: true) catch _ { return none }
-  file = file_details.metadata("box/ballot-box", follow: false) catch _ { return none }
-  look = [try folder, unix.Metadata { ..try file, links: 1 }]
-  for _ in 0..2 {
-    for answer in look { FileInfo.stat.answer_next(:ok(answer)) }
-  }
-
-  session.replace(box) catch _ {
-    // A save that stops early leaves some of those answers, which mustn't go to the recovery.
-    while (file_details.metadata("nothing", follow: false) catch _ { none }) is not none {}
-    return none
-  }
-
+  open("box").replace(box) catch _ { return none }
   box
+}
+
+// Says that every file has one name, and otherwise answers as the disk does.
+type HiddenLinks {}
+
+HiddenLinks is FileInfo {
+  fn stat(self, at: system.At, follow: Bool) -> FileInfo.stat {
+    match FileInfo.stat(at, follow) {
+      :ok(file) => :ok(unix.Metadata { ..file, links: 1 })
+      :failed(error) => :failed(error)
+    }
+  }
+
+  forward stat_of, id_of, open_parent, read_folder, read_names, read_link_in, disk_space
+  forward get_attribute, read_attributes, check_access, has_writer_in, real_path_of, take_cause
+  forward forget_causes, are_new_files_private
+}
+
+// A hard link shows what becomes of the old version's bytes, but would stop the save. So this one
+// can't see it, as if it had been made just after the save's last look.
+fn try_to_save_with_links_hidden(box: BallotBox) -> BallotBox? {
+  with FileInfo = HiddenLinks {} { try_to_save(box) }
 }
 
 fn try_to_recover() -> BallotBox? {
@@ -104,7 +112,7 @@ test "a save and then its recovery can both be interrupted, at any step" {
   io.sync(".")
 
   (interrupted, confirmed) =
-    interrupt(each(faults), each(0..=save_changes), () => try_to_save(after))
+    interrupt(each(faults), each(0..=save_changes), () => try_to_save_with_links_hidden(after))
   with Fs, Disk, FileInfo, FileControl = take interrupted {
     (twice_interrupted, seen) =
       interrupt(each(faults), each(0..=recovery_changes), () => try_to_recover())
@@ -135,7 +143,7 @@ test "those faults reach the last step of a save and of a recovery" {
 test "the old version's bytes are overwritten, as a link that was made too late shows" {
   create("box", empty_box())
   file_details.make_hard_link("box/ballot-box", "link")
-  expect try_to_save(voted_box()) == voted_box()
+  expect try_to_save_with_links_hidden(voted_box()) == voted_box()
   expect io.read("link") == List.filled(empty_box().to_file().size, u8(0))
 }
 
