@@ -2,17 +2,12 @@
 # Stops a real vote, declaration or close at each call that changes the disk, then stops the recovery
 # in the same way, and checks what's left.
 set -eu
-election=$(dirname "$0")/../example/election.json
+. "$(dirname "$0")/helpers.sh"
 
 if ! strace -o /dev/null true; then
   echo "strace can't run here" > "$SKIP_FILE"
   exit 0
 fi
-
-fail() {
-  echo "$*" >&2
-  exit 1
-}
 
 # Copies a folder to box/. The version that a change replaces is kept open as file 3, which shows
 # what becomes of it.

@@ -1,19 +1,11 @@
 #!/bin/sh
 # Rehearses in a copy of an open box that `cp -al` made, so that both folders share one file.
 set -eu
-election=$(dirname "$0")/../example/election.json
+. "$(dirname "$0")/helpers.sh"
 
-fail() {
-  echo "$*" >&2
-  exit 1
-}
-
-refused() {
-  code=0
-  echo 5 1 4 | "$PROGRAM" "$@" > output 2> message || code=$?
+stopped_by_link() {
+  echo 5 1 4 | refused 'hard link.*remove the other one' "$@"
   diff -r before box && diff -r before rehearsal || fail "$* changed a folder"
-  [ "$code" = 1 ] && [ ! -s output ] || fail "$* wasn't refused"
-  grep -q 'hard link.*remove the other one' message || fail "$* said: $(cat message)"
 }
 
 "$PROGRAM" init box "$election" > /dev/null
@@ -24,10 +16,10 @@ cp -a box before
 cp -al box rehearsal
 
 for folder in rehearsal box; do
-  refused vote "$folder" Dev
-  refused declare "$folder" Dev Undertow
-  refused close "$folder"
-  refused close "$folder" --allow-absent
+  stopped_by_link vote "$folder" Dev
+  stopped_by_link declare "$folder" Dev Undertow
+  stopped_by_link close "$folder"
+  stopped_by_link close "$folder" --allow-absent
   "$PROGRAM" status "$folder" 2>&1 | diff attendance -
 done
 

@@ -1,17 +1,7 @@
 #!/bin/sh
 # Moves boxes into the built program's folder, and keeps a box or its spare as README.md says to.
 set -eu
-election=$(dirname "$0")/../example/election.json
-
-refused() {
-  words=$1
-  shift
-  code=0
-  "$PROGRAM" "$@" > output 2> message || code=$?
-  [ "$code" = 1 ] && [ ! -s output ] && grep -q "$words" message && return
-  echo "$* exited with $code, and said: $(cat message)" >&2
-  exit 1
-}
+. "$(dirname "$0")/helpers.sh"
 
 "$PROGRAM" init empty "$election" > /dev/null
 cp -a empty used

@@ -1,10 +1,10 @@
 #!/bin/sh
 # Runs the example election through the built program.
 set -eu
-example=$(dirname "$0")/../example
+. "$(dirname "$0")/helpers.sh"
 
 umask 000
-"$PROGRAM" init box "$example/election.json" > made
+"$PROGRAM" init box "$election" > made
 "$PROGRAM" status box | diff made -
 [ "$(stat -c %a box box/* | paste -sd " ")" = "700 600" ]
 
@@ -20,7 +20,7 @@ echo "$votes" | while read -r judge ranking; do
 done
 
 # The same votes, all at once, make the same files.
-"$PROGRAM" init rush "$example/election.json"
+"$PROGRAM" init rush "$election"
 echo "$votes" | tac | {
   while read -r judge ranking; do
     while echo "$ranking" | "$PROGRAM" vote rush "$judge" 2>&1 | grep 'another command'; do :; done &

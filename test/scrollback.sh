@@ -2,7 +2,7 @@
 # Votes in a real terminal that has no alternate screen, and reads its scrollback as the next judge
 # could.
 set -eu
-election=$(dirname "$0")/../example/election.json
+. "$(dirname "$0")/helpers.sh"
 
 terminal() { tmux -u -S socket -f /dev/null "$@"; }
 
@@ -20,8 +20,7 @@ wait_for() {
     sleep 0.1
   done
 
-  echo "the screen never showed $1" >&2
-  exit 1
+  fail "the screen never showed $1"
 }
 
 fill_in_paper() {
@@ -35,8 +34,7 @@ cast() {
   terminal send-keys y
   wait_for "$1's ballot is in the box"
   if terminal capture-pane -p -J -S - | grep "Small Hours" >&2; then
-    echo "$1's paper can still be read" >&2
-    exit 1
+    fail "$1's paper can still be read"
   fi
 }
 
