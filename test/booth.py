@@ -1,56 +1,38 @@
 #!/usr/bin/env python3
 """Sits a judge at the built program, on a real pseudo-terminal."""
 import os
-import pty
 import re
 import resource
 import signal
-import subprocess
 from pathlib import Path
 
-PROGRAM = os.environ["PROGRAM"]
-ELECTION = Path(__file__).parent.parent / "example" / "election.json"
-DOWN = b"\x1b[B"
+from helpers import ELECTION, PROGRAM, Terminal, has_voted, run
+
 CLEAR = b"\x1b[2;1H\x1b[J\x1b[H\x1b[2K"
 ENTER_ALTERNATE, LEAVE_ALTERNATE = b"\x1b[?1049h", b"\x1b[?1049l"
 
 
-class Booth:
+class Booth(Terminal):
     """A vote whose paper is filled in, but not yet confirmed."""
 
     def __init__(self, judge):
-        self.pid, self.terminal = pty.fork()
-        if self.pid == 0:
-            _, hard = resource.getrlimit(resource.RLIMIT_CORE)
-            resource.setrlimit(resource.RLIMIT_CORE, (hard, hard))
-            os.execve(PROGRAM, [PROGRAM, "vote", "box", judge], {"TERM": "xterm"})
-        self.shown = b""
-        self.read_until(b"Shortlist")
-        self.press(b"\r" + DOWN + b"\r" + DOWN + b"\r")
-        self.read_until(b"3. Small Hours")
-
-    def press(self, keys):
-        os.write(self.terminal, keys)
-
-    def read_until(self, text):
-        while text not in self.shown:
-            self.shown += os.read(self.terminal, 65536)
+        super().__init__(PROGRAM, "vote", "box", judge)
+        self.fill_in_paper()
 
     def finish(self):
         """Checks that the paper was only on the alternate screen, and returns the exit code."""
-        self.read_until(LEAVE_ALTERNATE)
+        self.read_until(re.escape(LEAVE_ALTERNATE))
         assert b"Small Hours" not in self.shown.partition(ENTER_ALTERNATE)[0]
         assert b"Small Hours" not in self.shown.rpartition(CLEAR)[2]
         return os.waitstatus_to_exitcode(os.waitpid(self.pid, 0)[1])
 
 
-def has_voted(judge):
-    status = subprocess.check_output([PROGRAM, "status", "box"], text=True)
-    return re.search(rf"{judge} +voted", status) is not None
-
-
 signal.alarm(60)
-subprocess.check_output([PROGRAM, "init", "box", ELECTION])
+run("init", "box", ELECTION)
+
+# Each booth starts with core dumps allowed, so it has to limit them itself.
+_, hard = resource.getrlimit(resource.RLIMIT_CORE)
+resource.setrlimit(resource.RLIMIT_CORE, (hard, hard))
 
 booth = Booth("Dev")
 assert re.search(r"Max core file size +[01] ", Path(f"/proc/{booth.pid}/limits").read_text())

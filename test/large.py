@@ -1,18 +1,14 @@
 #!/usr/bin/env python3
 """Runs an election far larger than any prize's, and checks each round against a plain count."""
 import json
-import os
 import random
-import subprocess
 from collections import Counter
 from itertools import zip_longest
 from pathlib import Path
 
+from helpers import run
+
 BOOKS, JUDGES, PLACES = 200, 300, 100
-
-
-def run(*arguments, ranking=""):
-    return subprocess.check_output([os.environ["PROGRAM"], *arguments], input=ranking, text=True)
 
 
 def titles(books):
@@ -74,7 +70,7 @@ for name, conflict in conflicts.items():
     ballots.append(random.sample([book for book in books if book != conflict], PLACES))
     declared[name] = next(book for book in books if book != conflict and book not in ballots[-1])
     run("declare", "box", name, f"Book {declared[name]}")
-    run("vote", "box", name, ranking=" ".join(map(str, ballots[-1])))
+    run("vote", "box", name, ranking=ballots[-1])
 
 result = run("close", "box")
 for name, conflict in conflicts.items():

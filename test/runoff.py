@@ -1,21 +1,14 @@
 #!/usr/bin/env python3
 """Checks drawn elections against a count under every tie order, and times the hardest closings."""
 import json
-import os
 import random
-import subprocess
 import tempfile
 import time
 from collections import Counter
 from itertools import permutations
 from pathlib import Path
 
-
-def run(*arguments, ranking=()):
-    return subprocess.run(
-        [os.environ["PROGRAM"], *arguments],
-        input=" ".join(map(str, ranking)), text=True, capture_output=True,
-    )
+from helpers import run
 
 
 def titles(books):
@@ -34,9 +27,9 @@ def hold_first_vote(tie_rule, tie_order, conflicts, ballots):
         "tie_order": titles(tie_order),
         "runoff": True,
     }))
-    run("init", box, "election.json").check_returncode()
+    run("init", box, "election.json")
     for seat, ballot in enumerate(ballots):
-        run("vote", box, f"J{seat}", ranking=ballot).check_returncode()
+        run("vote", box, f"J{seat}", ranking=ballot)
     return box
 
 
@@ -60,7 +53,7 @@ def check_drawn_election():
     conflicts = [random.sample(books, random.choice([0, 0, 1, 2])) for _ in range(6)]
     ballots = [random.sample([b for b in books if b not in c], places) for c in conflicts[:5]]
     box = hold_first_vote(tie_rule, tie_order, conflicts, ballots)
-    closed = run("close", box, "--allow-absent").stdout
+    closed = run("close", box, "--allow-absent")
 
     ahead = winner(tie_rule, tie_order, ballots)
     contenders = sorted({winner(tie_rule, order, ballots) for order in permutations(books)})
@@ -74,14 +67,14 @@ def check_drawn_election():
         return "too few judges"
 
     listed = "".join(f"  {book}  Book {book}\n" for book in contenders)
-    assert f"\n\nRunoff\n{listed}\n" in closed and closed == run("status", box).stdout, closed
+    assert f"\n\nRunoff\n{listed}\n" in closed and closed == run("status", box), closed
     second = []
     for seat in range(6):
         ballot = random.sample(contenders, len(contenders))
-        assert run("vote", box, f"J{seat}", ranking=ballot).returncode == (seat in sitting_out)
+        run("vote", box, f"J{seat}", ranking=ballot, exit_code=1 if seat in sitting_out else 0)
         second += [] if seat in sitting_out else [ballot]
 
-    counted = run("close", box).stdout
+    counted = run("close", box)
     won = winner(tie_rule, [book for book in tie_order if book in contenders], second)
     turnout = f"Judges who have voted: {len(second)} of {len(second)}.\n"
     sat_out = "".join(f"J{seat} sat out.\n" for seat in sitting_out)
@@ -105,6 +98,6 @@ for tie_rule in ["order", "countback"]:
     ]:
         box = hold_first_vote(tie_rule, twelve, [[]] * len(ballots), ballots)
         start = time.monotonic()
-        closed = run("close", box).stdout
+        closed = run("close", box)
         assert time.monotonic() - start < 3
         assert "Each ballot ranks 12 books." in closed and "The runoff is open." in closed, closed

@@ -1,7 +1,6 @@
 #!/usr/bin/env python3
 """Presses Ctrl-Z at the built program, under a shell with job control."""
 import os
-import pty
 import re
 import select
 import shlex
@@ -13,33 +12,21 @@ import time
 from collections import Counter
 from pathlib import Path
 
-PROGRAM = os.environ["PROGRAM"]
-ELECTION = Path(__file__).parent.parent / "example" / "election.json"
+from helpers import ELECTION, PROGRAM, Terminal, has_voted, run
+
 SPARE = Path("box/ballot-box.spare")
 CTRL_Z = b"\x1a"
 SUSPENDED = 128 + signal.SIGTSTP
 
 
-class Job:
+class Job(Terminal):
     """A command whose shell says how it ended, and then waits to be closed."""
 
     def __init__(self, command, *strace_options):
         # With -DD, Ctrl-Z doesn't reach strace, and the shell waits for the program itself.
         tracer = ["strace", "-DD", "-f", "-o", "calls", *strace_options]
         script = f'"$@" {command}; echo "ended with $?."; exec sleep 60'
-        self.pid, self.terminal = pty.fork()
-        if self.pid == 0:
-            environment = {"TERM": "xterm", "PATH": os.environ["PATH"]}
-            os.execvpe("sh", ["sh", "-mc", script, "sh", *tracer, PROGRAM], environment)
-        self.shown = b""
-
-    def press(self, keys):
-        os.write(self.terminal, keys)
-
-    def read_until(self, pattern):
-        while not (found := re.search(pattern, self.shown)):
-            self.shown += os.read(self.terminal, 65536)
-        return found
+        super().__init__("sh", "-mc", script, "sh", *tracer, PROGRAM)
 
     def exit_code(self):
         return int(self.read_until(rb"ended with (\d+)\.")[1])
@@ -51,21 +38,11 @@ class Job:
         os.waitpid(self.pid, 0)
 
 
-def run(*arguments):
-    return subprocess.check_output([PROGRAM, *arguments], text=True)
-
-
 def cast_on_slow_disk(judge):
     job = Job(f"vote box {judge}", "-e", "inject=fsync:delay_enter=400ms")
-    job.read_until(b"Shortlist")
-    job.press(b"\r\x1b[B\r\x1b[B\r")
-    job.read_until(b"3. Small Hours")
+    job.fill_in_paper()
     job.press(b"y")
     return job
-
-
-def has_voted(judge):
-    return re.search(rf"{judge} +voted", run("status", "box")) is not None
 
 
 def files_in(folder):
@@ -111,7 +88,7 @@ job = cast_on_slow_disk("Elin")
 while b"ended with" not in job.shown:
     job.press(CTRL_Z)
     if select.select([job.terminal], [], [], 0.0002)[0]:
-        job.shown += os.read(job.terminal, 65536)
+        job.read()
 assert job.exit_code() in (0, SUSPENDED) and not SPARE.exists() and has_voted("Elin")
 job.close()
 
