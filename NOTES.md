@@ -32,18 +32,13 @@ None.
     changes the first vote's ballots or attendance, and there's never a second.
 
 ## Other rules that a user would notice
-- Whoever types `vote` or `declare` vouches for the judge. There are no passwords.
 - Within the election file, titles have to match exactly.
 - Where `declare` has several reasons to refuse, it gives the first of these: a hard link, a read-only box,
   another file, an unknown judge, an unknown title, a closed first vote, too few books left, a judge who
   has voted. The last two don't apply to a conflict that's already recorded.
-- One book goes out in each round, even when several have no votes.
 - A round with a tie names every book that had the fewest votes. If earlier rounds saved only some of
   them, it also names those that the tie order then chose among.
-- Closing a vote is final, and closing a closed box just prints the count. With no ballots there's no
-  winner, and no runoff.
-- A runoff in which nobody votes can't close, so there's no winner, and the first vote's count is never
-  shown. The owner has accepted that limit.
+- Closing a closed box just prints the count. With no ballots there's no winner, and no runoff.
 - A runoff's `status` shows only the conflicts that are with contenders. The count lists them all.
 - Warnings of other files are in order of name, with capitals first, and an unusual name is quoted.
   If the folder can't be listed, the command fails, since it can't say what's there.
@@ -64,12 +59,9 @@ None.
   shortlist. Backspace undoes the last place wherever the view is, and takes the view back to the end.
 - A box that can't be read at all counts as damaged, so the refusal names any `ballot-box.spare`. So do
   `init`'s refusals, unless the folder has a sound box.
-- A sound spare from another election is kept. Recovery only asks for a spare to be made writable if it
-  would erase it, or can't read it.
+- Recovery only asks for a spare to be made writable if it would erase it, or can't read it.
 - If a spare is all that's left, `init` refuses the folder, unless the spare isn't a sound box, or is open
   and has no ballot from either vote. A declared conflict doesn't save it, as it looks like the election
   file's.
 - `count`, like the other commands, refuses if the folder can't be synced, since the closing might not
   last.
-- On a file system that can't exchange two files, such as NFS, `vote`, `declare` and `close` save
-  nothing and say so.

@@ -1,126 +1,312 @@
 # ballotbox
 
-A ballot box for a prize jury that shares one Linux laptop. It saves who has voted and what was voted
-as one change, and keeps no record of who voted what. When voting closes, it counts by successive
-elimination and prints each round.
+ballotbox holds a secret vote for a prize jury that shares one Linux laptop. The judges take turns to rank
+the shortlist. The program records who has voted and what was voted, but keeps no record of who voted
+what. When voting closes, it puts out the weakest book, round by round, until one has a majority.
+
+This page uses three words of its own:
+
+- The **box** is the one file that holds an election's rules, its attendance and its ballots. It's called
+  `ballot-box`, and you name it by the folder that it's in.
+- The **booth** is where a judge gives a ranking. That's a screen on the laptop, or a pipe in a rehearsal.
+- The **spare** is a second file, `ballot-box.spare`, which exists for a moment whenever the box is saved.
+  You'll only meet it after a crash.
+
+Read [Limits](#limits) before you hold a real election.
 
 ## Running an election
 
-    stet build -o tmp/ballotbox
-    tmp/ballotbox init tmp/box example/election.json   # fixes the rules, and prints them
-    tmp/ballotbox vote tmp/box Amara                   # then hand Amara the laptop
-    echo 3 6 2 | tmp/ballotbox vote tmp/box Ben        # for rehearsals: a shell remembers this
-    tmp/ballotbox declare tmp/box Dev "Small Hours"    # a conflict that Dev learned of on the day
-    tmp/ballotbox status tmp/box                       # who has voted, and the books' numbers
-    tmp/ballotbox close tmp/box --allow-absent         # leave out the flag if everyone has voted
-    tmp/ballotbox count tmp/box                        # prints the rounds again
+Build the program with `stet build -o tmp/ballotbox`, in this folder. The examples then run as shown.
 
-A judge chooses books with the arrow keys and Enter, and casts the ballot with `y`. The screen and the
-terminal's scrollback are then erased. If the finished ranking doesn't fit, Up and Down scroll it, as do
-Page Up, Page Down, Home and End.
+**First, write an election file.** This one has six books and five judges, who each rank three books. Ben
+has a conflict of interest with one book, so he may not rank it.
 
-After a crash, run `status`: it settles the interrupted vote, and shows whether that judge has to vote
-again. `vote`, `declare`, `close` and `count` recover in the same way before they do anything else. If
-they aren't allowed to erase what the crash left, they say which file to make writable.
+```console
+$ cat example/election.json
+{
+  "title": "The National Book Prize",
+  "shortlist": [
+    "A Winter Almanac", "Harbour Lights", "Small Hours",
+    "The Glass Orchard", "The Salt Road", "Undertow"
+  ],
+  "judges": [
+    { "name": "Amara" },
+    { "name": "Ben", "conflicts": ["The Salt Road"] },
+    { "name": "Chloé" },
+    { "name": "Dev" },
+    { "name": "Elin" }
+  ],
+  "places": 3,
+  "tie_rule": "countback",
+  "tie_order": [
+    "Undertow", "Small Hours", "The Salt Road",
+    "A Winter Almanac", "The Glass Orchard", "Harbour Lights"
+  ]
+}
+```
 
-A box needs a folder to itself, since any other file may be a copy that gives a vote away. `init`, `vote`
-and `declare` refuse a folder that has one. `status`, `close` and `count` name each one on standard error
-and carry on. None of them reads, changes or removes it.
+**Make the box.** This fixes the rules, and gives each book a number.
 
-If the box is replaced, altered or removed after `vote`, `declare` or `close` has read it, as while a judge
-is in the booth, the command saves nothing, says that the box has changed, and leaves it as it finds it.
+```console
+$ tmp/ballotbox init tmp/box example/election.json
+The National Book Prize
+Voting is open. Judges who have voted: 0 of 5.
+
+Shortlist
+  1  A Winter Almanac
+  2  Harbour Lights
+  3  Small Hours
+  4  The Glass Orchard
+  5  The Salt Road
+  6  Undertow
+
+Judges
+  Amara  not voted
+  Ben    not voted  conflict: The Salt Road
+  Chloé  not voted
+  Dev    not voted
+  Elin   not voted
+
+Each ballot ranks 3 books.
+In a tie for last, the book with fewer votes in the latest round where they differed
+goes out. If they never differed, the one that's latest in this order does:
+  Undertow
+  Small Hours
+  The Salt Road
+  A Winter Almanac
+  The Glass Orchard
+  Harbour Lights
+```
+
+**Take each judge's vote.** This is a rehearsal, so each ranking is piped in as the books' numbers, with the
+favorite first.
+
+```console
+$ echo 5 3 1 | tmp/ballotbox vote tmp/box Amara
+Amara's ballot is in the box.
+$ echo 3 6 2 | tmp/ballotbox vote tmp/box Ben
+Ben's ballot is in the box.
+$ echo 2 3 5 | tmp/ballotbox vote tmp/box Chloé
+Chloé's ballot is in the box.
+$ echo 5 1 4 | tmp/ballotbox vote tmp/box Dev
+Dev's ballot is in the box.
+$ echo 3 2 6 | tmp/ballotbox vote tmp/box Elin
+Elin's ballot is in the box.
+```
+
+A shell remembers what's typed, so on the day you should run just `tmp/ballotbox vote tmp/box Amara`, and
+hand Amara the laptop. She chooses books with the arrow keys and Enter, and casts her ballot with `y`. The
+screen and the terminal's scrollback are then erased. If her finished ranking doesn't fit, Up and Down
+scroll it, as do Page Up, Page Down, Home and End.
+
+**Close the box.** In each round, a ballot counts for its highest book that's still in. Here Chloé's moves
+to Small Hours once Harbour Lights is out, which gives that book three votes of the five.
+
+```console
+$ tmp/ballotbox close tmp/box
+The National Book Prize
+Voting is closed. Judges who have voted: 5 of 5.
+
+Each ballot ranks 3 books.
+In a tie for last, the book with fewer votes in the latest round where they differed
+goes out. If they never differed, the one that's latest in this order does:
+  Undertow
+  Small Hours
+  The Salt Road
+  A Winter Almanac
+  The Glass Orchard
+  Harbour Lights
+Ben declared a conflict, so couldn't rank The Salt Road.
+
+Round 1
+  2  Small Hours
+  2  The Salt Road
+  1  Harbour Lights
+  0  A Winter Almanac
+  0  The Glass Orchard
+  0  Undertow
+Out: The Glass Orchard, by the tie order (tied: A Winter Almanac; The Glass Orchard; Undertow)
+
+Round 2
+  2  Small Hours
+  2  The Salt Road
+  1  Harbour Lights
+  0  A Winter Almanac
+  0  Undertow
+Out: A Winter Almanac, by the tie order (tied: A Winter Almanac; Undertow)
+
+Round 3
+  2  Small Hours
+  2  The Salt Road
+  1  Harbour Lights
+  0  Undertow
+Out: Undertow
+
+Round 4
+  2  Small Hours
+  2  The Salt Road
+  1  Harbour Lights
+Out: Harbour Lights
+
+Round 5
+  3  Small Hours
+  2  The Salt Road
+Winner: Small Hours
+```
+
+### The commands
+
+| Command | What it does |
+|-|-|
+| `init BOX FILE` | It makes a box in the folder BOX, from an election file. |
+| `vote BOX JUDGE` | It takes one judge's ranking. |
+| `declare BOX JUDGE TITLE` | It records a conflict that the election file doesn't have. |
+| `status BOX` | It shows the books' numbers, who has voted and the rules. |
+| `close BOX` | It ends the vote, and prints the count or opens a runoff. If some judges haven't voted, it needs `--allow-absent`. |
+| `count BOX` | It prints a closed box's count again. |
 
 The exit code is 1 for a refusal or a failure, 2 for a wrong command line, and 3 if the command worked
 but its output was lost.
 
-The [election file](example/election.json) has these fields, and only `conflicts` and `runoff` are
-optional.
+### The election file
+
+Every field is required except `conflicts` and `runoff`.
 
 | Field | Meaning |
 |-|-|
-| `title`, `shortlist` | The prize and its books. |
-| `judges` | Each one's `name`, and the `conflicts`: books that this judge may not rank. |
-| `places` | How many books every ballot ranks. Fewer places hide a judge with a conflict better. |
-| `tie_rule` | `order` settles a tie for last by `tie_order`. `countback` tries earlier rounds first, from the latest back. |
-| `tie_order` | Every book, in an order such as one drawn by lot. The latest of those tied goes out. |
-| `runoff` | If `true`, the judges vote again when `tie_order` could decide the prize. It allows 12 books at most. |
-
-Three of the rules have a cost that a panel should know of:
-
-- **A conflict bars only that judge from ranking the book.** That can single out a ballot, as Deduction
-  explains below. A panel that can't accept it should leave the book off the shortlist.
-- **A tie always puts one book out,** under either rule, so the tie order can decide the prize. A runoff
-  makes that rarer. There are no joint winners.
-- **There's no quorum.** With `--allow-absent`, one ballot can decide the prize, and the count then shows
-  that judge's first choice.
+| `title`, `shortlist` | These name the prize and its books. |
+| `judges` | Each judge has a `name`, and may have `conflicts`, which are the books that they may not rank. |
+| `places` | Every ballot ranks this many books. Fewer places hide a judge with a conflict better. |
+| `tie_rule` | With `order`, a tie for last is settled by `tie_order`. With `countback`, earlier rounds are tried first, from the latest back. |
+| `tie_order` | This lists every book, in an order such as one drawn by lot. The latest of those tied goes out. |
+| `runoff` | If this is `true`, the judges vote again when `tie_order` could decide the prize. The shortlist can then have 12 books at most. |
 
 ## Declaring a conflict
 
-`declare BOX JUDGE TITLE` prints, for example, "Dev has declared a conflict with Small Hours." From then
-on, it's as if the election file had that book at the end of the judge's conflicts. A title is matched as a
-judge's name is, ignoring case, spaces at either end and how an accent is encoded, though accents count.
-It's printed as the shortlist has it. One that begins with a dash goes after `--`.
+A judge who learns of a conflict on the day can declare it, but only before they vote. So ask each judge
+before they sit down.
+
+```console
+$ tmp/ballotbox init tmp/late example/election.json > /dev/null
+$ tmp/ballotbox declare tmp/late Dev "small hours"
+Dev has declared a conflict with Small Hours.
+```
+
+From then on, it's as if the election file had that book at the end of the judge's conflicts. A title is
+matched as a judge's name is, ignoring case, spaces at either end and how an accent is encoded, though
+accents count. It's printed as the shortlist has it. A title that begins with a dash goes after `--`.
 
 - A conflict can't be taken back. Declaring one that's already recorded prints the same line and changes
   nothing, so it's safe to repeat an interrupted command.
-- It's refused if the judge would have too few books left to fill a ballot, and always once the first
-  vote has closed, even during a runoff.
-- **A judge has to declare before voting.** Afterward a new conflict is refused, since their ballot may
-  rank that book, and nobody can find it to stop it from counting. The cost is that the conflict goes
-  unrecorded, so this judge may vote in a runoff that has the book. So ask each judge before they sit down.
+- A declaration is refused if the judge would have too few books left to fill a ballot. It's always
+  refused once the first vote has closed, even during a runoff.
 
 ## Holding a runoff
 
-This is the example election with `"runoff": true`, and four ballots that leave two books level.
+This is the same election with `"runoff": true`. Elin is absent, and the other four leave two books level.
 
-    sed 's/"places"/"runoff": true, &/' example/election.json > tmp/runoff.json
-    tmp/ballotbox init tmp/tied tmp/runoff.json
-    echo 5 3 1 | tmp/ballotbox vote tmp/tied Amara
-    echo 3 6 2 | tmp/ballotbox vote tmp/tied Ben
-    echo 3 2 5 | tmp/ballotbox vote tmp/tied Chloé
-    echo 5 1 4 | tmp/ballotbox vote tmp/tied Dev
-    tmp/ballotbox close tmp/tied --allow-absent
+```console
+$ sed 's/"places"/"runoff": true, &/' example/election.json > tmp/runoff.json
+$ tmp/ballotbox init tmp/tied tmp/runoff.json > /dev/null
+$ echo 5 3 1 | tmp/ballotbox vote tmp/tied Amara
+Amara's ballot is in the box.
+$ echo 3 6 2 | tmp/ballotbox vote tmp/tied Ben
+Ben's ballot is in the box.
+$ echo 3 2 5 | tmp/ballotbox vote tmp/tied Chloé
+Chloé's ballot is in the box.
+$ echo 5 1 4 | tmp/ballotbox vote tmp/tied Dev
+Dev's ballot is in the box.
+```
 
 The *contenders* are the books that would win under at least one tie order. Here there are two, so
-`close` ends the first vote for good, opens the runoff, and prints its status in place of a count:
+`close` ends the first vote for good, opens the runoff, and prints its status in place of a count.
 
-    The runoff is open. Judges who have voted: 0 of 4.
+```console
+$ tmp/ballotbox close tmp/tied --allow-absent
+The National Book Prize
+The runoff is open. Judges who have voted: 0 of 4.
 
-    Runoff
-      3  Small Hours
-      5  The Salt Road
+Runoff
+  3  Small Hours
+  5  The Salt Road
 
-    Judges
-      Amara  not voted
-      Ben    sits out   conflict: The Salt Road
-      Chloé  not voted
-      Dev    not voted
-      Elin   not voted
+Judges
+  Amara  not voted
+  Ben    sits out   conflict: The Salt Road
+  Chloé  not voted
+  Dev    not voted
+  Elin   not voted
 
-A judge who has a conflict with any contender sits out. All the others may vote, even Elin, who was absent.
-A ballot ranks every contender, in the booth or by the same numbers as before.
+Each ballot ranks 2 books.
+In a tie for last, the book with fewer votes in the latest round where they differed
+goes out. If they never differed, the one that's latest in this order does:
+  Small Hours
+  The Salt Road
+```
 
-    echo 5 3 | tmp/ballotbox vote tmp/tied Elin
-    tmp/ballotbox close tmp/tied --allow-absent        # leave out the flag if all four have voted
+A judge who has a conflict with any contender sits out. All the others may vote, even Elin. A ballot ranks
+every contender, on the screen or by the same numbers as before. Until the runoff closes, the box is open
+and `count` refuses. Closing it prints the first vote's count and then the runoff's, which ends like this.
 
-That prints the first vote's count, ending in "Ahead: Small Hours", and then the runoff's, which The Salt
-Road wins. Until then the box is open, and `count` refuses.
+```console
+$ echo 5 3 | tmp/ballotbox vote tmp/tied Amara
+Amara's ballot is in the box.
+$ echo 3 5 | tmp/ballotbox vote tmp/tied Chloé
+Chloé's ballot is in the box.
+$ echo 5 3 | tmp/ballotbox vote tmp/tied Dev
+Dev's ballot is in the box.
+$ echo 5 3 | tmp/ballotbox vote tmp/tied Elin
+Elin's ballot is in the box.
+$ tmp/ballotbox close tmp/tied | tail -n 10
+Ahead: Small Hours
+
+Runoff: Small Hours; The Salt Road
+Judges who have voted: 4 of 4.
+Ben sat out.
+
+Runoff round 1
+  3  The Salt Road
+  1  Small Hours
+Winner: The Salt Road
+```
 
 - With one contender, there's no runoff. Nor is there if fewer than three judges could vote in it. The
   tie order then stands, and the count ends "Too few judges for a runoff", with the contenders.
 - Until somebody has voted in the runoff, `close` only prints its status again, so it's safe to repeat an
-  interrupted close. It also means that there's no count at all unless one judge votes.
+  interrupted close.
 - A runoff is counted by the same tie rule and order, and countback looks only at its own rounds. There's
   never a second one, so the tie order settles a level runoff.
 
-A box that was made before there were runoffs still works. But once this version has saved any box, an
-earlier version takes it for damaged.
+## Looking after the box
 
-## Restoring a box
+The box is private to its owner, and keeps its ballots sorted, so it doesn't show who cast which. But the
+difference between two versions of it would give a vote away. So a save writes the new version as the
+spare, exchanges the two files in one step, and then overwrites the old version with zeros and removes it.
+That's the reason for these refusals:
 
-If the box is damaged or missing, the refusal names any `ballot-box.spare` in the folder. That may be the
+- **A box needs a folder to itself,** since any other file may be a copy. `init`, `vote` and `declare`
+  refuse a folder that has one. `status`, `close` and `count` name each one on standard error and carry
+  on. None of them reads, changes or removes it.
+- **An open box can't have a hard link,** such as `cp -al` makes, since a save would wipe that too. `vote`,
+  `declare` and `close` refuse in both folders. Rehearse in a box of its own, made by `init`.
+- **An open box can't be read-only,** since a save couldn't overwrite it. A closed box is never saved
+  again, so it may have links and may be read-only.
+- **The box mustn't change while a command is using it,** as when a judge is in the booth. If it's replaced,
+  altered or removed after `vote`, `declare` or `close` has read it, the command saves nothing, says that
+  the box has changed, and leaves it as it finds it.
+
+### After a crash
+
+Run `status`. It erases any spare that the crash left, which is called *recovery*, and shows whether the
+last judge has to vote again. `vote`, `declare`, `close` and `count` recover in the same way before they do
+anything else. If they aren't allowed to erase the spare, they say which file to make writable.
+
+### Restoring a box
+
+If the box is damaged or missing, the refusal names any spare in the folder. That may be the
 only good copy, so look at it before you turn to a backup.
 
+A box is *sound* if it passes the checks that are made [whenever it's read](#whats-checked-at-run-time).
 Beside a sound box, recovery erases the spare only if it isn't a sound box, or is the same box, or is one
 save before or after it. Otherwise every command refuses, and leaves both for you to choose between. This
 shows who has voted in the spare, and the same with `ballot-box` shows who has in the box:
@@ -133,7 +319,7 @@ Then keep one, and erase the other, since the two together can give votes away:
 
     shred -u tmp/box/ballot-box.spare                  # to keep the box
 
-    shred -u tmp/box/ballot-box                        # to keep the spare, both of these
+    shred -u tmp/box/ballot-box                        # to keep the spare, run both of these
     mv tmp/box/ballot-box.spare tmp/box/ballot-box
 
 `shred` also wipes any hard link to the file. A spare may hold a vote that was cast but never confirmed, so
@@ -141,52 +327,65 @@ run `status` afterward to see who still has to vote.
 
 ## Limits
 
+### In the rules
+
+- **There's no quorum.** With `--allow-absent`, one ballot can decide the prize, and the count then shows
+  that judge's first choice.
+- **A tie always puts one book out,** under either rule, so the tie order can decide the prize. A runoff
+  makes that rarer. There are no joint winners.
+- **A runoff in which nobody votes can't close.** There's then no winner, and the first vote's count is
+  never shown. The owner of this project has accepted that.
+- **A judge who has voted can't declare a new conflict,** since their ballot may rank that book, and nobody
+  can find it to stop it from counting. The conflict goes unrecorded, so this judge may vote in a runoff
+  that has the book.
+- **There are no passwords.** Whoever types `vote` or `declare` vouches for the judge.
+
+### In what stays secret
+
+- **A conflict can single out a ballot.** It bars only that judge from ranking the book, so a ballot that
+  ranks the book isn't theirs, and on a small panel even the printed count can show that. In the example,
+  if the other four put The Salt Road first, round 1 shows everyone Ben's first choice. To make that rarer,
+  every ballot ranks the same number of books, so that none stands out by being short. A panel that can't
+  accept the risk should leave the book off the shortlist.
+- **The contenders tell something of the first ballots,** before the runoff is voted. Each contender was
+  ranked by somebody, and no book had a majority of first choices. If only two judges voted, the
+  contenders are their first choices. Their votes, and which was ahead, aren't shown.
+- **The box isn't encrypted.** Its owner and root can read the ballots, and after the first judge has voted
+  there's only one. Closing a copy prints the tally so far. Keep judges away from the shell, and the folder
+  out of backups.
+- **A vote doesn't mention a copy that's made while the judge is in the booth,** though it differs from the
+  box by just that ballot. If it's in the box's folder, the next command names it.
+- **Only `init` warns of a folder that's open to other users,** who may be able to replace the box in it.
+- **The system may keep old blocks,** in snapshots, copy-on-write file systems, flash memory or swap. Use
+  ext4 on an encrypted disk. After `ulimit -c 0`, a crash reporter may still get a core dump.
+- **A terminal may keep a ranking.** If the booth is killed outright, the ranking stays on the screen, so the
+  judge should close the window. It also stays in a recorded session, and after a resize in a terminal
+  that has no alternate screen and won't erase its scrollback.
+
+### In keeping the box
+
 - **A box that's replaced in the very instant of saving** can't be seen in time. It's overwritten, and its
   ballots are lost. The same goes for one that's put over the spare during a save or a recovery. So only
   move or copy a box while no command is running.
+- **A hard link that's made in that instant** can't be seen either, and then one folder's box can be wiped
+  from the other. Recovery also zeroes the spare under every name that it has, so to rescue a spare, copy
+  it and don't link it.
 - **A backup that's just one save from the spare** looks like an interrupted save, so recovery keeps the
   backup and erases the spare. That can lose a confirmed ballot, or reopen a closed box. So look at the
   spare, and keep or erase it, before you copy a backup in.
+- **`init` doesn't find out whether the file system can exchange two files.** On one that can't, such as
+  NFS, `vote`, `declare` and `close` save nothing and say so. A rehearsal on the same disk will show that.
+- **Earlier versions of the program can't read a box that this one has saved,** if they're from before there
+  were runoffs. They take it for damaged. This version does read their boxes.
+
+### In what you type
+
 - **A piped vote that's repeated after the runoff opens** is cast in the runoff, with the same receipt, if
   it happens to rank just the contenders. So run `status` before you repeat one.
 - **A Turkish i or a no-break space** in a name or a title has to be typed as `status` shows it. "Işık"
   isn't found as "IŞIK", and a plain space doesn't stand for a no-break one.
 
-## What stays secret
-
-The box is one private file, with the rules, the attendance and the sorted ballots. Two versions of it
-would give a vote away, so a vote writes the new version, exchanges it with the old in one step, and
-overwrites the old with zeros. That would wipe a hard link to it too, such as `cp -al` makes, so while
-an open box has one, `vote`, `declare` and `close` refuse in both folders. Rehearse in a box of its own,
-made by `init`. They also refuse while the file is read-only, since it couldn't be overwritten. A closed
-box may have links, and may be read-only.
-
-A link that's made in the very instant of saving can't be seen in time, and then one folder's box can
-be wiped from the other. Recovery also zeroes `ballot-box.spare` under every name that it has, so to
-rescue a spare, copy it and don't link it.
-
-The box can't prevent these:
-
-- **Reading or copying the file.** It isn't encrypted, so its owner and root can read the ballots, and
-  after the first vote there's only one. Closing a copy prints the tally so far. Keep judges away from
-  the shell, and the folder out of backups.
-- **Old blocks that the system keeps,** in snapshots, copy-on-write file systems, flash memory or swap.
-  Use ext4 on an encrypted disk. After `ulimit -c 0`, a crash reporter may still get a core dump.
-- **What a terminal keeps.** If the booth is killed outright, the paper stays on the screen, so the
-  judge should close the window. It also stays in a recorded session, and after a resize in a terminal
-  that has no alternate screen and won't erase its scrollback.
-- **Deduction.** A ballot that ranks a book isn't from a judge who declared a conflict with it, which
-  on a small panel can single one out, even from the printed count. In the example, if the other four
-  put The Salt Road first, round 1 shows everyone Ben's first choice. To make that rarer, every ballot
-  ranks the same number of books, so that none stands out by being short.
-- **What the contenders tell.** Naming them tells something of the first ballots, before the runoff is
-  voted: each contender was ranked by somebody, and no book had a majority of first choices. If only two
-  judges voted, the contenders are their first choices. Their votes, and which was ahead, aren't shown.
-
 ## What's proved
-
-Here the *booth* is whatever takes a judge's ranking, from the screen or a pipe. The *spare* is
-`ballot-box.spare`, which holds the new version before a save's exchange, and the old one after it.
 
 Three limits apply to all of these rules:
 

@@ -1,12 +1,8 @@
 {
   "title": "The National Book Prize",
   "shortlist": [
-    "A Winter Almanac",
-    "Harbour Lights",
-    "Small Hours",
-    "The Glass Orchard",
-    "The Salt Road",
-    "Undertow"
+    "A Winter Almanac", "Harbour Lights", "Small Hours",
+    "The Glass Orchard", "The Salt Road", "Undertow"
   ],
   "judges": [
     { "name": "Amara" },
@@ -18,11 +14,7 @@
   "places": 3,
   "tie_rule": "countback",
   "tie_order": [
-    "Undertow",
-    "Small Hours",
-    "The Salt Road",
-    "A Winter Almanac",
-    "The Glass Orchard",
-    "Harbour Lights"
+    "Undertow", "Small Hours", "The Salt Road",
+    "A Winter Almanac", "The Glass Orchard", "Harbour Lights"
   ]
 }
