@@ -303,8 +303,8 @@ anything else. If they aren't allowed to erase the spare, they say which file to
 
 ### Restoring a box
 
-If the box is damaged or missing, the refusal names any spare in the folder. That may be the
-only good copy, so look at it before you turn to a backup.
+If the box is damaged or missing, the refusal names any spare in the folder. That may be the only good
+copy, so look at it before you turn to a backup.
 
 A box is *sound* if it passes the checks that are made [whenever it's read](#whats-checked-at-run-time).
 Beside a sound box, recovery erases the spare only if it isn't a sound box, or is the same box, or is one
@@ -387,7 +387,8 @@ run `status` afterward to see who still has to vote.
 
 ## What's proved
 
-Three limits apply to all of these rules:
+`stet prove` checks the promises below for every election and every ranking, where a test only tries some.
+There are three things that none of them covers:
 
 - **They're about the box and its folder as the command found them.** That other commands are kept out
   meanwhile is only tested, and nothing keeps other programs out. A save looks at the box again just
@@ -396,34 +397,46 @@ Three limits apply to all of these rules:
   refuse for other reasons, such as a hard link. That it works when it should is only tested.
 - **They stop short of the printed text.** That it shows the right names, votes and winner is only tested.
 
-**The rules.** A box is made open and empty, with the shortlist, judges, conflicts, tie rule and choice of
-a runoff that were read from the election file. The tie order lists each book once, every judge can fill
-a ballot, and an election with a runoff has 12 books at most. Decoding the JSON, and refusing two names
-that differ only in case, are only tested.
+**The rules are the ones that you wrote.**
+- A box starts open and empty, with the shortlist, judges, conflicts, tie rule and choice of a runoff that
+  were read from the election file. Decoding the JSON, and refusing two names that differ only in case, are
+  only tested.
+- The tie order lists each book once, every judge can fill a ballot, and an election with a runoff has 12
+  books at most.
+- No save changes a rule, except to add a conflict.
 
-**Voting.**
+**Each judge has one vote.**
 - The first vote and the runoff each have as many ballots as judges marked as having voted. A first
   ballot fills every place with a different book from the shortlist, and a runoff ballot ranks every
   contender and nothing else.
 - The box accepts a ballot exactly when it's open, the judge hasn't yet voted in the current vote and
   doesn't sit it out, and the ballot is filled in that way, with none of the judge's conflicts on it.
-- `vote` marks just the named judge, and adds just the ranking that the booth returned. The receipt is
-  for that judge. That the booth returns what the judge chose is only tested.
-- On the screen, only Enter and Backspace change the ranking, and only `y` confirms it, so scrolling does
-  neither.
-- A save keeps every ballot that the command read, and the record of who has voted. It adds at most one
-  ballot, and changes no rule, except to add a conflict. A closed box is never saved again.
-- `close` adds no ballot, and without `--allow-absent` it leaves out no judge who could vote.
+- A vote marks just the named judge, adds just the ranking that came from the booth, and gives that judge
+  the receipt. On the screen, only Enter and Backspace change the ranking, and only `y` confirms it. That
+  the booth hands over what the judge chose is only tested.
+- No save drops a ballot, or forgets that a judge has voted. It adds one ballot at most, and a closed box is
+  never saved again.
+- Closing adds no ballot, and without `--allow-absent` it leaves out no judge who could vote.
 
-**Declaring.**
+**A declared conflict is honored.**
 - The box accepts a declaration exactly when its first vote is open, and either the conflict is already
   recorded, or the judge hasn't voted and could still fill a ballot.
-- `declare` adds the named book at the end of the named judge's conflicts, and changes nothing else.
-- It only confirms a conflict that it has saved or found already recorded, by the shortlist's own title,
-  and only after finding that the box is writable, with no other file beside it and no other hard link.
+- A declaration adds the named book at the end of the named judge's conflicts, and changes nothing else.
+- It's only confirmed, by the shortlist's own title, if it has been saved or was already recorded. The box
+  has then been found writable, with no other file beside it and no other hard link.
 - No save takes a conflict back, or adds one for a judge who has voted, or once the first vote has closed.
 
-**The runoff.**
+**The count follows the rules.**
+- It uses the closed box's own ballots and rules. In each round, a ballot counts for its highest book
+  that's still standing. A book with more than half of the ballots that still count wins. Otherwise one
+  with the fewest goes out, chosen by the tie rule. A runoff starts from its contenders, with no earlier
+  rounds.
+- A round names exactly the books that were tied, and whether earlier rounds, the tie order or both
+  settled it. Of the books that it says the tie order chose among, the latest in that order goes out.
+- If anyone voted, the count ends with one winner, and doesn't crash on the way. The winner is on some
+  ballot, and a book that more than half of the ballots put first always wins.
+
+**A runoff is held when it's due.**
 - The contenders are exactly the books that would win the count under some tie order, in the shortlist's
   order. That the search for them ends, and soon, is only tested.
 - Closing the first vote opens a runoff among the contenders exactly when the election file asked for
@@ -434,78 +447,87 @@ that differ only in case, are only tested.
   or attendance, and there's never a second.
 - A judge who sits out is never asked for a ranking.
 
-**Secrecy.**
+**The box doesn't record who voted what, and shows no count early.**
 - The bytes that are saved don't depend on the order of voting, on who cast which ranking, or on which
-  first and runoff ballots came from the same judge.
-- Apart from the contenders, `status` is the same whatever the ballots are. So is whether the box accepts
-  a vote, a declaration, a close or a request for the count, and its reason if it refuses. The booth and
-  a vote's receipt are never given the box. Recovery does compare the ballots of the box and its spare, and
-  shows whether they're a save apart. That nothing else in a command's output gives a ballot away, on
-  standard error too, is only tested.
+  first and runoff ballots came from the same judge. Only the code that stores the box can get those bytes.
 - No count is shown until the box has been saved as closed, so the first vote's stays hidden while its
   runoff is open. Nor are the contenders named until the end of the first vote has been saved.
-- Only the storage module can get a box's bytes.
-- A judge isn't asked for a ranking until core dumps are limited, recovery has run, and the box has
-  been found to be writable, with no other file beside it and no other hard link.
-- `status`, `close` and `count` don't succeed until they have listed the folder after recovery, and
-  logged a warning for each name in it but the box's. The warnings' wording and order, and that they
-  come before a refusal too, are only tested.
+- Apart from the contenders, `status` is the same whatever the ballots are. So is whether the box accepts
+  a vote, a declaration, a close or a request for the count, and its reason if it refuses. The booth and
+  a vote's receipt are made without seeing the ballots in the box. Recovery does compare the ballots of the
+  box and its spare, and shows whether they're a save apart. That nothing else in a command's output gives
+  a ballot away, on standard error too, is only tested.
+- No judge is asked for a ranking until core dumps have been limited, recovery has run, and the box has
+  been found writable, with no other file beside it and no other hard link.
+- If `status`, `close` or `count` succeeds, it has looked in the folder after recovery, and warned of every
+  other file there. The warnings' wording and order, and that they come before a refusal too, are only tested.
 
-**The count.**
-- It uses the closed box's own ballots and rules. In each round, a ballot counts for its highest book
-  that's still standing. A book with more than half of the ballots that still count wins. Otherwise one
-  with the fewest goes out, chosen by the tie rule. A runoff starts from its contenders, with no earlier
-  rounds.
-- A round names exactly the books that were tied, and whether earlier rounds, the tie order or both
-  settled it. Of the books that it says the tie order chose among, the latest in that order goes out.
-- If anyone voted, the count ends with one winner, and never panics. The winner is on some ballot, and
-  a book that more than half of the ballots put first always wins.
-
-**Saving.** These are about which calls are made, and in what order. What a disk does with them is only
-tested.
-- The bytes that are written are the box's, and they read back as the same box.
-- The new version is written and synced before the exchange. The spare is overwritten with zeros and
-  synced before it's removed, unless it turns out to be a second name for the box.
-- Between that writing and the exchange, the box's file has been found to hold the bytes that the command
-  read, to have no other hard link, and to be writable.
-- A save that finds the spare's name taken doesn't erase that file.
+**Nothing is confirmed before it's saved.** These promises are about what the program asks the system to do,
+and in what order. That a disk then keeps or erases what it was told to is only tested.
+- What's written reads back as the same box, and all of it is sent to the disk before it takes the old
+  version's place.
+- A vote or a new conflict isn't confirmed until the new version is in place and the old one is erased.
+- An erased version has been overwritten with zeros on the disk before it's removed, unless it turned out to
+  be a second name for the box.
+- A save only replaces a box that it found unchanged, writable and free of other hard links after the new
+  version had been written. If it finds that a spare is already there, it doesn't erase that file.
 - Recovery only erases a spare beside a sound box, and only if it isn't a sound box, or is the same box, or
   is one save before or after it. That it does erase each of those is only tested.
-- `init` only erases a spare if it can't be read as a box that has a vote or was closed.
-- From writing the spare to erasing it, and while recovery erases one, the program has asked to catch
-  Ctrl-Z's signal.
-- A vote or a new conflict isn't confirmed until the exchange and the erasing have both returned.
+- `init` never erases a spare that can be read as a box that has a vote or was closed.
+- The system has been asked to hold off Ctrl-Z from the writing of a spare to its erasing, and while recovery
+  erases one. That this works, and that a SIGTERM can't cut a save short, are only tested.
 
 ## What's only tested
 
-- That those steps leave one whole file and no copy, and keep what was confirmed. On a simulated disk, a
-  vote, a declaration or a close meets a kill, a power cut or a disk error at each step, and then so does
-  its recovery.
-- The same for the built program, with a kill, a SIGTERM or a disk error at each call that changes the
-  disk, and a kill at each such call of the recovery. That covers a first ballot, a later one, `declare`
-  and `close`, and a runoff's opening, ballot and closing. It's skipped where strace can't run. No real
-  power cut has been tried.
-- That a hard link stops `vote`, `declare` and `close` on an open box and nothing else, and that both
-  folders keep their ballots.
-- That a read-only file stops them in the same way, and that a `chmod` at any of their steps leaves one
-  version. That's on a simulated disk.
-- That a box or a folder which is replaced, damaged or removed during a vote is left so, and that a box
-  which comes at any step of `vote`, `declare` or `close` is kept, but for the last few before the exchange.
-- That a refusal names the spare when the box is damaged or missing.
-- That Ctrl-Z doesn't suspend the built program after `y`, or at any call that changes the disk, in any
-  command. That needs strace too.
-- That drawn votes and declarations leave the same files as an election file with those conflicts would.
-- Reading the command line, and that each command works on the folder and the file that it names.
-- Simultaneous commands, the judge's screen, and that the limit on core dumps is in force.
-- That all of a finished ranking can be scrolled into view, in windows from 40 by 9 to 120 by 30.
-- That the booth leaves nothing on the screen or in the scrollback, on models of three kinds of
+`stet test --thorough --scripts` tries these, as well as each thing that's called only tested above.
+
+- **A crash leaves one whole box and no copy, and keeps what was confirmed.** On a simulated disk, a vote, a
+  declaration or a close meets a kill, a power cut or a disk error at each step, and then so does its
+  recovery. No real power cut has been tried.
+- **The same goes for the built program.** It meets a kill, a SIGTERM or a disk error at each call that
+  changes the disk, and a kill at each such call of the recovery. That covers a first ballot, a later one,
+  `declare` and `close`, and a runoff's opening, ballot and closing. It's skipped where strace can't run.
+- **Ctrl-Z doesn't suspend the built program** after `y`, or at any call that changes the disk, in any
+  command. That test needs strace too.
+- **A hard link stops `vote`, `declare` and `close` on an open box,** and stops nothing else. Both folders
+  keep their ballots.
+- **A read-only box stops them in the same way,** and a `chmod` at any of their steps leaves one version.
+  That's tried on a simulated disk.
+- **A box or a folder that's replaced, damaged or removed during a vote is left so.** A box that comes at any
+  step of `vote`, `declare` or `close` is kept, but for the last few steps before the exchange.
+- **A refusal names the spare** when the box is damaged or missing.
+- **Commands that run at once act as if they took turns.**
+- **Declaring a conflict leaves the same files** as an election file with that conflict would.
+- **The command line is read correctly,** and each command works on the folder and the file that it names.
+- **The judge's screen works,** and the limit on core dumps is in force while it's open. All of a finished
+  ranking can be scrolled into view, in windows from 40 by 9 to 120 by 30.
+- **The booth leaves nothing on the screen or in the scrollback.** That's tried on models of three kinds of
   terminal, and in tmux where that can run.
-- The printed text. Every round of a large election is compared with an independent count, and the
-  contenders and winners of drawn elections with a count under all 720 orders of their six books.
-- That closing takes under three seconds with 12 level books. With 3,000 judges it took 0.1 s by hand.
+- **The printed text is right.** Every round of a large election is compared with an independent count, and
+  the contenders and winners of random elections with a count under all 720 orders of their six books. This
+  page's rehearsals are run too.
+- **Closing takes under three seconds with 12 level books.** With 3,000 judges it took 0.1 s by hand.
 
 ## What's checked at run time
 
 Reading a box checks its checksum, the number and order of each vote's ballots, that each is whole, the
 tie order, that every judge can fill a ballot, and that nobody who sits out is marked. That catches
 damage, but not deliberate tampering.
+
+## Finding your way in the code
+
+The program is written in Stet. [SPEC.md](SPEC.md) is its brief, and [NOTES.md](NOTES.md) has the rules that
+must always hold.
+
+| Where | What's there |
+|-|-|
+| `src/main.stet` | It has the commands, and `report.stet` has what they print. |
+| `src/election.stet` | It has an election's rules, which `election_file.stet` reads. |
+| `src/ballot_box.stet` | It has the box's operations. `ballot_box/` has its file format, and what one save may do. |
+| `src/count.stet` | It counts the ballots, and `contenders.stet` finds the books for a runoff. |
+| `src/storage.stet` | It makes a box's folder. `storage/` has saving, recovery, the spare and other files. |
+| `src/interruptions.stet` | It says which signals are dropped to protect a save, and when. |
+| `src/booth.stet` | It takes a ranking, and `paper.stet` draws the judge's screen. |
+| `src/proofs/` | It has the longer proofs, apart from those in `secrecy.stet`. |
+| `src/end_to_end/` | These tests run whole commands on a simulated machine, with the helpers in `main.tests` and the elections in `samples.tests`. |
+| `test/` | These scripts run the built program. |
